@@ -1,0 +1,93 @@
+// Chooses the speed at which one rotor pulls as hard as another. This is all whole numbers, so no
+// rounding error can carry a speed past a limit.
+import ./units { LiquidDensity, Millimeters, RatedDensity, Rpm, TopSpeed }
+
+// How hard a spin pulls at the bottom of a tube: the square of the rpm times the radius in µm.
+pub type Force = Int where 0 <= it <= 5_000_000_000_000_000
+
+// The Force that equals the Earth's gravity, which is 9.80665 m/s² ÷ (2π ÷ 60 s)² in µm.
+pub const gravity = 894_259_247
+
+// The steps in which a centrifuge's speed can be set.
+pub table Dial | step: Int {
+  ones         | 1
+  tens         | 10
+  fifties      | 50
+  hundreds     | 100
+}
+
+// A maker's top speed only holds for liquids up to the rated density.
+pub data Rating { top_speed: TopSpeed, density: RatedDensity }
+
+pub fn force_at(rpm: Rpm, radius: Millimeters) -> Force { rpm * rpm * radius.units }
+
+pub fn times_gravity(force: Force) -> F64 { F64(force) / F64(gravity) }
+
+// Both the pull on a grain and the load on a rotor grow with the square of the speed.
+spec fn load(rpm: Int, factor: Int) -> Int { rpm * rpm * factor }
+
+proof fn load_grows_with_speed(slow: Int, fast: Int, factor: Int) {
+  about load(slow, factor), load(fast, factor)
+  claim if 0 <= slow <= fast and factor >= 0 { load(slow, factor) <= load(fast, factor) }
+}
+
+// A rotor may neither turn faster than its top speed, nor carry more load than the rated liquid
+// gives it at that speed.
+spec fn is_safe(rpm: Int, rating: Rating, liquid: LiquidDensity) -> Bool {
+  top = rating.top_speed
+  rpm <= top and load(rpm, liquid.units) <= load(top, rating.density.units)
+}
+
+// The fastest that a rotor may turn with this liquid in its tubes.
+pub fn speed_limit(rating: Rating, liquid: LiquidDensity) -> Rpm {
+  claim is_safe(result, rating, liquid) and not is_safe(result + 1, rating, liquid)
+  claim result >= 250
+
+  top = rating.top_speed
+  if liquid <= rating.density { return top }
+  (top * top * rating.density.units / liquid.units).isqrt()
+}
+
+// The whole rpm at or just under the speed that gives this force.
+pub fn exact_speed(force: Force, radius: Millimeters) -> Size {
+  claim load(result, radius.units) <= force < load(result + 1, radius.units)
+
+  (force / radius.units).isqrt()
+}
+
+spec fn miss(rpm: Int, radius: Millimeters, force: Force) -> Int {
+  (load(rpm, radius.units) - force).abs()
+}
+
+// Of the safe settings on the dial, the one whose pull is nearest to `force`.
+pub fn suggest(
+  force: Force,
+  radius: Millimeters,
+  dial: Dial,
+  rating: Rating,
+  liquid: LiquidDensity,
+) -> Rpm {
+  claim result <= rating.top_speed and is_safe(result, rating, liquid)
+  claim result > 0 and result % dial.step == 0
+  claim every other in 1..=rating.top_speed {
+    if other % dial.step == 0 and is_safe(other, rating, liquid) {
+      miss(result, radius, force) <= miss(other, radius, force)
+    }
+  }
+
+  limit = speed_limit(rating, liquid)
+  exact = exact_speed(force, radius)
+  fastest = limit.round_down(dial.step)
+  slower = exact.round_down(dial.step)
+  faster = slower + dial.step
+
+  // The force lies between the pulls of two settings that have no other between them.
+  prove load(slower, radius.units) <= force < load(faster, radius.units)
+  prove every other: Int {
+    if other % dial.step == 0 { other <= slower or other >= faster }
+  }
+
+  if slower >= fastest { return fastest }
+  if slower == 0 { return faster }
+  if force - force_at(slower, radius) <= force_at(faster, radius) - force { slower } else { faster }
+}
