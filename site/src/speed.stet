@@ -33,7 +33,7 @@ proof fn load_grows_with_speed(slow: Int, fast: Int, factor: Int) {
 
 // A rotor may neither turn faster than its top speed, nor carry more load than the rated liquid
 // gives it at that speed.
-spec fn is_safe(rpm: Int, rating: Rating, liquid: LiquidDensity) -> Bool {
+pub spec fn is_safe(rpm: Int, rating: Rating, liquid: LiquidDensity) -> Bool {
   top = rating.top_speed
   rpm <= top and load(rpm, liquid.units) <= load(top, rating.density.units)
 }

@@ -1,0 +1,65 @@
+// A spin, and how to carry one from the method's centrifuge over to another.
+import ./speed { Dial, Force, Rating }
+import ./units { LiquidDensity, Millimeters, Rpm, to_float }
+
+const radians_a_second_per_rpm = 0.10471975511965977
+
+// Where the liquid is while the rotor turns, as two distances from the axis.
+pub data Column { surface: Millimeters, bottom: Millimeters } where surface < bottom
+
+pub data Spin { column: Column, force: Force, seconds: Size } where force > 0 and seconds > 0
+
+pub data Centrifuge { column: Column, dial: Dial, rating: Rating }
+
+pub data Transfer {
+  rpm: Rpm,
+  spin: Spin,
+  // The speed that would match the method's force, if there were no dial and no limit.
+  matching_rpm: F64,
+  limit: Rpm,
+  is_held_back: Bool,
+}
+
+pub fn Column.depth(self) -> F64 { to_float(@bottom) - to_float(@surface) }
+
+// A grain speeds up as it moves outward, so the time that it takes to cross the liquid depends on
+// the logarithm of the two radii's ratio, and not on their difference.
+pub fn Column.path(self) -> F64 { (to_float(@bottom) / to_float(@surface)).ln() }
+
+fn rpm_for(force: Force, radius: Millimeters) -> F64 { (F64(force) / F64(radius.units)).sqrt() }
+
+pub fn Spin.rpm(self) -> F64 { rpm_for(@force, @column.bottom) }
+
+// In radians a second.
+pub fn Spin.angular_speed(self) -> F64 { @rpm() * radians_a_second_per_rpm }
+
+// How quickly a spin clears its tube. It's the inverse of what rotor makers call the k-factor.
+fn Spin.clearing_power(self) -> F64 { @angular_speed().powi(2) / @column.path() }
+
+// The speed matches the method's force as nearly as it safely can. The time makes up whatever
+// difference is left, so that the same grains cross the whole tube.
+pub fn transfer(method: Spin, centrifuge: Centrifuge, liquid: LiquidDensity) -> Transfer {
+  claim 0 < result.rpm <= result.limit <= centrifuge.rating.top_speed
+  claim speed.is_safe(result.rpm, centrifuge.rating, liquid)
+
+  (column, rating) = (centrifuge.column, centrifuge.rating)
+  rpm = speed.suggest(method.force, column.bottom, centrifuge.dial, rating, liquid)
+  limit = speed.speed_limit(rating, liquid)
+
+  var spin = Spin { column, force: speed.force_at(rpm, column.bottom), seconds: method.seconds }
+  stretch = method.clearing_power() / spin.clearing_power()
+  spin.seconds = whole_seconds(F64(method.seconds) * stretch)
+
+  Transfer {
+    rpm,
+    spin,
+    matching_rpm: rpm_for(method.force, column.bottom),
+    limit,
+    is_held_back: speed.force_at(limit, column.bottom) < method.force,
+  }
+}
+
+// Rounds up, though not for the last digits of a float's error.
+fn whole_seconds(seconds: F64) -> Size {
+  max(1, (seconds - 1e-9).ceil().to_int() else panic("the inputs' ranges keep a time finite"))
+}
