@@ -1,0 +1,144 @@
+// The worksheet holds what has been typed, valid or not. Each answer is worked out from just the
+// entries that it needs, so a mistake hides the answers that depend on it and leaves the others.
+import json { Json }
+import ./balance { Rotor }
+import ./loading { Run, SampleCount }
+import ./pattern { HoleCount }
+import ./scales { Scale }
+import ./settling { Grain, Liquid }
+import ./speed { Dial, Force, Rating }
+import ./spin { Centrifuge, Column, Spin, Transfer }
+import ./units {
+  Density, LiquidDensity, Measure, Micrometers, Millimeters, RatedDensity, Rpm, TopSpeed, Viscosity,
+}
+
+pub table Field  | label: Str                        | scale: Scale {
+  method_speed   | "Method speed"                    | :speed
+  method_time    | "Method time"                     | :time
+  method_bottom  | "Method radius to tube bottom"    | :radius
+  method_surface | "Method radius to liquid surface" | :radius
+  own_bottom     | "Your radius to tube bottom"      | :radius
+  own_surface    | "Your radius to liquid surface"   | :radius
+  top_speed      | "Top speed"                       | :top_speed
+  rated_density  | "Rated for liquids up to"         | :rated_density
+  liquid_density | "Liquid density"                  | :liquid_density
+  viscosity      | "Viscosity"                       | :viscosity
+  holes          | "Holes in the rotor"              | :holes
+  samples        | "Sample tubes"                    | :samples
+}
+
+pub table SpeedUnit | label: Str {
+  rpm               | "rpm"
+  gravity           | "× g"
+}
+
+// The id also picks the grain's color.
+pub data GrainRow { key id: Int, name: Text, diameter: Text, density: Text }
+
+pub data Sheet {
+  typed: Map<Field, Text>,
+  speed_unit: SpeedUnit = :rpm,
+  dial: Dial = :fifties,
+  pairs_only: Bool = false,
+  grains: List<GrainRow> = [],
+}
+
+pub Sheet is Json
+
+pub fn Sheet.text(self, field: Field) -> Text { @typed.get(field) else "" }
+
+fn Sheet.number(self, field: Field) -> Measure? { field.scale.read(@text(field)) }
+
+fn Sheet.whole(self, field: Field) -> Int? { (try @number(field)).units / 1000 }
+
+// Published methods often leave out how full the tubes were, and one that gives a force may leave
+// out its rotor too.
+pub fn Sheet.is_optional(self, field: Field) -> Bool {
+  field is :method_surface or (field is :method_bottom and @speed_unit is :gravity)
+}
+
+fn Sheet.is_left_out(self, field: Field) -> Bool { @is_optional(field) and @text(field).is_blank() }
+
+// A radius that the method leaves out is taken from the technician's own rotor.
+fn Sheet.radius(self, field: Field) -> Measure? {
+  if not @is_left_out(field) { return @number(field) }
+  if field is :method_bottom { return @number(:own_bottom) }
+
+  own = try column_of(@number(:own_surface), @number(:own_bottom))
+  (try @radius(:method_bottom)) - (own.bottom - own.surface)
+}
+
+fn column_of(surface_radius: Measure?, bottom_radius: Measure?) -> Column? {
+  surface = try Millimeters.of(try surface_radius)
+  bottom = try Millimeters.of(try bottom_radius)
+  if surface < bottom { Column { surface, bottom } } else { none }
+}
+
+pub fn Sheet.problem(self, field: Field) -> Text? {
+  if not @is_left_out(field) and field.scale.problem(@text(field)) is some(problem) {
+    return problem
+  }
+
+  match field {
+    :method_surface => @surface_problem(field, :method_bottom)
+    :own_surface => @surface_problem(field, :own_bottom)
+    else => none
+  }
+}
+
+fn Sheet.surface_problem(self, field: Field, bottom_field: Field) -> Text? {
+  (surface, bottom) = (try @radius(field), try @radius(bottom_field))
+  if column_of(surface, bottom) is not none { return none }
+  if @is_left_out(field) {
+    return "Enter this, since your depth of liquid won't fit that rotor."
+  }
+
+  "The surface is nearer the axis than the bottom, so enter less than {scales.plain(bottom)}."
+}
+
+pub fn Sheet.method(self) -> Spin? {
+  column = try column_of(@radius(:method_surface), @radius(:method_bottom))
+  given = try @whole(:method_speed)
+  force = match @speed_unit {
+    :rpm => speed.force_at(try Rpm.of(given), column.bottom)
+    :gravity => try Force.of(given * speed.gravity)
+  }
+
+  seconds = (units.to_float(try @number(:method_time)) * 60.0).round().to_int_clamped(1, 36_000)
+  Spin { column, force, seconds }
+}
+
+fn Sheet.centrifuge(self) -> Centrifuge? {
+  Centrifuge {
+    column: try column_of(@radius(:own_surface), @radius(:own_bottom)),
+    dial: @dial,
+    rating: Rating {
+      top_speed: try TopSpeed.of(try @whole(:top_speed)),
+      density: try RatedDensity.of(try @number(:rated_density)),
+    },
+  }
+}
+
+fn Sheet.liquid_density(self) -> LiquidDensity? { LiquidDensity.of(try @number(:liquid_density)) }
+
+pub fn Sheet.liquid(self) -> Liquid? {
+  Liquid { density: try @liquid_density(), viscosity: try Viscosity.of(try @number(:viscosity)) }
+}
+
+pub fn Sheet.transfer(self) -> Transfer? {
+  claim if result is some(moved) { @whole(:top_speed) is some(top) and moved.rpm <= top }
+
+  spin.transfer(try @method(), try @centrifuge(), try @liquid_density())
+}
+
+pub fn Sheet.runs(self) -> List<Run>? {
+  rotor = Rotor { holes: try HoleCount.of(try @whole(:holes)), pairs_only: @pairs_only }
+  loading.plan(rotor, try SampleCount.of(try @whole(:samples)))
+}
+
+pub fn GrainRow.grain(self) -> Grain? {
+  Grain {
+    diameter: try Micrometers.of(try Scale.diameter.read(@diameter)),
+    density: try Density.of(try Scale.grain_density.read(@density)),
+  }
+}

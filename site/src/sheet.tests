@@ -1,0 +1,67 @@
+import ./examples
+
+fn sheet_with(changes: [(Field, Str)]) -> Sheet {
+  var changed = examples.first_sheet()
+  for (field, text) in changes { changed.typed[field] = text }
+  changed
+}
+
+fn setting(from: Sheet) -> (Int, Int)? {
+  moved = try from.transfer()
+  (moved.rpm, moved.spin.seconds)
+}
+
+expect setting(sheet_with([])) == some((2700, 281))
+
+test "a force needs no radius from the method" {
+  // 1500 × g at 170 mm is 2809 rpm, and 300 s × (2809 ÷ 2800)² is 301.9 s.
+  var given = sheet_with([(:method_speed, "1500"), (:method_bottom, ""), (:method_surface, "")])
+  expect given.problem(:method_bottom) == "Enter a number from 5 to 500."
+  given.speed_unit = :gravity
+  expect setting(given) == some((2800, 302))
+}
+
+test "a method with no surface is taken to fill its tubes as deep as yours" {
+  given = sheet_with([(:method_bottom, "200"), (:method_surface, " ")])
+  expect given.method()?.column == Column { surface: 125, bottom: 200 }
+
+  shallow = sheet_with([(:method_bottom, "60"), (:method_surface, "")])
+  expect shallow.problem(:method_surface)
+    == "Enter this, since your depth of liquid won't fit that rotor."
+}
+
+test "a mistake hides only the answers that depend on it" {
+  no_speed = sheet_with([(:own_surface, "170")])
+  expect no_speed.transfer() is none and no_speed.runs() is not none
+  no_rotor = sheet_with([(:holes, "1")])
+  expect no_rotor.transfer() is not none and no_rotor.runs() is none
+}
+
+type Entry = blank | nonsense | lowest | highest | number(u8)
+
+test "an answer is missing just when some field says why" (
+  edits: List<(Field, Entry)>,
+  unit: SpeedUnit,
+) {
+  var given = sheet_with([])
+  given.speed_unit = unit
+  for (field, entry) in edits {
+    given.typed[field] = match entry {
+      :blank => ""
+      :nonsense => "?"
+      :lowest => scales.plain(field.scale.low)
+      :highest => scales.plain(field.scale.high)
+      :number(number) => "{number}"
+    }
+  }
+
+  is_answered =
+    given.transfer() is not none and given.runs() is not none and given.liquid() is not none
+  expect is_answered == Field.all.all(field => given.problem(field) is none)
+}
+
+test "a grain may have any size and density that its fields accept" {
+  diameter = scales.plain(each(Scale.diameter.low, Scale.diameter.high))
+  density = scales.plain(each(Scale.grain_density.low, Scale.grain_density.high))
+  expect GrainRow { id: 1, name: "", diameter, density }.grain() is not none
+}
