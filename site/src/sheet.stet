@@ -27,6 +27,9 @@ pub table Field  | label: Str                        | scale: Scale {
   samples        | "Sample tubes"                    | :samples
 }
 
+// The fields that each answer depends on.
+pub const speed_fields = Field.all.filter(field => field is not :viscosity | :holes | :samples)
+
 pub table SpeedUnit | label: Str {
   rpm               | "rpm"
   gravity           | "× g"

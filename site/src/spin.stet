@@ -1,6 +1,6 @@
 // A spin, and how to carry one from the method's centrifuge over to another.
 import ./speed { Dial, Force, Rating }
-import ./units { LiquidDensity, Millimeters, Rpm, to_float }
+import ./units { LiquidDensity, Millimeters, Rpm, TopSpeed, to_float }
 
 const radians_a_second_per_rpm = 0.10471975511965977
 
@@ -16,6 +16,8 @@ pub data Transfer {
   spin: Spin,
   // The speed that would match the method's force, if there were no dial and no limit.
   matching_rpm: F64,
+  // The limit is under the top speed when the liquid is denser than the rotor is rated for.
+  top_speed: TopSpeed,
   limit: Rpm,
   is_held_back: Bool,
 }
@@ -54,6 +56,7 @@ pub fn transfer(method: Spin, centrifuge: Centrifuge, liquid: LiquidDensity) -> 
     rpm,
     spin,
     matching_rpm: rpm_for(method.force, column.bottom),
+    top_speed: rating.top_speed,
     limit,
     is_held_back: speed.force_at(limit, column.bottom) < method.force,
   }

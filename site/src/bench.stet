@@ -1,0 +1,18 @@
+// The page's state: one worksheet, which is saved in the browser, and the answers that follow it.
+import storage
+import ./examples
+import ./sheet { Field, SpeedUnit }
+import ./speed { Dial }
+
+live store = storage.slot("worksheet", examples.first_sheet())
+
+pub live entries = @store.value
+pub live method = @entries.method()
+pub live transfer = @entries.transfer()
+pub live liquid = @entries.liquid()
+
+pub fn enter(field: Field, text: Str) { @store.change(it => it.typed[field] = text) }
+
+pub fn choose_speed_unit(unit: SpeedUnit) { @store.change(it => it.speed_unit = unit) }
+
+pub fn choose_dial(dial: Dial) { @store.change(it => it.dial = dial) }

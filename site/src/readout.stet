@@ -1,0 +1,59 @@
+// The answer to the main question, drawn like a centrifuge's own display.
+import ./bench
+import ./entry { Waiting }
+import ./sheet
+import ./spin { Spin, Transfer }
+import ./words
+
+pub view Readout() {
+  <section class="readout" aria-labelledby="readout-title">
+    <h2 id="readout-title">"Set your centrifuge to"</h2>
+    if bench.method is some(method) and bench.transfer is some(moved) {
+      <dl aria-live="polite">
+        <div><dt>"Speed"</dt><dd id="speed">"{moved.rpm.with_commas()} rpm"</dd></div>
+        <div><dt>"Time"</dt><dd id="time">{words.duration(moved.spin.seconds)}</dd></div>
+        <div class="minor"><dt>"Force"</dt><dd id="force">{words.force(moved.spin.force)}</dd></div>
+      </dl>
+      <Gauge moved={moved}/>
+      <Explanation method={method} moved={moved}/>
+    } else {
+      <Waiting answer="the speed" needs={sheet.speed_fields}/>
+    }
+  </section>
+}
+
+// The bar runs from rest to the rotor's top speed. What this liquid rules out is hatched.
+view Gauge(moved: Transfer) {
+  fn percent(rpm: Int) -> F64 { (100.0 * F64(rpm) / F64(moved.top_speed)).round_to(1) }
+
+  <div class="gauge" aria-hidden="true">
+    <div class="track">
+      <div class="used" style.width="{percent(moved.rpm)}%"></div>
+      <div class="barred" style.width="{percent(moved.top_speed - moved.limit)}%"></div>
+    </div>
+    <div class="ends">
+      <span>"0"</span><span>"top speed {moved.top_speed.with_commas()} rpm"</span>
+    </div>
+  </div>
+}
+
+view Explanation(method: Spin, moved: Transfer) {
+  (match_rpm, limit) = (words.rounded(moved.matching_rpm), moved.limit.with_commas())
+  pull = words.force(method.force)
+
+  if moved.is_held_back {
+    <p class="note held-back" role="alert">
+      <strong>"Held to your rotor's limit. "</strong>
+      "The method's {pull} would take {match_rpm} rpm, and the limit is {limit} rpm. The time is lengthened to make up for it."
+    </p>
+  } else {
+    <p class="note">
+      "The method's {pull} takes {match_rpm} rpm in your rotor. This is the nearest safe setting, timed so that the same grains clear."
+    </p>
+  }
+  if moved.limit < moved.top_speed {
+    <p class="note">
+      "This liquid is denser than your rotor is rated for, which lowers its limit to {limit} rpm."
+    </p>
+  }
+}

@@ -1,0 +1,59 @@
+import test_tabs { BrowserTab, css, open_tab }
+
+with test_tabs
+
+fn figures(tab: BrowserTab) -> List<Text> { tab.texts(css(".readout dd")) }
+
+test "the first screen moves the example method" {
+  tab = open_tab("/")
+  expect figures(tab) == ["2,700 rpm", "4 min 41 s", "1,386 × g"]
+  expect tab.texts(css(".readout .note")) == [
+    "The method's 1,409 × g takes 2,722 rpm in your rotor. This is the nearest safe setting, timed so that the same grains clear.",
+    "This liquid is denser than your rotor is rated for, which lowers its limit to 3,408 rpm.",
+  ]
+  expect tab.attribute(css(".gauge .used"), "style") == "width: 61.4%;"
+  expect tab.attribute(css(".gauge .barred"), "style") == "width: 22.5%;"
+}
+
+test "a slow rotor is held to its limit, and runs for longer" {
+  tab = open_tab("/")
+  tab.type("Liquid density", "1")
+  tab.type("Top speed", "2,020")
+  expect figures(tab) == ["2,000 rpm", "8 min 32 s", "760 × g"]
+  expect tab.texts(css(".readout .note")) == [
+    "Held to your rotor's limit. The method's 1,409 × g would take 2,722 rpm, and the limit is 2,020 rpm. The time is lengthened to make up for it.",
+  ]
+}
+
+test "a method can give a force, and a dial can be finer" {
+  tab = open_tab("/")
+  tab.type("Method speed unit", "× g")
+  tab.type("Method speed", "1500")
+  tab.type("Method radius to tube bottom", "")
+  tab.type("Method radius to liquid surface", "")
+  tab.type("Speed is set in steps of", "1 rpm")
+  expect figures(tab) == ["2,809 rpm", "5 min 1 s", "1,500 × g"]
+}
+
+test "a half-filled limit never leaves an old speed showing" {
+  tab = open_tab("/")
+  tab.type("Top speed", "44")
+  expect figures(tab).is_empty()
+  expect tab.is_visible("Enter a whole number from 500 to 100,000.")
+  expect tab.attribute("Top speed", "aria-invalid") == "true"
+
+  tab.type("Your radius to liquid surface", "180")
+  expect tab.texts(css(".readout li")) == ["Your radius to liquid surface", "Top speed"]
+  tab.click("Check Top speed")
+  expect tab.is_focused("Top speed")
+}
+
+test "entries outlast a reload, and reach another tab" {
+  (tab, other) = (open_tab("/"), open_tab("/"))
+  tab.type("Method time", "10")
+  other.type("Your radius to tube bottom", "140")
+  tab.type("Your radius to liquid surface", "65")
+  tab.reload()
+  expect figures(tab) == ["3,000 rpm", "10 min", "1,409 × g"]
+  expect figures(other) == figures(tab)
+}

@@ -1,0 +1,68 @@
+// The entries that describe the method, the technician's centrifuge and the liquid.
+import ./bench
+import ./entry { Entry }
+import ./sheet { SpeedUnit }
+import ./speed { Dial }
+
+pub view Setup() {
+  <div class="setup">
+    <Method/>
+    <OwnCentrifuge/>
+    <Liquid/>
+  </div>
+}
+
+view Method() {
+  live is_rotor_optional = bench.entries.is_optional(:method_bottom)
+
+  <section aria-labelledby="method-title">
+    <h2 id="method-title">"The method says"</h2>
+    <Entry field={:method_speed} label="Speed">
+      <select
+        aria-label="Method speed unit"
+        value={bench.entries.speed_unit}
+        on.change={bench.choose_speed_unit(value)}
+      >
+        for unit in SpeedUnit.all { <option value={unit.name}>{unit.label}</option> }
+      </select>
+    </Entry>
+    <Entry field={:method_time} label="Time"/>
+    <Entry
+      field={:method_bottom}
+      label="Radius to tube bottom"
+      placeholder={if @is_rotor_optional { "as yours" } else { none }}
+    />
+    <Entry field={:method_surface} label="Radius to liquid surface" placeholder="not given"/>
+    <p class="hint">
+      "Measure from the axis, with the buckets swung out. With no surface given, the liquid is taken to be as deep as yours."
+    </p>
+  </section>
+}
+
+view OwnCentrifuge() {
+  <section aria-labelledby="own-title">
+    <h2 id="own-title">"Your centrifuge"</h2>
+    <Entry field={:own_bottom} label="Radius to tube bottom"/>
+    <Entry field={:own_surface} label="Radius to liquid surface"/>
+    <Entry field={:top_speed} label="Top speed"/>
+    <Entry field={:rated_density} label="Rated for liquids up to"/>
+    <label class="whole-row">
+      "Speed is set in steps of"
+      <select
+        aria-label="Speed is set in steps of"
+        value={bench.entries.dial}
+        on.change={bench.choose_dial(value)}
+      >
+        for dial in Dial.all { <option value={dial.name}>"{dial.step} rpm"</option> }
+      </select>
+    </label>
+  </section>
+}
+
+view Liquid() {
+  <section aria-labelledby="liquid-title">
+    <h2 id="liquid-title">"The liquid"</h2>
+    <Entry field={:liquid_density} label="Density"/>
+    <Entry field={:viscosity} label="Viscosity"/>
+  </section>
+}
