@@ -7,6 +7,9 @@
   --font-heading: "Iowan Old Style", "Palatino Linotype", Charter, Georgia, "Liberation Serif", serif;
   --paper: light-dark(#f5f1e8, #141615);
   --panel: light-dark(#fffdf9, #1e2120);
+  --pair: light-dark(#0f6b66, #58c4ba);
+  --polygon: light-dark(#9a4e12, #f0a860);
+  --water: light-dark(#2563b8, #8dbdff);
   --problem: light-dark(#b3261e, #ff9d94);
 }
 
@@ -27,6 +30,13 @@ hgroup p, .hint { color: var(--muted-foreground) }
 .workspace { display: grid; grid-template-columns: 21.5rem minmax(0, 1fr) minmax(0, 1fr); grid-template-rows: auto auto 1fr; gap: 1rem; align-items: start }
 .workspace > * { grid-column: 2 / -1 }
 .workspace > .setup { grid-column: 1; grid-row: 1 / 4; margin-inline-end: 0.5rem }
+
+.panel { display: grid; gap: 0.7rem; align-content: start; align-self: stretch; min-width: 0; padding: 1rem 1.25rem 1.2rem; border: 1px solid var(--border); border-radius: 0.9rem; background: var(--panel) }
+.panel > * { min-width: 0 }
+
+@media (min-width: 46.01rem) {
+  .workspace > .half { grid-column: span 1 }
+}
 
 @media (max-width: 75rem) {
   .workspace { grid-template-columns: minmax(0, 1fr) minmax(0, 1fr); grid-template-rows: none }

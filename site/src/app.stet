@@ -1,5 +1,6 @@
 // Moves a spin from the centrifuge that a method was written for to the one on the bench.
 import ./readout { Readout }
+import ./rotor_panel { RotorPanel }
 import ./setup { Setup }
 
 view Page() {
@@ -13,6 +14,7 @@ view Page() {
     <div class="workspace">
       <Readout/>
       <Setup/>
+      <RotorPanel/>
     </div>
   </main>
 }

@@ -10,9 +10,14 @@ pub live entries = @store.value
 pub live method = @entries.method()
 pub live transfer = @entries.transfer()
 pub live liquid = @entries.liquid()
+pub live runs = @entries.runs()
 
 pub fn enter(field: Field, text: Str) { @store.change(it => it.typed[field] = text) }
 
 pub fn choose_speed_unit(unit: SpeedUnit) { @store.change(it => it.speed_unit = unit) }
 
 pub fn choose_dial(dial: Dial) { @store.change(it => it.dial = dial) }
+
+pub fn allow_only_pairs(is_on: Bool) { @store.change(it => it.pairs_only = is_on) }
+
+pub fn add_samples(change: Int) { @store.change(it => it.add_samples(change)) }

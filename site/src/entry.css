@@ -2,7 +2,7 @@
 label { font-size: 0.85rem; font-weight: 500 }
 .input { background: var(--panel) }
 .input input { min-width: 0; font-variant-numeric: tabular-nums }
-.input :global(select) { width: auto; flex: none; border: 0; background-color: transparent; box-shadow: none; padding-inline: 0.25rem 1.4rem; background-position: right 0 center }
+.input :global(select) { width: auto; flex: none; border: 0; background-color: transparent; box-shadow: none; padding-inline: 0.25rem 1.9rem }
 .unit { color: var(--muted-foreground); white-space: nowrap }
 
 .waiting { display: grid; gap: 0.4rem; align-content: center; justify-items: center; min-height: 9rem; text-align: center }

@@ -1,6 +1,6 @@
 // Puts numbered samples in the holes of balanced patterns, over as many runs as it takes.
 import ./balance { Rotor }
-import ./pattern { Pattern }
+import ./pattern { Group, Pattern }
 
 pub type SampleCount = Int where 1 <= it <= 240
 
@@ -25,6 +25,16 @@ spec fn Run.holes_with(self, number: Int) -> Int { @holes.count(hole => hole == 
 pub fn Run.sample_count(self) -> Int { @last - @first + 1 }
 
 pub fn Run.dummy_count(self) -> Int { @holes.count(hole => hole is :dummy) }
+
+// Each group with its holes, in the order that they come round the rotor.
+pub fn Run.groups(self) -> Map<Group, List<Int>> {
+  var groups = Map<Group, List<Int>>()
+  for at, slot in @pattern.holes {
+    if slot is some(group) { groups.get_or_insert(group, []).push(at) }
+  }
+
+  groups
+}
 
 // The samples go in order round the rotor, and dummies fill what's left of the pattern.
 fn load(rotor: Rotor, first: Int, samples: Int) -> Run {

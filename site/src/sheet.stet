@@ -29,6 +29,7 @@ pub table Field  | label: Str                        | scale: Scale {
 
 // The fields that each answer depends on.
 pub const speed_fields = Field.all.filter(field => field is not :viscosity | :holes | :samples)
+pub const rotor_fields = [Field.holes, Field.samples]
 
 pub table SpeedUnit | label: Str {
   rpm               | "rpm"
@@ -52,7 +53,7 @@ pub fn Sheet.text(self, field: Field) -> Text { @typed.get(field) else "" }
 
 fn Sheet.number(self, field: Field) -> Measure? { field.scale.read(@text(field)) }
 
-fn Sheet.whole(self, field: Field) -> Int? { (try @number(field)).units / 1000 }
+pub fn Sheet.whole(self, field: Field) -> Int? { (try @number(field)).units / 1000 }
 
 // Published methods often leave out how full the tubes were, and one that gives a force may leave
 // out its rotor too.
@@ -122,7 +123,9 @@ fn Sheet.centrifuge(self) -> Centrifuge? {
   }
 }
 
-fn Sheet.liquid_density(self) -> LiquidDensity? { LiquidDensity.of(try @number(:liquid_density)) }
+pub fn Sheet.liquid_density(self) -> LiquidDensity? {
+  LiquidDensity.of(try @number(:liquid_density))
+}
 
 pub fn Sheet.liquid(self) -> Liquid? {
   Liquid { density: try @liquid_density(), viscosity: try Viscosity.of(try @number(:viscosity)) }
@@ -137,6 +140,12 @@ pub fn Sheet.transfer(self) -> Transfer? {
 pub fn Sheet.runs(self) -> List<Run>? {
   rotor = Rotor { holes: try HoleCount.of(try @whole(:holes)), pairs_only: @pairs_only }
   loading.plan(rotor, try SampleCount.of(try @whole(:samples)))
+}
+
+// The count stays in its range, and starts again from 1 if it can't be read.
+pub fn Sheet.add_samples(edit self, change: Int) {
+  count = @whole(:samples).map(it => SampleCount.of(it + change) else it) else 1
+  @typed[:samples] = "{count}"
 }
 
 pub fn GrainRow.grain(self) -> Grain? {

@@ -1,0 +1,15 @@
+.counts { display: grid; grid-template-columns: minmax(0, 1.3fr) minmax(0, 1fr) auto; gap: 0.5rem 0.75rem; align-items: start }
+.pairs { display: flex; gap: 0.4rem; align-items: center; margin-top: 1.85rem; font-size: 0.85rem; white-space: nowrap }
+.summary { font-weight: 600 }
+.plan { display: grid; gap: 0.7rem }
+.panel :global([role="tablist"]) { overflow-x: auto }
+
+.groups { display: grid; max-height: 11rem; overflow-y: auto; padding: 0; list-style: none; font-size: 0.9rem }
+li { --group: var(--polygon); margin: 0; padding: 0.1rem 0.6rem; border-inline-start: 3px solid var(--group) }
+li.pair { --group: var(--pair) }
+li:hover { background: var(--muted) }
+strong { color: var(--group) }
+
+@media print {
+  .groups { max-height: none }
+}

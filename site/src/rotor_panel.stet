@@ -1,0 +1,124 @@
+// Where today's tubes go: a drawing of each run, and the same in words.
+import icons { Icon }
+import widgets/tabs
+import ./bench
+import ./entry { Entry, Waiting }
+import ./loading { Hole, Run }
+import ./pattern { Group }
+import ./rotor_drawing { RotorDrawing }
+import ./sheet
+import ./units
+
+pub view RotorPanel() {
+  <section class="panel half" aria-labelledby="rotor-title">
+    <h2 id="rotor-title">"Where the tubes go"</h2>
+    <Counts/>
+    if bench.runs is some(runs) {
+      <p class="summary" id="load-summary" role="status">{summary(runs)}</p>
+      <Runs runs={runs} key={runs.size}/>
+      <p class="hint" id="weighing">{weighing_advice(runs)}</p>
+    } else {
+      <Waiting answer="the arrangement" needs={sheet.rotor_fields}/>
+    }
+  </section>
+}
+
+view Counts() {
+  live has_opposite_holes = (bench.entries.whole(:holes) else 0) % 2 == 0
+
+  <div class="counts">
+    <Entry field={:samples} label="Sample tubes">
+      <button class="ghost icon small" aria-label="One tube fewer" on.click={bench.add_samples(-1)}>
+        <Icon name={icons.minus}/>
+      </button>
+      <button class="ghost icon small" aria-label="One tube more" on.click={bench.add_samples(1)}>
+        <Icon name={icons.plus}/>
+      </button>
+    </Entry>
+    <Entry field={:holes} label="Holes in the rotor"/>
+    <label class="pairs">
+      <input
+        type="checkbox"
+        disabled={not @has_opposite_holes}
+        checked={bench.entries.pairs_only and @has_opposite_holes}
+        on.change={bench.allow_only_pairs(checked)}
+      />
+      "Pairs only"
+    </label>
+  </div>
+}
+
+view Runs(runs: [Run]) {
+  var shown = 0
+
+  if runs is [only] {
+    <RunPlan run={only}/>
+  } else {
+    <tabs.Tabs
+      id="runs"
+      aria-label="Runs"
+      items={List.filled_by(runs.size, at => Int(at))}
+      selected={@shown}
+      on.select={@shown = value}
+    >
+      view label(at) { "Run {at + 1}" }
+    </tabs.Tabs>
+    <tabs.Panel id="runs">
+      if runs.get(@shown) is some(run) { <RunPlan run={run}/> }
+    </tabs.Panel>
+  }
+}
+
+view RunPlan(run: Run) {
+  var pointed_at: Group? = none
+
+  // The load can change under the pointer, and leave it on a group that's gone.
+  live picked = if run.pattern.holes.has(@pointed_at) { @pointed_at } else { none }
+
+  <div class="plan">
+    <RotorDrawing run={run} picked={@picked}/>
+    <ul class="groups">
+      for group, holes in run.groups() {
+        <li
+          class.pair={holes.size == 2}
+          on.pointerenter={@pointed_at = group}
+          on.pointerleave={@pointed_at = none}
+        >
+          <strong>
+            if holes.size == 2 { "Pair: " } else { "Ring of {holes.size}: " }
+          </strong>
+          {holes.map(at => placement(run.holes[at], at)).join(", ")}
+        </li>
+      }
+    </ul>
+  </div>
+}
+
+fn placement(hole: Hole, at: Int) -> Text {
+  match hole {
+    :sample(number) => "S{number} in hole {at + 1}"
+    :dummy => "dummy in hole {at + 1}"
+    :empty => panic("a group has a tube in each of its holes")
+  }
+}
+
+fn summary(runs: [Run]) -> Text {
+  samples = runs.sum(run => run.sample_count()).with_noun("sample")
+  dummies = match runs.sum(run => run.dummy_count()) {
+    0 => "no dummies"
+    count => count.with_noun("water-filled dummy", "water-filled dummies")
+  }
+
+  "{samples} and {dummies}, balanced in {runs.size.with_noun("run")}."
+}
+
+// A dummy that's filled to the same line as a tube of heavy liquid is far too light.
+fn weighing_advice(runs: [Run]) -> Text {
+  rule = "This balances only if all the tubes in a run weigh the same."
+  if runs.all(run => run.dummy_count() == 0) { return rule }
+
+  density = bench.entries.liquid_density() else return "{rule} Fill each dummy on a balance."
+  water = (10.0 * units.to_float(density) / 0.998).to_fixed(1)
+  advice = "{rule} Fill each dummy on a balance: 10 mL of this liquid weighs as much as {water} mL of water."
+  if density > 1.1 { "{advice} If that won't fit, use the liquid itself." } else { advice }
+}

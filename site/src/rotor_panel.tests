@@ -1,0 +1,96 @@
+import test_tabs { BrowserTab, css, open_tab }
+
+with test_tabs
+
+fn summary_on(tab: BrowserTab) -> List<Text> { tab.texts(css("#load-summary")) }
+
+fn coordinate(tab: BrowserTab, selector: Str, name: Str) -> F64 {
+  tab.attribute(css(selector), name)?.to_float() else panic("{selector} has no {name}")
+}
+
+// What is drawn in each hole, and where that hole's circle is.
+fn drawn_holes(tab: BrowserTab) -> List<(Text, F64, F64)> {
+  List.filled_by(tab.count(css(".rotor g")), at => {
+    hole = ".rotor g:nth-of-type({at + 1})"
+    label = tab.texts(css("{hole} .tube-label")).join("")
+    (label, coordinate(tab, "{hole} circle", "cx"), coordinate(tab, "{hole} circle", "cy"))
+  })
+}
+
+test "seven tubes in twelve holes go as a ring of three and two pairs" {
+  tab = open_tab("/")
+  expect summary_on(tab) == ["7 samples and no dummies, balanced in 1 run."]
+  expect tab.texts(css(".groups li")) == [
+    "Ring of 3: S1 in hole 1, S4 in hole 5, S6 in hole 9",
+    "Pair: S2 in hole 2, S5 in hole 8",
+    "Pair: S3 in hole 4, S7 in hole 10",
+  ]
+
+  holes = drawn_holes(tab)
+  expect holes.map(hole => hole.0) == ["S1", "S2", "", "S3", "S4", "", "", "S5", "S6", "S7", "", ""]
+  expect holes[3] == ("S3", 140.0, 0.0)
+  expect tab.texts(css(".rotor g:nth-of-type(4) .hole-number")) == ["4"]
+  expect tab.attribute(css(".rotor polygon:not(.pair)"), "points") == "0,-140 121.24,70 -121.24,70"
+}
+
+test "the drawn tubes have their center on the axis, and each sample is drawn once" {
+  (hole_count, samples) = each((2, 1), (7, 3), (12, 5), (12, 11), (15, 8), (30, 23), (45, 37))
+  tab = open_tab("/")
+  tab.type("Holes in the rotor", "{hole_count}")
+  tab.type("Sample tubes", "{samples}")
+
+  holes = drawn_holes(tab)
+  var x = 0.0, y = 0.0
+  for (label, hole_x, hole_y) in holes {
+    if not label.is_empty() { (x, y) = (x + hole_x, y + hole_y) }
+  }
+
+  expect holes.size == hole_count and x.hypot(y) < 0.1
+  for number in 1..=samples { expect holes.count(hole => hole.0 == "S{number}") == 1 }
+}
+
+test "pairs only adds a dummy, and says how much water it takes" {
+  tab = open_tab("/")
+  tab.click("Pairs only")
+  expect summary_on(tab) == ["7 samples and 1 water-filled dummy, balanced in 1 run."]
+  expect tab.texts(css(".groups li")).last() == "Pair: S4 in hole 5, dummy in hole 11"
+  expect drawn_holes(tab)[10].0 == "H₂O"
+  expect tab.has_text(css("#weighing"), "weighs as much as 20.0 mL of water. If that won't fit")
+
+  tab.type("Holes in the rotor", "9")
+  expect tab.is_disabled("Pairs only") and not tab.is_checked("Pairs only")
+  expect summary_on(tab) == ["7 samples and 2 water-filled dummies, balanced in 1 run."]
+}
+
+test "more samples than holes take more runs, and fewer go back to one" {
+  tab = open_tab("/")
+  tab.type("Sample tubes", "25")
+  expect summary_on(tab) == ["25 samples and no dummies, balanced in 3 runs."]
+  tab.click("Run 3")
+  expect tab.texts(css(".groups li")) == ["Ring of 3: S23 in hole 1, S24 in hole 5, S25 in hole 9"]
+
+  tab.click("One tube fewer")
+  expect tab.count(css(".rotor .tube")) == 12
+  expect tab.texts(css(".rotor .tube-label")).first() == "S1"
+}
+
+test "the count stops at its ends, and recovers from a mistake" {
+  tab = open_tab("/")
+  tab.type("Sample tubes", "0")
+  expect tab.count(css(".rotor")) == 0 and tab.is_visible("Check Sample tubes")
+  tab.click("One tube more")
+  tab.click("One tube fewer")
+  expect tab.value("Sample tubes") == "1"
+  tab.type("Sample tubes", "239")
+  tab.click("One tube more")
+  tab.click("One tube more")
+  expect tab.value("Sample tubes") == "240"
+}
+
+test "pointing at a group picks out its tubes" {
+  tab = open_tab("/")
+  tab.hover(css(".groups li:nth-child(2)"))
+  expect tab.texts(css(".rotor g:not(.faded) .tube-label")) == ["S2", "S5"]
+  tab.hover(css("h1"))
+  expect tab.count(css(".rotor .faded")) == 0
+}
