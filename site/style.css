@@ -26,6 +26,19 @@ hgroup p, .hint { color: var(--muted-foreground) }
 .problem { color: var(--problem); line-height: 1.3 }
 .problem:empty { display: none }
 
+/* A kind of grain has the same color in the tubes, their key and the table. */
+.grain-1 { --grain: light-dark(#d99100, #ffc53d) }
+.grain-2 { --grain: light-dark(#4d9221, #8fd45a) }
+.grain-3 { --grain: light-dark(#d6456f, #ff85a8) }
+.grain-4 { --grain: light-dark(#4f6478, #a9bccd) }
+.grain-5 { --grain: light-dark(#a3532a, #dd8f62) }
+.grain-6 { --grain: light-dark(#7d4fc7, #b997f5) }
+.grain-7 { --grain: light-dark(#1f78d1, #66b0ff) }
+.grain-8 { --grain: light-dark(#00968b, #3fd9cb) }
+.grain-9 { --grain: light-dark(#222222, #f2f2f2) }
+.grain-10 { --grain: light-dark(#e33b12, #ff6a4a) }
+.swatch { display: inline-block; flex: none; width: 0.7rem; height: 0.7rem; border-radius: 50%; background: var(--grain); print-color-adjust: exact }
+
 /* The entries run down the side, so that the answers stay in view as they change. */
 .workspace { display: grid; grid-template-columns: 21.5rem minmax(0, 1fr) minmax(0, 1fr); grid-template-rows: auto auto 1fr; gap: 1rem; align-items: start }
 .workspace > * { grid-column: 2 / -1 }

@@ -1,4 +1,6 @@
 // Moves a spin from the centrifuge that a method was written for to the one on the bench.
+import widgets/toasts
+import ./grain_table { GrainTable }
 import ./readout { Readout }
 import ./rotor_panel { RotorPanel }
 import ./setup { Setup }
@@ -15,6 +17,8 @@ view Page() {
       <Readout/>
       <Setup/>
       <RotorPanel/>
+      <GrainTable/>
     </div>
+    <toasts.ToastList/>
   </main>
 }

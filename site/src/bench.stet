@@ -1,7 +1,8 @@
 // The page's state: one worksheet, which is saved in the browser, and the answers that follow it.
 import storage
+import widgets/toasts
 import ./examples
-import ./sheet { Field, SpeedUnit }
+import ./sheet { Field, GrainRow, SpeedUnit }
 import ./speed { Dial }
 
 live store = storage.slot("worksheet", examples.first_sheet())
@@ -21,3 +22,25 @@ pub fn choose_dial(dial: Dial) { @store.change(it => it.dial = dial) }
 pub fn allow_only_pairs(is_on: Bool) { @store.change(it => it.pairs_only = is_on) }
 
 pub fn add_samples(change: Int) { @store.change(it => it.add_samples(change)) }
+
+pub fn add_grain(row: GrainRow) -> Int? {
+  @store.change(it => it.insert_grain(it.grains.size, row))
+}
+
+pub fn change_grain(changed: GrainRow) {
+  @store.change(it => {
+    for edit row in it.grains {
+      if row.id == changed.id { row = copy changed }
+    }
+  })
+}
+
+pub action remove_grain(id: Int) {
+  overlap if running
+
+  (position, row) = @store.change(it => it.remove_grain(id)) else return
+  if not await toasts.show_with_button("Removed {row.title()}.", "Undo") { return }
+  if @store.change(it => it.insert_grain(position, row)) is none {
+    toasts.show("The list is full, so {row.title()} can't go back.", kind: :warning)
+  }
+}

@@ -1,6 +1,25 @@
 // What a new worksheet starts with. The figures for grains and liquids are typical ones, at 20 °C.
 import ./sheet { Field, GrainRow, Sheet }
 
+pub table KnownGrain | label: Str          | diameter: Str | density: Str {
+  pine               | "Pine pollen"       | "70"          | "1.4"
+  grass              | "Grass pollen"      | "30"          | "1.4"
+  chestnut           | "Chestnut pollen"   | "12"          | "1.4"
+  lycopodium         | "Lycopodium spores" | "32"          | "1.4"
+  charcoal           | "Microcharcoal"     | "15"          | "1.5"
+  phytoliths         | "Phytoliths"        | "20"          | "2.1"
+  silt               | "Quartz silt"       | "20"          | "2.65"
+  clay               | "Clay"              | "1"           | "2.6"
+  pyrite             | "Pyrite"            | "10"          | "5"
+}
+
+// The row gets its id when it's added to a sheet.
+pub fn KnownGrain.row(self) -> GrainRow {
+  GrainRow { id: 0, name: @label, diameter: @diameter, density: @density }
+}
+
+const first_grains = [KnownGrain.pine, :grass, :chestnut, :silt, :clay]
+
 pub fn first_sheet() -> Sheet {
   entries: List<(Field, Text)> = [
     (:method_speed, "3000"), (:method_time, "5"), (:method_bottom, "140"), (:method_surface, "65"),
@@ -10,12 +29,9 @@ pub fn first_sheet() -> Sheet {
 
   Sheet {
     typed: Map.of(entries, entry => entry),
-    grains: [
-      GrainRow { id: 1, name: "Pine pollen", diameter: "70", density: "1.4" },
-      GrainRow { id: 2, name: "Grass pollen", diameter: "30", density: "1.4" },
-      GrainRow { id: 3, name: "Chestnut pollen", diameter: "12", density: "1.4" },
-      GrainRow { id: 4, name: "Quartz silt", diameter: "20", density: "2.65" },
-      GrainRow { id: 5, name: "Clay", diameter: "1", density: "2.6" },
-    ],
+    grains: List.filled_by(first_grains.size, at => GrainRow {
+      ..first_grains[at].row(),
+      id: at + 1,
+    }),
   }
 }

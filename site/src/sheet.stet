@@ -1,5 +1,6 @@
 // The worksheet holds what has been typed, valid or not. Each answer is worked out from just the
 // entries that it needs, so a mistake hides the answers that depend on it and leaves the others.
+import fields { Fields }
 import json { Json }
 import ./balance { Rotor }
 import ./loading { Run, SampleCount }
@@ -38,6 +39,11 @@ pub table SpeedUnit | label: Str {
 
 // The id also picks the grain's color.
 pub data GrainRow { key id: Int, name: Text, diameter: Text, density: Text }
+
+pub GrainRow is Fields
+
+// Each kind of grain has a color of its own, and this is how many there are.
+pub const max_grains = 10
 
 pub data Sheet {
   typed: Map<Field, Text>,
@@ -153,4 +159,24 @@ pub fn GrainRow.grain(self) -> Grain? {
     diameter: try Micrometers.of(try Scale.diameter.read(@diameter)),
     density: try Density.of(try Scale.grain_density.read(@density)),
   }
+}
+
+pub fn GrainRow.title(self) -> Text {
+  if @name.is_blank() { "Grain {@id}" } else { @name.trim() }
+}
+
+// Puts a row at a position, or last if the list is shorter than that. The row keeps its id if
+// that's free. Returns the id that it gets, or none if the list is full.
+pub fn Sheet.insert_grain(edit self, position: Size, row: GrainRow) -> Int? {
+  free =
+    List.filled_by(max_grains, at => Int(at) + 1).filter(id => @grains.all(other => other.id != id))
+  id = if free.has(row.id) { row.id } else { try free.first() }
+  @grains.insert(min(position, @grains.size), GrainRow { ..row, id })
+  id
+}
+
+// Returns the row and where it was. Another tab may have removed it already.
+pub fn Sheet.remove_grain(edit self, id: Int) -> (Size, GrainRow)? {
+  position = try @grains.find_where(row => row.id == id)
+  (position, @grains.remove(position))
 }

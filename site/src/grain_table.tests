@@ -1,0 +1,71 @@
+import test_tabs { BrowserTab, css, open_tab }
+
+with test_tabs
+
+fn outcomes(tab: BrowserTab) -> List<Text> { tab.texts(css(".outcome")) }
+
+test "in a heavy liquid the pollen floats and the minerals sink" {
+  tab = open_tab("/")
+  expect outcomes(tab) == ["Floating", "Floating", "Floating", "Settled", "Sinking, 58% settled"]
+  expect tab.texts(css(".time")) == ["under 1 s", "under 1 s", "3.8 s", "1.3 s", "9 min 6 s"]
+  expect tab.texts(css(".smallest")) == ["1.4 µm", "1.4 µm", "1.4 µm", "1.4 µm", "1.4 µm"]
+}
+
+test "a grain's outcome follows its size and density" {
+  tab = open_tab("/")
+  tab.type("Diameter of Clay", "2")
+  expect outcomes(tab)[4] == "Settled" and tab.texts(css(".time"))[4] == "2 min 17 s"
+  tab.type("Density of Clay", "2,000")
+  expect outcomes(tab)[4] == "Stays suspended" and tab.texts(css(".time"))[4] == "never"
+  tab.type("Density of Clay", "1.4")
+  tab.type("Diameter of Clay", "0.5")
+  expect outcomes(tab)[4] == "Rising, 9% afloat"
+
+  // Four times the viscosity takes twice the diameter.
+  tab.type("Viscosity", "10")
+  expect tab.texts(css(".smallest"))[4] == "2.8 µm"
+}
+
+test "a half-filled row has no outcome, and leaves the others theirs" {
+  tab = open_tab("/")
+  tab.type("Diameter of Quartz silt", "")
+  expect tab.is_visible("Enter a number from 0.01 to 2000.")
+  expect outcomes(tab) == ["Floating", "Floating", "Floating", "Sinking, 58% settled"]
+  tab.type("Liquid density", "")
+  expect outcomes(tab).is_empty()
+}
+
+test "a grain can be added, named, removed and put back" {
+  tab = open_tab("/")
+  tab.click("Add a grain")
+  expect tab.is_focused("Name of grain 6")
+  tab.type("Name of grain 6", "Oak")
+  tab.click("Remove Quartz silt")
+  expect not outcomes(tab).has("Settled")
+
+  // Pyrite takes the silt's color meanwhile, so the silt comes back in another.
+  tab.click("Add Pyrite")
+  tab.click("Undo")
+  tab.reload()
+  expect [4, 6, 7].map(id => tab.value("Name of grain {id}")) == ["Pyrite", "Oak", "Quartz silt"]
+  expect outcomes(tab)[3..5] == ["Settled", "Sinking, 58% settled"]
+}
+
+test "the list can be emptied, and filled" {
+  tab = open_tab("/")
+  for name in ["Pine pollen", "Grass pollen", "Chestnut pollen", "Quartz silt", "Clay"] {
+    tab.click("Remove {name}")
+  }
+
+  expect tab.is_visible("Add a grain to see where it goes.")
+  for _ in 0..10 { tab.click("Add a grain") }
+  expect outcomes(tab).size == 10 and tab.is_disabled("Add a grain")
+}
+
+test "Undo says so if the list has filled up since" {
+  tab = open_tab("/")
+  tab.click("Remove Clay")
+  for _ in 0..6 { tab.click("Add a grain") }
+  tab.click("Undo")
+  expect tab.is_visible("The list is full, so Clay can't go back.") and outcomes(tab).size == 10
+}
