@@ -4,6 +4,7 @@ import ./grain_table { GrainTable }
 import ./readout { Readout }
 import ./rotor_panel { RotorPanel }
 import ./setup { Setup }
+import ./tube_panel { TubePanel }
 
 view Page() {
   <main>
@@ -16,6 +17,7 @@ view Page() {
     <div class="workspace">
       <Readout/>
       <Setup/>
+      <TubePanel/>
       <RotorPanel/>
       <GrainTable/>
     </div>

@@ -35,7 +35,7 @@ pub view Waiting(answer: Str, needs: [Field]) {
         <li>
           <button
             class="link"
-            aria-label="Check {field.label}"
+            aria-label="{field.label}, needed for {answer}"
             on.click={Window.focus("field-{field.name}")}
           >
             {field.label}

@@ -44,7 +44,7 @@ test "a half-filled limit never leaves an old speed showing" {
 
   tab.type("Your radius to liquid surface", "180")
   expect tab.texts(css(".readout li")) == ["Your radius to liquid surface", "Top speed"]
-  tab.click("Check Top speed")
+  tab.click("Top speed, needed for the speed")
   expect tab.is_focused("Top speed")
 }
 

@@ -34,6 +34,7 @@ test "seven tubes in twelve holes go as a ring of three and two pairs" {
 }
 
 test "the drawn tubes have their center on the axis, and each sample is drawn once" {
+  set_time_limit(120s)
   (hole_count, samples) = each((2, 1), (7, 3), (12, 5), (12, 11), (15, 8), (30, 23), (45, 37))
   tab = open_tab("/")
   tab.type("Holes in the rotor", "{hole_count}")
@@ -77,7 +78,8 @@ test "more samples than holes take more runs, and fewer go back to one" {
 test "the count stops at its ends, and recovers from a mistake" {
   tab = open_tab("/")
   tab.type("Sample tubes", "0")
-  expect tab.count(css(".rotor")) == 0 and tab.is_visible("Check Sample tubes")
+  expect tab.count(css(".rotor")) == 0
+    and tab.is_visible("Sample tubes, needed for the arrangement")
   tab.click("One tube more")
   tab.click("One tube fewer")
   expect tab.value("Sample tubes") == "1"

@@ -30,6 +30,7 @@ pub table Field  | label: Str                        | scale: Scale {
 
 // The fields that each answer depends on.
 pub const speed_fields = Field.all.filter(field => field is not :viscosity | :holes | :samples)
+pub const settling_fields = speed_fields + [Field.viscosity]
 pub const rotor_fields = [Field.holes, Field.samples]
 
 pub table SpeedUnit | label: Str {

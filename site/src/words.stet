@@ -16,6 +16,15 @@ pub fn duration(seconds: Int) -> Text {
   if shown.is_empty() { "0 s" } else { shown.join(" ") }
 }
 
+// A time that's running.
+pub fn stopwatch(seconds: F64) -> Text {
+  if seconds < 10.0 {
+    "{seconds.to_fixed(2)} s"
+  } else {
+    duration(seconds.round().to_int_clamped())
+  }
+}
+
 // A time that's estimated. Below a second, the rotor's own start matters more than Stokes' law.
 pub fn estimate(seconds: F64) -> Text {
   if seconds < 1.0 { return "under 1 s" }
