@@ -1,5 +1,9 @@
 // Moves a spin from the centrifuge that a method was written for to the one on the bench.
+import icons { Icon }
+import widgets/menus
 import widgets/toasts
+import ./bench
+import ./examples { Example }
 import ./grain_table { GrainTable }
 import ./readout { Readout }
 import ./rotor_panel { RotorPanel }
@@ -13,6 +17,7 @@ view Page() {
         <h1>"Moving a centrifuge method"</h1>
         <p>"Their spin on your rotor: the speed to set, what settles, and where the tubes go."</p>
       </hgroup>
+      <Toolbar/>
     </header>
     <div class="workspace">
       <Readout/>
@@ -23,4 +28,15 @@ view Page() {
     </div>
     <toasts.ToastList/>
   </main>
+}
+
+view Toolbar() {
+  <div class="row toolbar">
+    <menus.Menu>
+      view label() { <Icon name={icons.flask_conical}/>"Example methods" }
+      for example in Example.all {
+        <menus.MenuItem on.click={bench.load_example(example)}>{example.label}</menus.MenuItem>
+      }
+    </menus.Menu>
+  </div>
 }

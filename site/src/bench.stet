@@ -1,7 +1,7 @@
 // The page's state: one worksheet, which is saved in the browser, and the answers that follow it.
 import storage
 import widgets/toasts
-import ./examples
+import ./examples { Example, KnownLiquid }
 import ./sheet { Field, GrainRow, SpeedUnit }
 import ./speed { Dial }
 
@@ -18,6 +18,20 @@ pub fn enter(field: Field, text: Str) { @store.change(it => it.typed[field] = te
 pub fn choose_speed_unit(unit: SpeedUnit) { @store.change(it => it.speed_unit = unit) }
 
 pub fn choose_dial(dial: Dial) { @store.change(it => it.dial = dial) }
+
+pub fn choose_liquid(known: KnownLiquid) {
+  @store.change(it => for (field, text) in known.entries() { it.typed[field] = text })
+}
+
+// An example leaves the technician's own centrifuge, tubes and grains as they are.
+pub action load_example(example: Example) {
+  overlap if running
+
+  replaced = @store.change(it => it.swap_in(example.part()))
+  if await toasts.show_with_button("Loaded “{example.label}”.", "Undo") {
+    _ = @store.change(it => it.swap_in(replaced))
+  }
+}
 
 pub fn allow_only_pairs(is_on: Bool) { @store.change(it => it.pairs_only = is_on) }
 

@@ -1,5 +1,8 @@
-// What a new worksheet starts with. The figures for grains and liquids are typical ones, at 20 °C.
-import ./sheet { Field, GrainRow, Sheet }
+// Grains, liquids and methods to start from. The figures are typical ones, at 20 °C.
+import ./scales
+import ./settling { Liquid }
+import ./sheet { Field, GrainRow, Part, Sheet }
+import ./units { Measure }
 
 pub table KnownGrain | label: Str          | diameter: Str | density: Str {
   pine               | "Pine pollen"       | "70"          | "1.4"
@@ -18,17 +21,55 @@ pub fn KnownGrain.row(self) -> GrainRow {
   GrainRow { id: 0, name: @label, diameter: @diameter, density: @density }
 }
 
+pub table KnownLiquid | label: Str                  | density: Measure | viscosity: Measure {
+  water               | "Water"                     | 0.998            | 1
+  ethanol             | "Ethanol"                   | 0.789            | 1.2
+  acetic_acid         | "Glacial acetic acid"       | 1.049            | 1.22
+  hydrochloric_acid   | "Hydrochloric acid, 10%"    | 1.047            | 1.16
+  potassium_hydroxide | "Potassium hydroxide, 10%"  | 1.09             | 1.23
+  glycerol            | "Glycerol, 50%"             | 1.126            | 6
+  light_tungstate     | "Sodium polytungstate, 1.9" | 1.9              | 2.2
+  heavy_tungstate     | "Sodium polytungstate, 2.3" | 2.3              | 4
+}
+
+pub fn KnownLiquid.entries(self) -> List<(Field, Text)> {
+  [(:liquid_density, scales.plain(@density)), (:viscosity, scales.plain(@viscosity))]
+}
+
+pub fn known_liquid(liquid: Liquid) -> KnownLiquid? {
+  KnownLiquid.all.first_where(
+    it => it.density == liquid.density and it.viscosity == liquid.viscosity
+  )
+}
+
+// These are illustrations, and not published methods.
+pub table Example | label: Str                      | rpm: Str | minutes: Str | liquid: KnownLiquid {
+  float           | "Float pollen off the minerals" | "3000"   | "5"          | :light_tungstate
+  wash            | "Wash in water"                 | "2500"   | "3"          | :water
+  short_spin      | "Short spin, to pour off clay"  | "750"    | "1"          | :water
+}
+
+pub fn Example.part(self) -> Part {
+  method: List<(Field, Text)> = [
+    (:method_speed, @rpm),
+    (:method_time, @minutes),
+    (:method_bottom, "140"),
+    (:method_surface, "65"),
+  ]
+
+  Part { entries: method + @liquid.entries(), speed_unit: :rpm }
+}
+
 const first_grains = [KnownGrain.pine, :grass, :chestnut, :silt, :clay]
 
 pub fn first_sheet() -> Sheet {
-  entries: List<(Field, Text)> = [
-    (:method_speed, "3000"), (:method_time, "5"), (:method_bottom, "140"), (:method_surface, "65"),
+  centrifuge: List<(Field, Text)> = [
     (:own_bottom, "170"), (:own_surface, "95"), (:top_speed, "4400"), (:rated_density, "1.2"),
-    (:liquid_density, "2"), (:viscosity, "2.5"), (:holes, "12"), (:samples, "7"),
+    (:holes, "12"), (:samples, "7"),
   ]
 
   Sheet {
-    typed: Map.of(entries, entry => entry),
+    typed: Map.of(Example.float.part().entries + centrifuge, entry => entry),
     grains: List.filled_by(first_grains.size, at => GrainRow {
       ..first_grains[at].row(),
       id: at + 1,

@@ -9,10 +9,10 @@ test "the first screen moves the example method" {
   expect figures(tab) == ["2,700 rpm", "4 min 41 s", "1,386 × g"]
   expect tab.texts(css(".readout .note")) == [
     "The method's 1,409 × g takes 2,722 rpm in your rotor. This is the nearest safe setting, timed so that the same grains clear.",
-    "This liquid is denser than your rotor is rated for, which lowers its limit to 3,408 rpm.",
+    "This liquid is denser than your rotor is rated for, which lowers its limit to 3,496 rpm.",
   ]
   expect tab.attribute(css(".gauge .used"), "style") == "width: 61.4%;"
-  expect tab.attribute(css(".gauge .barred"), "style") == "width: 22.5%;"
+  expect tab.attribute(css(".gauge .barred"), "style") == "width: 20.5%;"
 }
 
 test "a slow rotor is held to its limit, and runs for longer" {

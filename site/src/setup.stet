@@ -1,6 +1,7 @@
 // The entries that describe the method, the technician's centrifuge and the liquid.
 import ./bench
 import ./entry { Entry }
+import ./examples { KnownLiquid }
 import ./sheet { SpeedUnit }
 import ./speed { Dial }
 
@@ -60,9 +61,21 @@ view OwnCentrifuge() {
 }
 
 view Liquid() {
+  live known = if bench.liquid is some(liquid) { examples.known_liquid(liquid) } else { none }
+
   <section aria-labelledby="liquid-title">
     <h2 id="liquid-title">"The liquid"</h2>
+    <select
+      class="whole-row"
+      aria-label="Liquid"
+      value={@known}
+      on.change={if value is some(chosen) { bench.choose_liquid(chosen) }}
+    >
+      <option value="" disabled>"Your own figures"</option>
+      for liquid in KnownLiquid.all { <option value={liquid.name}>{liquid.label}</option> }
+    </select>
     <Entry field={:liquid_density} label="Density"/>
     <Entry field={:viscosity} label="Viscosity"/>
+    <p class="hint">"The listed figures are typical at 20 °C. Measure a heavy liquid's own."</p>
   </section>
 }

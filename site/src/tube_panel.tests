@@ -38,18 +38,18 @@ test "the tubes are to scale, with the pollen at the surface and the silt at the
   expect heights(tab, tube, 1).all(y => surface < y < surface + 20.0)
   expect heights(tab, tube, 4).all(y => bottom - 20.0 < y < bottom)
 
-  // The highest clay has come about 40% of the way.
+  // The highest clay has come about 60% of the way.
   highest = heights(tab, tube, 5).min() else panic("no clay is drawn")
-  expect surface + 50.0 < highest < surface + 85.0
+  expect surface + 80.0 < highest < surface + 105.0
 }
 
 test "each tube runs for its own time" {
   tab = open_tab("/")
   tab.type("Top speed", "1000")
   highest = heights(tab, "#method-tube", 5).min() else panic("no clay is drawn")
-  expect 176.0 + 50.0 < highest < 176.0 + 85.0
+  expect 176.0 + 80.0 < highest < 176.0 + 105.0
   own_highest = heights(tab, "#own-tube", 5).min() else panic("no clay is drawn")
-  expect 236.0 + 50.0 < own_highest < 236.0 + 85.0
+  expect 236.0 + 80.0 < own_highest < 236.0 + 105.0
 }
 
 test "the slider goes back to a mixed tube, from which pollen only rises" {

@@ -1,0 +1,37 @@
+import test_tabs { css, open_tab }
+
+with test_tabs
+
+test "choosing a liquid fills in its figures, and typing makes them your own" {
+  tab = open_tab("/")
+  expect tab.value("Liquid") == "light_tungstate"
+  tab.type("Liquid", "Ethanol")
+  expect (tab.value("Liquid density"), tab.value("Viscosity")) == ("0.789", "1.2")
+  expect not tab.texts(css(".outcome")).has("Floating")
+  tab.type("Liquid density", "0.8")
+  expect tab.value("Liquid") == ""
+}
+
+test "the short spin settles the pollen and leaves the clay" {
+  tab = open_tab("/")
+  tab.click("Example methods")
+  tab.click("Short spin, to pour off clay")
+  expect tab.texts(css("#speed, #time")) == ["700 rpm", "53 s"]
+  expect tab.texts(css(".outcome"))
+    == ["Settled", "Settled", "Settled", "Settled", "Sinking, 5% settled"]
+}
+
+test "an example leaves your centrifuge alone, and Undo brings back your method" {
+  tab = open_tab("/")
+  tab.type("Top speed", "5000")
+  tab.type("Method speed", "1234")
+  tab.type("Method speed unit", "× g")
+  tab.click("Example methods")
+  tab.click("Wash in water")
+  expect tab.texts(css("#speed, #time")) == ["2,250 rpm", "2 min 49 s"]
+
+  tab.type("Sample tubes", "9")
+  tab.click("Undo")
+  names = ["Method speed", "Method speed unit", "Liquid density", "Top speed", "Sample tubes"]
+  expect names.map(name => tab.value(name)) == ["1234", "gravity", "1.9", "5000", "9"]
+}
