@@ -23,6 +23,8 @@ h1 { font-size: 2rem; line-height: 1.15 }
 h2 { font-family: var(--font-heading); font-size: 1.35rem; letter-spacing: 0 }
 hgroup p, .hint { color: var(--muted-foreground) }
 .hint { font-size: 0.82rem; line-height: 1.4 }
+.toolbar button { border: 1px solid var(--border); background: var(--panel) }
+footer { max-width: 62rem; margin: 1.5rem auto 0; text-align: center }
 .problem { color: var(--problem); line-height: 1.3 }
 .problem:empty { display: none }
 
@@ -51,6 +53,11 @@ hgroup p, .hint { color: var(--muted-foreground) }
   .workspace > .half { grid-column: span 1 }
 }
 
+/* On a tall screen the entries stay beside whichever answer is being read. */
+@media screen and (min-width: 75.01rem) and (min-height: 50rem) {
+  .setup { position: sticky; top: 1rem }
+}
+
 @media (max-width: 75rem) {
   .workspace { grid-template-columns: minmax(0, 1fr) minmax(0, 1fr); grid-template-rows: none }
   .workspace > *, .workspace > .setup { grid-column: 1 / -1; grid-row: auto; margin: 0 }
@@ -59,4 +66,9 @@ hgroup p, .hint { color: var(--muted-foreground) }
 @media (max-width: 46rem) {
   main { padding: 1rem 0.75rem 2rem }
   h1 { font-size: 1.6rem }
+}
+
+@media print {
+  .toolbar { display: none }
+  .panel { break-inside: avoid }
 }

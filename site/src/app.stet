@@ -6,6 +6,7 @@ import ./bench
 import ./examples { Example }
 import ./grain_table { GrainTable }
 import ./readout { Readout }
+import ./report
 import ./rotor_panel { RotorPanel }
 import ./setup { Setup }
 import ./tube_panel { TubePanel }
@@ -26,11 +27,26 @@ view Page() {
       <RotorPanel/>
       <GrainTable/>
     </div>
+    <footer class="hint">
+      "Times are estimates by Stokes' law, for separate spheres in a swing-out rotor at full speed. Real grains are usually slower, and pollen that holds air may float whatever its wall's density. Your rotor's manual has the last word on limits and loading."
+    </footer>
     <toasts.ToastList/>
   </main>
 }
 
+action copy_record(record: Text) {
+  skip if running
+
+  if await Clipboard.write(record) {
+    toasts.show("Copied the settings, the grains and every run.", kind: :success)
+  } else {
+    toasts.show("This browser wouldn't copy it.", kind: :error)
+  }
+}
+
 view Toolbar() {
+  live record = report.lab_record(bench.entries)
+
   <div class="row toolbar">
     <menus.Menu>
       view label() { <Icon name={icons.flask_conical}/>"Example methods" }
@@ -38,5 +54,9 @@ view Toolbar() {
         <menus.MenuItem on.click={bench.load_example(example)}>{example.label}</menus.MenuItem>
       }
     </menus.Menu>
+    <button disabled={@record is none} on.click={if @record is some(text) { copy_record(text) }}>
+      <Icon name={icons.clipboard_copy}/>
+      "Copy for the lab book"
+    </button>
   </div>
 }

@@ -20,3 +20,10 @@ dd { margin: 0; color: var(--glow); font-size: clamp(1.9rem, 3.6vw, 3.1rem); fon
   dl { column-gap: 1.5rem }
   .minor { margin-inline-start: 0 }
 }
+
+/* Printers leave out backgrounds, which would leave pale text on white paper. */
+@media print {
+  .readout { --glow: black; --dim: black; border: 2px solid black; background: none }
+  .readout, .note, .held-back strong { color: black }
+  .gauge { display: none }
+}

@@ -3,20 +3,22 @@ import icons { Icon }
 import widgets/tabs
 import ./bench
 import ./entry { Entry, Waiting }
-import ./loading { Hole, Run }
+import ./loading { Run }
 import ./pattern { Group }
+import ./report
 import ./rotor_drawing { RotorDrawing }
 import ./sheet
-import ./units
 
 pub view RotorPanel() {
   <section class="panel half" aria-labelledby="rotor-title">
     <h2 id="rotor-title">"Where the tubes go"</h2>
     <Counts/>
     if bench.runs is some(runs) {
-      <p class="summary" id="load-summary" role="status">{summary(runs)}</p>
+      <p class="summary" id="load-summary" role="status">{report.load_summary(runs)}</p>
       <Runs runs={runs} key={runs.size}/>
-      <p class="hint" id="weighing">{weighing_advice(runs)}</p>
+      <p class="hint" id="weighing">
+        {report.weighing_advice(runs, bench.entries.liquid_density())}
+      </p>
     } else {
       <Waiting answer="the arrangement" needs={sheet.rotor_fields}/>
     }
@@ -87,38 +89,9 @@ view RunPlan(run: Run) {
           <strong>
             if holes.size == 2 { "Pair: " } else { "Ring of {holes.size}: " }
           </strong>
-          {holes.map(at => placement(run.holes[at], at)).join(", ")}
+          {report.placements(run, holes)}
         </li>
       }
     </ul>
   </div>
-}
-
-fn placement(hole: Hole, at: Int) -> Text {
-  match hole {
-    :sample(number) => "S{number} in hole {at + 1}"
-    :dummy => "dummy in hole {at + 1}"
-    :empty => panic("a group has a tube in each of its holes")
-  }
-}
-
-fn summary(runs: [Run]) -> Text {
-  samples = runs.sum(run => run.sample_count()).with_noun("sample")
-  dummies = match runs.sum(run => run.dummy_count()) {
-    0 => "no dummies"
-    count => count.with_noun("water-filled dummy", "water-filled dummies")
-  }
-
-  "{samples} and {dummies}, balanced in {runs.size.with_noun("run")}."
-}
-
-// A dummy that's filled to the same line as a tube of heavy liquid is far too light.
-fn weighing_advice(runs: [Run]) -> Text {
-  rule = "This balances only if all the tubes in a run weigh the same."
-  if runs.all(run => run.dummy_count() == 0) { return rule }
-
-  density = bench.entries.liquid_density() else return "{rule} Fill each dummy on a balance."
-  water = (10.0 * units.to_float(density) / 0.998).to_fixed(1)
-  advice = "{rule} Fill each dummy on a balance: 10 mL of this liquid weighs as much as {water} mL of water."
-  if density > 1.1 { "{advice} If that won't fit, use the liquid itself." } else { advice }
 }

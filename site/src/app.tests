@@ -1,0 +1,71 @@
+import test_tabs { css, open_tab }
+
+with test_tabs
+
+test "the lab book's record has the settings, the grains and every run" {
+  tab = open_tab("/")
+  tab.type("Holes in the rotor", "4")
+  tab.type("Diameter of Pine pollen", "")
+  tab.click("Copy for the lab book")
+  expect tab.copied() == """
+    Method: 3,000 rpm for 5 min, 1,409 × g, liquid 65 to 140 mm from the axis
+    Our spin: 2,700 rpm for 4 min 41 s, 1,386 × g, liquid 95 to 170 mm from the axis
+    Rotor's limit with this liquid: 3,496 rpm
+    Liquid: 1.9 g/cm³, 2.2 mPa·s
+
+    Pine pollen: not filled in
+    Grass pollen (30 µm, 1.4 g/cm³): Floating. Time to clear: under 1 s.
+    Chestnut pollen (12 µm, 1.4 g/cm³): Floating. Time to clear: 4.0 s.
+    Quartz silt (20 µm, 2.65 g/cm³): Settled. Time to clear: under 1 s.
+    Clay (1 µm, 2.6 g/cm³): Sinking, 74% settled. Time to clear: 6 min 52 s.
+
+    7 samples and 1 water-filled dummy, balanced in 2 runs.
+    Run 1, in 4 holes
+      Pair: S1 in hole 1, S3 in hole 3
+      Pair: S2 in hole 2, S4 in hole 4
+    Run 2, in 4 holes
+      Pair: S5 in hole 1, S7 in hole 3
+      Pair: S6 in hole 2, dummy in hole 4
+    This balances only if all the tubes in a run weigh the same. Fill each dummy on a balance: 10 mL of this liquid weighs as much as 19.0 mL of water. If that won't fit, use the liquid itself.
+    """
+}
+
+test "there's nothing to copy while an answer is missing" {
+  tab = open_tab("/")
+  tab.type("Method time", "soon")
+  expect tab.is_disabled("Copy for the lab book")
+}
+
+test "a saved sheet that's damaged, or has nothing in it, still gives a working page" {
+  tab = open_tab("/")
+  tab.store(:local, "worksheet", "not a worksheet")
+  tab.reload()
+  expect tab.texts(css("#speed")) == ["2,700 rpm"]
+
+  tab.store(:local, "worksheet", `{"typed":[]}`)
+  tab.reload()
+  expect tab.count(css(".waiting")) == 3
+}
+
+test "the page still calculates when it can't save" {
+  tab = open_tab("/")
+  tab.set_storage_full(true)
+  tab.type("Top speed", "2000")
+  expect tab.texts(css("#speed")) == ["1,550 rpm"]
+}
+
+test "the page fits a phone, a tablet and a laptop, even with many runs" {
+  tab = open_tab("/")
+  tab.type("Sample tubes", "240")
+  for width in [340, 800, 1210] {
+    tab.resize(width, 800)
+    expect not tab.overflows_horizontally(css("html"))
+  }
+}
+
+test "random use doesn't break the page" {
+  set_time_limit(120s)
+  tab = open_tab("/")
+  tab.set_frame_rate(4)
+  tab.run_random_steps(120)
+}

@@ -1,0 +1,87 @@
+// The answers in sentences, for the page and for a lab book.
+import ./loading { Hole, Run }
+import ./scales { plain }
+import ./settling { Liquid }
+import ./sheet { GrainRow, Sheet }
+import ./spin { Spin }
+import ./units { LiquidDensity }
+import ./words
+
+const water_density = 0.998
+
+pub fn load_summary(runs: [Run]) -> Text {
+  samples = runs.sum(run => run.sample_count()).with_noun("sample")
+  dummies = match runs.sum(run => run.dummy_count()) {
+    0 => "no dummies"
+    count => count.with_noun("water-filled dummy", "water-filled dummies")
+  }
+
+  "{samples} and {dummies}, balanced in {runs.size.with_noun("run")}."
+}
+
+pub fn group_name(holes: [Int]) -> Text {
+  if holes.size == 2 { "Pair" } else { "Ring of {holes.size}" }
+}
+
+pub fn placements(run: Run, holes: [Int]) -> Text {
+  holes.map(at => "{tube_name(run.holes[at])} in hole {at + 1}").join(", ")
+}
+
+fn tube_name(hole: Hole) -> Text {
+  match hole {
+    :sample(number) => "S{number}"
+    :dummy => "dummy"
+    :empty => panic("a group has a tube in each of its holes")
+  }
+}
+
+// A dummy that's filled to the same line as a tube of heavy liquid is far too light.
+pub fn weighing_advice(runs: [Run], liquid: LiquidDensity?) -> Text {
+  rule = "This balances only if all the tubes in a run weigh the same."
+  if runs.all(run => run.dummy_count() == 0) { return rule }
+
+  density = liquid else return "{rule} Fill each dummy on a balance."
+  water = (10.0 * units.to_float(density) / water_density).to_fixed(1)
+  advice = "{rule} Fill each dummy on a balance: 10 mL of this liquid weighs as much as {water} mL of water."
+  if density > 1.1 { "{advice} If that won't fit, use the liquid itself." } else { advice }
+}
+
+// Everything on the page as plain text, or none while an answer is missing.
+pub fn lab_record(entries: Sheet) -> Text? {
+  (moved, liquid, runs) = (try entries.transfer(), try entries.liquid(), try entries.runs())
+  held_back = if moved.is_held_back { ", which held the speed back" } else { "" }
+
+  var lines: List<Text> = [
+    "Method: {spin_line(try entries.method())}",
+    "Our spin: {spin_line(moved.spin)}",
+    "Rotor's limit with this liquid: {moved.limit.with_commas()} rpm{held_back}",
+    "Liquid: {plain(liquid.density)} g/cm³, {plain(liquid.viscosity)} mPa·s",
+    "",
+  ]
+
+  for row in entries.grains { lines.push(grain_line(row, liquid, moved.spin)) }
+  lines.push("")
+  lines.push(load_summary(runs))
+  for at, run in runs {
+    lines.push("Run {at + 1}, in {run.holes.size} holes")
+    for _, holes in run.groups() {
+      lines.push("  {group_name(holes)}: {placements(run, holes)}")
+    }
+  }
+
+  lines.push(weighing_advice(runs, liquid.density))
+  lines.join("\n")
+}
+
+fn spin_line(run: Spin) -> Text {
+  setting = "{words.rounded(run.rpm())} rpm for {words.duration(run.seconds)}"
+  radii = "{plain(run.column.surface)} to {plain(run.column.bottom)} mm"
+  "{setting}, {words.force(run.force)}, liquid {radii} from the axis"
+}
+
+fn grain_line(row: GrainRow, liquid: Liquid, run: Spin) -> Text {
+  grain = row.grain() else return "{row.title()}: not filled in"
+  outcome = words.outcome(settling.fate(grain, liquid, run))
+  time = settling.clearing_seconds(grain, liquid, run).map(words.estimate) else "never"
+  "{row.title()} ({plain(grain.diameter)} µm, {plain(grain.density)} g/cm³): {outcome}. Time to clear: {time}."
+}
