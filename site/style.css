@@ -9,6 +9,8 @@
   --panel: light-dark(#fffdf9, #1e2120);
   --pair: light-dark(#0f6b66, #58c4ba);
   --polygon: light-dark(#9a4e12, #f0a860);
+  --display: linear-gradient(160deg, #123f3d, #0b2726);
+  --display-digits: #ffcf6b;
   --water: light-dark(#2563b8, #8dbdff);
   --problem: light-dark(#b3261e, #ff9d94);
 }
@@ -46,7 +48,7 @@ footer { max-width: 62rem; margin: 1.5rem auto 0; text-align: center }
 .workspace > * { grid-column: 2 / -1 }
 .workspace > .setup { grid-column: 1; grid-row: 1 / 4; margin-inline-end: 0.5rem }
 
-.panel { display: grid; gap: 0.7rem; align-content: start; align-self: stretch; min-width: 0; padding: 1rem 1.25rem 1.2rem; border: 1px solid var(--border); border-radius: 0.9rem; background: var(--panel) }
+.panel { --background: var(--panel); display: grid; gap: 0.7rem; align-content: start; align-self: stretch; min-width: 0; padding: 1rem 1.25rem 1.2rem; border: 1px solid var(--border); border-radius: 0.9rem; background: var(--panel) }
 .panel > * { min-width: 0 }
 
 @media (min-width: 46.01rem) {
@@ -65,7 +67,10 @@ footer { max-width: 62rem; margin: 1.5rem auto 0; text-align: center }
 
 @media (max-width: 46rem) {
   main { padding: 1rem 0.75rem 2rem }
+  html { scroll-padding-bottom: 4.5rem }
   h1 { font-size: 1.6rem }
+  .toolbar button { padding-inline: 0.55rem; font-size: 0.87rem }
+  .panel { padding-inline: 0.9rem }
 }
 
 @media print {

@@ -21,8 +21,8 @@ view Page() {
       <Toolbar/>
     </header>
     <div class="workspace">
-      <Readout/>
       <Setup/>
+      <Readout/>
       <TubePanel/>
       <RotorPanel/>
       <GrainTable/>

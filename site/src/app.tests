@@ -17,7 +17,7 @@ test "the lab book's record has the settings, the grains and every run" {
     Grass pollen (30 µm, 1.4 g/cm³): Floating. Time to clear: under 1 s.
     Chestnut pollen (12 µm, 1.4 g/cm³): Floating. Time to clear: 4.0 s.
     Quartz silt (20 µm, 2.65 g/cm³): Settled. Time to clear: under 1 s.
-    Clay (1 µm, 2.6 g/cm³): Sinking, 74% settled. Time to clear: 6 min 52 s.
+    Clay (1 µm, 2.6 g/cm³): 74% settled. Time to clear: 6 min 52 s.
 
     7 samples and 1 water-filled dummy, balanced in 2 runs.
     Run 1, in 4 holes
@@ -57,9 +57,13 @@ test "the page still calculates when it can't save" {
 test "the page fits a phone, a tablet and a laptop, even with many runs" {
   tab = open_tab("/")
   tab.type("Sample tubes", "240")
-  for width in [340, 800, 1210] {
+  for width in [340, 800, 900, 1210, 1280] {
     tab.resize(width, 800)
     expect not tab.overflows_horizontally(css("html"))
+
+    // The table scrolls by itself, so it could hide its last column without widening the page.
+    (button, panel) = (tab.bounding_box("Remove Clay"), tab.bounding_box(css(".panel:has(table)")))
+    expect button.x + button.width <= panel.x + panel.width
   }
 }
 

@@ -11,9 +11,9 @@ import ./words
 // Nothing sorts, since a row would move away from whoever was typing in it.
 const columns = [
   data_table.column("name", "Grain", sortable: false),
-  data_table.column("diameter", "Diameter", sortable: false),
-  data_table.column("density", "Density", sortable: false),
-  data_table.column("outcome", "When your spin ends", sortable: false, has_data: false),
+  data_table.column("diameter", "Diameter (µm)", sortable: false),
+  data_table.column("density", "Density (g/cm³)", sortable: false),
+  data_table.column("outcome", "After your spin", sortable: false, has_data: false),
   data_table.column("time", "Time to clear", sortable: false, has_data: false),
   data_table.column("smallest", "Clears down to", sortable: false, has_data: false),
   data_table.actions_column("Remove"),
@@ -24,12 +24,7 @@ pub view GrainTable() {
 
   <section class="panel" aria-labelledby="grains-title">
     <h2 id="grains-title">"The grains"</h2>
-    <data_table.Table
-      table={@table}
-      label="Grains"
-      empty="Add a grain to see where it goes."
-      class="in-pane"
-    >
+    <data_table.Table table={@table} label="Grains" empty="Add a grain to see where it goes.">
       view cell(row, field) { <Cell row={row} field={field}/> }
     </data_table.Table>
     <AddButtons/>
@@ -79,17 +74,14 @@ view Number(label: Str, scale: Scale, text: Str, on.enter: Text) {
   live problem = scale.problem(text)
 
   <div class="amount">
-    <div class="input">
-      <input
-        aria-label={label}
-        inputmode="decimal"
-        autocomplete="off"
-        aria-invalid={@problem is not none}
-        value={text}
-        on.input={on.enter(value)}
-      />
-      <span class="muted">{scale.unit}</span>
-    </div>
+    <input
+      aria-label={label}
+      inputmode="decimal"
+      autocomplete="off"
+      aria-invalid={@problem is not none}
+      value={text}
+      on.input={on.enter(value)}
+    />
     <small class="problem">{@problem else ""}</small>
   </div>
 }

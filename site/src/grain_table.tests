@@ -6,7 +6,7 @@ fn outcomes(tab: BrowserTab) -> List<Text> { tab.texts(css(".outcome")) }
 
 test "in a heavy liquid the pollen floats and the minerals sink" {
   tab = open_tab("/")
-  expect outcomes(tab) == ["Floating", "Floating", "Floating", "Settled", "Sinking, 74% settled"]
+  expect outcomes(tab) == ["Floating", "Floating", "Floating", "Settled", "74% settled"]
   expect tab.texts(css(".time")) == ["under 1 s", "under 1 s", "4.0 s", "under 1 s", "6 min 52 s"]
   expect tab.texts(css(".smallest")) == ["1.5 µm", "1.5 µm", "1.5 µm", "1.2 µm", "1.3 µm"]
 }
@@ -19,7 +19,7 @@ test "a grain's outcome follows its size and density" {
   expect outcomes(tab)[4] == "Stays suspended" and tab.texts(css(".time"))[4] == "never"
   tab.type("Density of Clay", "1.4")
   tab.type("Diameter of Clay", "0.5")
-  expect outcomes(tab)[4] == "Rising, 9% afloat"
+  expect outcomes(tab)[4] == "9% afloat"
 
   // Four times the viscosity takes twice the diameter.
   tab.type("Viscosity", "8.8")
@@ -30,7 +30,7 @@ test "a half-filled row has no outcome, and leaves the others theirs" {
   tab = open_tab("/")
   tab.type("Diameter of Quartz silt", "")
   expect tab.is_visible("Enter a number from 0.01 to 2000.")
-  expect outcomes(tab) == ["Floating", "Floating", "Floating", "Sinking, 74% settled"]
+  expect outcomes(tab) == ["Floating", "Floating", "Floating", "74% settled"]
   tab.type("Liquid density", "")
   expect outcomes(tab).is_empty()
 }
@@ -48,7 +48,7 @@ test "a grain can be added, named, removed and put back" {
   tab.click("Undo")
   tab.reload()
   expect [4, 6, 7].map(id => tab.value("Name of grain {id}")) == ["Pyrite", "Oak", "Quartz silt"]
-  expect outcomes(tab)[3..5] == ["Settled", "Sinking, 74% settled"]
+  expect outcomes(tab)[3..5] == ["Settled", "74% settled"]
 }
 
 test "the list can be emptied, and filled" {

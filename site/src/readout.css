@@ -1,4 +1,4 @@
-.readout { --glow: #ffcf6b; --dim: #a9c7c3; display: grid; gap: 0.5rem; padding: 1.1rem 1.5rem 1.2rem; border-radius: 0.9rem; background: linear-gradient(160deg, #123f3d, #0b2726); color: #eef6f4 }
+.readout { position: relative; --glow: var(--display-digits); --dim: #a9c7c3; display: grid; gap: 0.5rem; padding: 1.1rem 1.5rem 1.2rem; border-radius: 0.9rem; background: var(--display); color: #eef6f4 }
 
 dl { display: flex; flex-wrap: wrap; gap: 0.4rem 3rem; align-items: end }
 dt { color: var(--dim); font-size: 0.75rem; letter-spacing: 0.08em; text-transform: uppercase }

@@ -7,7 +7,7 @@ g, polygon { transition: opacity 0.15s }
 .body { fill: light-dark(#dcdfdd, #363c3b); stroke: light-dark(#b4bab7, #515957); stroke-width: 1.5 }
 .hub { fill: light-dark(#f6f7f6, #59615f); stroke: light-dark(#9aa19e, #7c8583); stroke-width: 2 }
 .axis { fill: light-dark(#505856, #cdd4d2) }
-polygon { fill: var(--group); fill-opacity: 0.08; stroke: var(--group); stroke-width: 2; stroke-linejoin: round }
+polygon { fill: var(--group); fill-opacity: 0.08; stroke: var(--group); stroke-linejoin: round }
 
 .vacant { fill: light-dark(#c1c6c3, #1b1e1d); stroke: light-dark(#aab0ad, #4a514f) }
 .tube { fill: var(--group); stroke: var(--panel); stroke-width: 1.5 }

@@ -37,6 +37,7 @@ pub view RotorDrawing(run: Run, picked: Group?) {
       <polygon
         class.pair={holes.size == 2}
         class.faded={picked is not none and picked != group}
+        stroke-width={min(2.0, hole_radius(count) / 10.0)}
         points={corners(holes, count)}
       />
     }

@@ -37,7 +37,7 @@ view Counts() {
         <Icon name={icons.plus}/>
       </button>
     </Entry>
-    <Entry field={:holes} label="Holes in the rotor"/>
+    <Entry field={:holes} label="Holes"/>
     <label class="pairs">
       <input
         type="checkbox"

@@ -4,13 +4,26 @@ import ./entry { Entry }
 import ./examples { KnownLiquid }
 import ./sheet { SpeedUnit }
 import ./speed { Dial }
+import ./words
 
 pub view Setup() {
   <div class="setup">
     <Method/>
     <OwnCentrifuge/>
     <Liquid/>
+    <Glance/>
   </div>
+}
+
+// On a phone the readout is below the entries, so this keeps its figures in sight meanwhile.
+view Glance() {
+  <p class="glance" aria-hidden="true">
+    if bench.transfer is some(moved) {
+      "{moved.rpm.with_commas()} rpm for {words.duration(moved.spin.seconds)}"
+    } else {
+      "Check the marked entries"
+    }
+  </p>
 }
 
 view Method() {
@@ -41,7 +54,7 @@ view Method() {
 }
 
 view OwnCentrifuge() {
-  <section aria-labelledby="own-title">
+  <section class="own" aria-labelledby="own-title">
     <h2 id="own-title">"Your centrifuge"</h2>
     <Entry field={:own_bottom} label="Radius to tube bottom"/>
     <Entry field={:own_surface} label="Radius to liquid surface"/>

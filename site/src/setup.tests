@@ -17,8 +17,7 @@ test "the short spin settles the pollen and leaves the clay" {
   tab.click("Example methods")
   tab.click("Short spin, to pour off clay")
   expect tab.texts(css("#speed, #time")) == ["700 rpm", "53 s"]
-  expect tab.texts(css(".outcome"))
-    == ["Settled", "Settled", "Settled", "Settled", "Sinking, 5% settled"]
+  expect tab.texts(css(".outcome")) == ["Settled", "Settled", "Settled", "Settled", "5% settled"]
 }
 
 test "an example leaves your centrifuge alone, and Undo brings back your method" {
@@ -34,4 +33,12 @@ test "an example leaves your centrifuge alone, and Undo brings back your method"
   tab.click("Undo")
   names = ["Method speed", "Method speed unit", "Liquid density", "Top speed", "Sample tubes"]
   expect names.map(name => tab.value(name)) == ["1234", "gravity", "1.9", "5000", "9"]
+}
+
+test "a phone keeps the answer in sight beside the entries" {
+  tab = open_tab("/")
+  tab.resize(390, 700)
+  expect tab.texts(css(".glance")) == ["2,700 rpm for 4 min 41 s"]
+  tab.type("Method time", "")
+  expect tab.texts(css(".glance")) == ["Check the marked entries"]
 }

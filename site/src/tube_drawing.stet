@@ -1,6 +1,5 @@
 // The method's tube beside the technician's, both hanging from the axis. Distances from the axis
 // are to scale, and widths aren't.
-import random
 import ./scales
 import ./settling { Grain, Liquid }
 import ./sheet { GrainRow }
@@ -38,13 +37,16 @@ fn Outline.half_width_at(self, y: F64) -> F64 {
 // One drawn grain. `across` goes from -1 to 1, and `heap` is its place in a layer that has arrived.
 data Dot { start: F64, across: F64, heap: F64 }
 
-// A kind's dots start evenly spread through the depth, and are the same at each drawing.
+// A kind's dots start evenly spread through the depth. Steps of an irrational size scatter them in
+// the other directions without leaving clumps.
 fn dots_for(id: Int) -> List<Dot> {
-  var rng = random.new(u64.wrap(id))
-  List.filled_by(dots_per_grain, at => Dot {
-    start: (F64(at) + rng.float()) / F64(dots_per_grain),
-    across: 2.0 * rng.float() - 1.0,
-    heap: rng.float(),
+  List.filled_by(dots_per_grain, at => {
+    turn = F64(at + id * dots_per_grain)
+    Dot {
+      start: (F64(at) + (turn * 0.7549).floor_mod(1.0)) / F64(dots_per_grain),
+      across: 2.0 * (turn * 0.618).floor_mod(1.0) - 1.0,
+      heap: (turn * 0.4142).floor_mod(1.0),
+    }
   })
 }
 

@@ -85,7 +85,7 @@ view Player(seconds: F64, total: Int) {
       on.input={@is_playing = false}
     />
     <p class="hint">
-      <span>"The first seconds are slowed down."</span><span id="clock">{clock}</span>
+      <span>"Time runs slowly at first."</span><span id="clock">{clock}</span>
     </p>
   </div>
 }

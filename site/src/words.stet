@@ -44,9 +44,9 @@ pub fn smallest_size(micrometers: F64) -> Text {
 pub fn outcome(fate: Fate) -> Text {
   match fate {
     :settled => "Settled"
-    :sinking(percent) => "Sinking, {percent}% settled"
+    :sinking(percent) => "{percent}% settled"
     :suspended => "Stays suspended"
-    :rising(percent) => "Rising, {percent}% afloat"
+    :rising(percent) => "{percent}% afloat"
     :floating => "Floating"
   }
 }
