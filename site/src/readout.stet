@@ -1,6 +1,7 @@
 // The answer to the main question, drawn like a centrifuge's own display.
 import ./bench
 import ./entry { Waiting }
+import ./report
 import ./sheet
 import ./spin { Spin, Transfer }
 import ./words
@@ -44,13 +45,14 @@ view Explanation(method: Spin, moved: Transfer) {
   if moved.is_held_back {
     <p class="note held-back" role="alert">
       <strong>"Held to your rotor's limit. "</strong>
-      "The method's {pull} would take {match_rpm} rpm, and the limit is {limit} rpm. The time is lengthened to make up for it."
+      "The method's {pull} would take {match_rpm} rpm, and the limit is {limit} rpm. The time allows for the weaker pull."
     </p>
   } else {
     <p class="note">
       "The method's {pull} takes {match_rpm} rpm in your rotor. This is the nearest safe setting, timed so that the same grains clear."
     </p>
   }
+  if bench.entries.has_assumed_radii() { <p class="note">{report.assumed_radii}</p> }
   if moved.limit < moved.top_speed {
     <p class="note">
       "This liquid is denser than your rotor is rated for, which lowers its limit to {limit} rpm."

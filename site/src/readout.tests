@@ -21,7 +21,7 @@ test "a slow rotor is held to its limit, and runs for longer" {
   tab.type("Top speed", "2,020")
   expect figures(tab) == ["2,000 rpm", "8 min 32 s", "760 × g"]
   expect tab.texts(css(".readout .note")) == [
-    "Held to your rotor's limit. The method's 1,409 × g would take 2,722 rpm, and the limit is 2,020 rpm. The time is lengthened to make up for it.",
+    "Held to your rotor's limit. The method's 1,409 × g would take 2,722 rpm, and the limit is 2,020 rpm. The time allows for the weaker pull.",
   ]
 }
 
@@ -33,6 +33,15 @@ test "a method can give a force, and a dial can be finer" {
   tab.type("Method radius to liquid surface", "")
   tab.type("Speed is set in steps of", "1 rpm")
   expect figures(tab) == ["2,809 rpm", "5 min 1 s", "1,500 × g"]
+}
+
+test "a radius that's assumed is owned up to, on the page and in the copy" {
+  tab = open_tab("/")
+  expect not tab.is_visible(report.assumed_radii)
+  tab.type("Method radius to liquid surface", "")
+  expect tab.is_visible(report.assumed_radii)
+  tab.click("Copy for the lab book")
+  expect tab.copied()?.contains(report.assumed_radii) == true
 }
 
 test "a half-filled limit never leaves an old speed showing" {

@@ -9,6 +9,9 @@ import ./words
 
 const water_density = 0.998
 
+pub const assumed_radii =
+  "What the method leaves out about its rotor is assumed from yours, so the time is less certain."
+
 pub fn load_summary(runs: [Run]) -> Text {
   samples = runs.sum(run => run.sample_count()).with_noun("sample")
   dummies = match runs.sum(run => run.dummy_count()) {
@@ -56,9 +59,10 @@ pub fn lab_record(entries: Sheet) -> Text? {
     "Our spin: {spin_line(moved.spin)}",
     "Rotor's limit with this liquid: {moved.limit.with_commas()} rpm{held_back}",
     "Liquid: {plain(liquid.density)} g/cm³, {plain(liquid.viscosity)} mPa·s",
-    "",
   ]
 
+  if entries.has_assumed_radii() { lines.push(assumed_radii) }
+  lines.push("")
   for row in entries.grains { lines.push(grain_line(row, liquid, moved.spin)) }
   lines.push("")
   lines.push(load_summary(runs))

@@ -70,6 +70,8 @@ pub fn Sheet.is_optional(self, field: Field) -> Bool {
 
 fn Sheet.is_left_out(self, field: Field) -> Bool { @is_optional(field) and @text(field).is_blank() }
 
+pub fn Sheet.has_assumed_radii(self) -> Bool { Field.all.any(field => @is_left_out(field)) }
+
 // A radius that the method leaves out is taken from the technician's own rotor.
 fn Sheet.radius(self, field: Field) -> Measure? {
   if not @is_left_out(field) { return @number(field) }
