@@ -43,9 +43,12 @@ pub fn weighing_advice(runs: [Run], liquid: LiquidDensity?) -> Text {
   rule = "This balances only if all the tubes in a run weigh the same."
   if runs.all(run => run.dummy_count() == 0) { return rule }
 
-  density = liquid else return "{rule} Fill each dummy on a balance."
+  weigh = "{rule} Fill each dummy on a balance"
+  density = liquid else return "{weigh}."
   water = (10.0 * units.to_float(density) / water_density).to_fixed(1)
-  advice = "{rule} Fill each dummy on a balance: 10 mL of this liquid weighs as much as {water} mL of water."
+  if water == "10.0" { return "{weigh}." }
+
+  advice = "{weigh}: 10 mL of this liquid weighs as much as {water} mL of water."
   if density > 1.1 { "{advice} If that won't fit, use the liquid itself." } else { advice }
 }
 

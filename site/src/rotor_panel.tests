@@ -57,6 +57,8 @@ test "pairs only adds a dummy, and says how much water it takes" {
   expect tab.texts(css(".groups li")).last() == "Pair: S4 in hole 5, dummy in hole 11"
   expect drawn_holes(tab)[10].0 == "H₂O"
   expect tab.has_text(css("#weighing"), "weighs as much as 19.0 mL of water. If that won't fit")
+  tab.type("Liquid", "Water")
+  expect tab.has_text(css("#weighing"), "Fill each dummy on a balance.")
 
   tab.type("Holes in the rotor", "9")
   expect tab.is_disabled("Pairs only") and not tab.is_checked("Pairs only")
