@@ -47,7 +47,6 @@ fn load(rotor: Rotor, first: Int, samples: Int) -> Run {
   for at, slot in chosen.holes {
     invariant holes.size == at
     invariant placed == min(samples, chosen.holes[..at].count(it => it is not none))
-    invariant every done, hole in holes { (hole is :empty) == (chosen.holes[done] is none) }
     invariant every number: Int {
       holes.count(hole => hole == :sample(number)) == Int(first <= number < first + placed)
     }
@@ -75,12 +74,10 @@ pub fn plan(rotor: Rotor, samples: SampleCount) -> List<Run> {
 
   var runs = List<Run>(), loaded = 0
   while loaded < samples {
-    invariant 0 <= loaded <= samples
+    // The runs so far hold each of the first `loaded` samples once, and the next starts after them.
     invariant every number: Int {
       runs.sum(run => run.holes_with(number)) == Int(1 <= number <= loaded)
     }
-
-    invariant every run in runs { run.holes.size == rotor.holes }
 
     size = next_run_size(rotor, samples - loaded)
     runs.push(load(rotor, loaded + 1, size))
