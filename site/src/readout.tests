@@ -25,6 +25,20 @@ test "a slow rotor is held to its limit, and runs for longer" {
   ]
 }
 
+test "a rotor's rated density decides how far a heavy liquid slows it" {
+  tab = open_tab("/")
+  tab.type("Top speed", "3000")
+
+  // 3000 × √(1 ÷ 1.9) is 2176.4.
+  tab.type("Rated for liquids up to", "1")
+  expect figures(tab)[0] == "2,150 rpm"
+  tab.click("Copy for the lab book")
+  expect tab.copied()?.contains("with this liquid: 2,176 rpm, which held the speed back") == true
+
+  tab.type("Rated for liquids up to", "2")
+  expect figures(tab)[0] == "2,700 rpm"
+}
+
 test "a method can give a force, and a dial can be finer" {
   tab = open_tab("/")
   tab.type("Method speed unit", "× g")
