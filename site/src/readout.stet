@@ -11,7 +11,7 @@ pub view Readout() {
     <h2 id="readout-title">"Set your centrifuge to"</h2>
     if bench.method is some(method) and bench.transfer is some(moved) {
       <dl aria-live="polite">
-        <div><dt>"Speed"</dt><dd id="speed">"{moved.rpm.with_commas()} rpm"</dd></div>
+        <div><dt>"Speed"</dt><dd id="speed">{words.rpm(moved.rpm)}</dd></div>
         <div><dt>"Time"</dt><dd id="time">{words.duration(moved.spin.seconds)}</dd></div>
         <div class="minor"><dt>"Force"</dt><dd id="force">{words.force(moved.spin.force)}</dd></div>
       </dl>

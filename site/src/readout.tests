@@ -80,3 +80,18 @@ test "entries outlast a reload, and reach another tab" {
   expect figures(tab) == ["3,000 rpm", "10 min", "1,409 × g"]
   expect figures(other) == figures(tab)
 }
+
+test "a rotor that's far too slow is given its limit, wherever the speed is shown" {
+  tab = open_tab("/")
+  tab.type("Liquid", "Water")
+  tab.type("Top speed", "1000")
+  expect tab.texts(css("#speed, #own-tube .setting")) == ["1,000 rpm", "1,000 rpm"]
+  expect tab.texts(css("#method-tube .setting")) == ["3,000 rpm"]
+
+  // 300 s × 3² × ln(170 ÷ 95) ÷ ln(140 ÷ 65) is 2047.8 s.
+  tab.click("Copy for the lab book")
+  expect (tab.copied() else "").lines()[1..3] == [
+    "Our spin: 1,000 rpm for 34 min 8 s, 190 × g, liquid 95 to 170 mm from the axis",
+    "Rotor's limit with this liquid: 1,000 rpm, which held the speed back",
+  ]
+}

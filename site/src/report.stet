@@ -3,7 +3,7 @@ import ./loading { Hole, Run }
 import ./scales { plain }
 import ./settling { Liquid }
 import ./sheet { GrainRow, Sheet }
-import ./spin { Spin }
+import ./spin { Spin, Transfer }
 import ./units { LiquidDensity }
 import ./words
 
@@ -55,12 +55,13 @@ pub fn weighing_advice(runs: [Run], liquid: LiquidDensity?) -> Text {
 // Everything on the page as plain text, or none while an answer is missing.
 pub fn lab_record(entries: Sheet) -> Text? {
   (moved, liquid, runs) = (try entries.transfer(), try entries.liquid(), try entries.runs())
+  method = try entries.method()
   held_back = if moved.is_held_back { ", which held the speed back" } else { "" }
 
   var lines: List<Text> = [
-    "Method: {spin_line(try entries.method())}",
-    "Our spin: {spin_line(moved.spin)}",
-    "Rotor's limit with this liquid: {moved.limit.with_commas()} rpm{held_back}",
+    "Method: {words.method_rpm(method)} {spin_details(method)}",
+    own_spin_line(moved),
+    "Rotor's limit with this liquid: {words.rpm(moved.limit)}{held_back}",
     "Liquid: {plain(liquid.density)} g/cm³, {plain(liquid.viscosity)} mPa·s",
   ]
 
@@ -80,10 +81,15 @@ pub fn lab_record(entries: Sheet) -> Text? {
   lines.join("\n")
 }
 
-fn spin_line(run: Spin) -> Text {
-  setting = "{words.rounded(run.rpm())} rpm for {words.duration(run.seconds)}"
+fn own_spin_line(moved: Transfer) -> Text {
+  claim result.starts_with("Our spin: {moved.rpm.with_commas()} rpm ")
+
+  "Our spin: {words.rpm(moved.rpm)} {spin_details(moved.spin)}"
+}
+
+fn spin_details(run: Spin) -> Text {
   radii = "{plain(run.column.surface)} to {plain(run.column.bottom)} mm"
-  "{setting}, {words.force(run.force)}, liquid {radii} from the axis"
+  "for {words.duration(run.seconds)}, {words.force(run.force)}, liquid {radii} from the axis"
 }
 
 fn grain_line(row: GrainRow, liquid: Liquid, run: Spin) -> Text {

@@ -19,7 +19,7 @@ pub view Setup() {
 view Glance() {
   <p class="glance" aria-hidden="true">
     if bench.transfer is some(moved) {
-      "{moved.rpm.with_commas()} rpm for {words.duration(moved.spin.seconds)}"
+      "{words.rpm(moved.rpm)} for {words.duration(moved.spin.seconds)}"
     } else {
       "Check the marked entries"
     }

@@ -11,16 +11,21 @@ pub data Spin { column: Column, force: Force, seconds: Size } where force > 0 an
 
 pub data Centrifuge { column: Column, dial: Dial, rating: Rating }
 
-pub data Transfer {
-  rpm: Rpm,
-  spin: Spin,
+// Only `transfer` makes one, so no other file can alter a speed on its way to the page.
+pub type Transfer {
+  pub readonly rpm: Rpm,
+  pub readonly spin: Spin,
   // The speed that would match the method's force, if there were no dial and no limit.
-  matching_rpm: F64,
+  pub readonly matching_rpm: F64,
   // The limit is under the top speed when the liquid is denser than the rotor is rated for.
-  top_speed: TopSpeed,
-  limit: Rpm,
-  is_held_back: Bool,
+  pub readonly top_speed: TopSpeed,
+  pub readonly limit: Rpm,
+  pub readonly is_held_back: Bool,
 }
+  claim 0 < @rpm <= @limit <= @top_speed
+
+  // The force, the time and the grains' fates all come from `spin`, so it has to turn at `rpm`.
+  claim @spin.force == @rpm * @rpm * @spin.column.bottom.units
 
 pub fn Column.depth(self) -> F64 { to_float(@bottom) - to_float(@surface) }
 
@@ -43,6 +48,7 @@ fn Spin.clearing_power(self) -> F64 { @angular_speed().powi(2) / @column.path() 
 pub fn transfer(method: Spin, centrifuge: Centrifuge, liquid: LiquidDensity) -> Transfer {
   claim 0 < result.rpm <= result.limit <= centrifuge.rating.top_speed
   claim speed.is_safe(result.rpm, centrifuge.rating, liquid)
+  claim result.spin.column == centrifuge.column and result.top_speed == centrifuge.rating.top_speed
 
   (column, rating) = (centrifuge.column, centrifuge.rating)
   rpm = speed.suggest(method.force, column.bottom, centrifuge.dial, rating, liquid)

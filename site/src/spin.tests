@@ -42,3 +42,8 @@ test "the most extreme entries still give a time" {
   moved = transfer(fierce, feeble, 4)
   expect moved.rpm == 200 and moved.spin.seconds > 1_000_000_000
 }
+
+test "a spin's speed is worked back from its force exactly" (rpm: units.TopSpeed, column: Column) {
+  spin = Spin { column, force: speed.force_at(rpm, column.bottom), seconds: 1 }
+  expect spin.rpm() == F64(rpm)
+}

@@ -3,7 +3,7 @@
 import ./scales
 import ./settling { Grain, Liquid }
 import ./sheet { GrainRow }
-import ./spin { Column, Spin }
+import ./spin { Column, Spin, Transfer }
 import ./units { to_float }
 import ./words
 
@@ -63,8 +63,8 @@ fn dot_radius(grain: Grain) -> F64 {
 }
 
 // `elapsed` is the part of each spin that has gone by, from 0 to 1.
-pub view TubeDrawing(method: Spin, own: Spin, liquid: Liquid, rows: [GrainRow], elapsed: F64) {
-  units_per_mm = reach / to_float(max(method.column.bottom, own.column.bottom))
+pub view TubeDrawing(method: Spin, own: Transfer, liquid: Liquid, rows: [GrainRow], elapsed: F64) {
+  units_per_mm = reach / to_float(max(method.column.bottom, own.spin.column.bottom))
 
   <svg
     class="tubes"
@@ -77,6 +77,7 @@ pub view TubeDrawing(method: Spin, own: Spin, liquid: Liquid, rows: [GrainRow], 
     <g id="method-tube" transform="translate(128 0)">
       <Tube
         title="The method"
+        setting={words.method_rpm(method)}
         run={method}
         side={-1.0}
         units_per_mm={units_per_mm}
@@ -88,7 +89,8 @@ pub view TubeDrawing(method: Spin, own: Spin, liquid: Liquid, rows: [GrainRow], 
     <g id="own-tube" transform="translate(272 0)">
       <Tube
         title="Your rotor"
-        run={own}
+        setting={words.rpm(own.rpm)}
+        run={own.spin}
         side={1.0}
         units_per_mm={units_per_mm}
         liquid={liquid}
@@ -102,6 +104,7 @@ pub view TubeDrawing(method: Spin, own: Spin, liquid: Liquid, rows: [GrainRow], 
 // The radii are written on the tube's left if `side` is -1, and on its right if it's 1.
 view Tube(
   title: Str,
+  setting: Str,
   run: Spin,
   side: F64,
   units_per_mm: F64,
@@ -113,7 +116,7 @@ view Tube(
   seconds = elapsed * F64(run.seconds)
 
   <text class="title" y="10">{title}</text>
-  <text class="setting" y="29">"{words.rounded(run.rpm())} rpm"</text>
+  <text class="setting" y="29">{setting}</text>
   <line class="arm" y1={axis_y} y2={outline.mouth}/>
   <circle class="pivot" cy={axis_y} r="4"/>
   <path class="liquid" d={outline.path_from(outline.surface)}/>

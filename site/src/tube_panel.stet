@@ -51,7 +51,7 @@ pub view TubePanel() {
       <Player seconds={elapsed * F64(moved.spin.seconds)} total={moved.spin.seconds}/>
       <TubeDrawing
         method={method}
-        own={moved.spin}
+        own={moved}
         liquid={liquid}
         rows={bench.entries.grains}
         elapsed={elapsed}

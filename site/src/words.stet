@@ -1,8 +1,18 @@
 // How numbers are put into words.
 import ./settling { Fate }
 import ./speed { Force }
+import ./spin { Spin }
 
 pub fn rounded(number: F64) -> Text { number.round().to_int_clamped().with_commas() }
+
+pub fn rpm(turns: Int) -> Text {
+  claim result == decimal_with_commas(turns) + " rpm"
+
+  "{turns.with_commas()} rpm"
+}
+
+// A method may give a force, and then its speed is worked back from that.
+pub fn method_rpm(method: Spin) -> Text { "{rounded(method.rpm())} rpm" }
 
 pub fn force(pull: Force) -> Text {
   times = speed.times_gravity(pull)
