@@ -19,6 +19,10 @@ pub table Scale  | unit: Str | is_whole: Bool | low: Measure | high: Measure {
 // A comma may be a decimal mark or may group thousands. The range usually shows which was meant,
 // and an entry that could be either is refused.
 pub fn Scale.read(self, typed: Str) -> Measure? {
+  claim if result is some(value) { @low <= value <= @high }
+  claim if typed.is_blank() { result is none }
+
+  if typed.is_blank() { return none }
   [only] = @readings(typed) else return none
   only
 }

@@ -62,6 +62,21 @@ fn Sheet.number(self, field: Field) -> Measure? { field.scale.read(@text(field))
 
 pub fn Sheet.whole(self, field: Field) -> Int? { (try @number(field)).units / 1000 }
 
+// The number that's typed in a field. Claims use this and not `number`, `whole` or `radius`, so
+// that a slip in one of those can't change what a claim means.
+pub spec fn Sheet.entered(self, field: Field) -> Measure? {
+  field.scale.read(@typed.get(field) else "")
+}
+
+pub spec fn Sheet.entered_whole(self, field: Field) -> Int? {
+  number = @entered(field) else return none
+  number.units / 1000
+}
+
+spec fn Sheet.has_entries(self, fields: [Field]) -> Bool {
+  every field in fields { @entered(field) is not none }
+}
+
 // Published methods often leave out how full the tubes were, and one that gives a force may leave
 // out its rotor too.
 pub fn Sheet.is_optional(self, field: Field) -> Bool {
@@ -109,7 +124,25 @@ fn Sheet.surface_problem(self, field: Field, bottom_field: Field) -> Text? {
   "The surface is nearer the axis than the bottom, so enter less than {scales.plain(bottom)}."
 }
 
+spec fn Sheet.has_radii(self, surface_field: Field, bottom_field: Field) -> Bool {
+  @entered(surface_field) is some(surface)
+    and @entered(bottom_field) is some(bottom)
+    and surface < bottom
+}
+
 pub fn Sheet.method(self) -> Spin? {
+  claim if result is some(found) {
+    @entered_whole(:method_speed) is some(figure) and match @speed_unit {
+      :rpm =>
+        @entered(:method_bottom) is some(bottom) and found.force == figure * figure * bottom.units
+      :gravity => found.force == figure * speed.gravity
+    }
+  }
+
+  // A method that's filled in is never refused.
+  spec has_rotor = @has_radii(:method_surface, :method_bottom)
+  claim if has_rotor and @has_entries([:method_speed, :method_time]) { result is not none }
+
   column = try column_of(@radius(:method_surface), @radius(:method_bottom))
   given = try @whole(:method_speed)
   force = match @speed_unit {
@@ -137,11 +170,50 @@ pub fn Sheet.liquid_density(self) -> LiquidDensity? {
 }
 
 pub fn Sheet.liquid(self) -> Liquid? {
+  claim (result is not none) == @has_entries([:liquid_density, :viscosity])
+  claim if result is some(found) {
+    @entered(:liquid_density) == found.density and @entered(:viscosity) == found.viscosity
+  }
+
   Liquid { density: try @liquid_density(), viscosity: try Viscosity.of(try @number(:viscosity)) }
+}
+
+// Whether the rotor may turn this fast, by the typed top speed, rated density and liquid.
+pub spec fn Sheet.allows(self, rpm: Int) -> Bool {
+  top = @entered_whole(:top_speed) else return false
+  rated = @entered(:rated_density) else return false
+  liquid = @entered(:liquid_density) else return false
+  rpm <= top and rpm * rpm * liquid.units <= top * top * rated.units
 }
 
 pub fn Sheet.transfer(self) -> Transfer? {
   claim if result is some(moved) { @whole(:top_speed) is some(top) and moved.rpm <= top }
+
+  // The speed is safe, and the limit that's shown is the fastest that is.
+  claim if result is some(moved) {
+    @allows(moved.rpm) and @allows(moved.limit) and not @allows(moved.limit + 1)
+  }
+
+  // It's for the typed rotor.
+  claim if result is some(moved) {
+    @entered(:own_surface) == moved.spin.column.surface
+      and @entered(:own_bottom) == moved.spin.column.bottom
+  }
+
+  // It's on the dial, and no safe setting there is nearer to the method's force.
+  claim if result is some(moved) {
+    radius = moved.spin.column.bottom
+    moved.rpm % @dial.step == 0 and @method() is some(method) and every other in 1..=100_000 {
+      if other % @dial.step == 0 and @allows(other) {
+        speed.miss(moved.rpm, radius, method.force) <= speed.miss(other, radius, method.force)
+      }
+    }
+  }
+
+  // Valid entries always get an answer.
+  spec has_limit = @has_entries([:top_speed, :rated_density, :liquid_density])
+  spec has_rotor = @has_radii(:own_surface, :own_bottom)
+  claim (result is not none) == (@method() is not none and has_rotor and has_limit)
 
   spin.transfer(try @method(), try @centrifuge(), try @liquid_density())
 }

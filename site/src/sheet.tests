@@ -13,6 +13,22 @@ fn setting(from: Sheet) -> (Int, Int)? {
 
 expect setting(sheet_with([])) == some((2700, 281))
 
+test "the limit follows the typed liquid and rated density, to the ends of their ranges" {
+  // The limit is 4400 × √(rated ÷ liquid), rounded down, and never more than 4400.
+  (liquid, rated, limit) = each(
+    ("0.5", "1", 4400),
+    ("1.2", "1.2", 4400),
+    ("1.201", "1.2", 4398),
+    ("2.9", "1.2", 2830),
+    ("4", "1", 2200),
+    ("4", "4", 4400),
+  )
+  var given =
+    sheet_with([(:method_speed, "9000"), (:liquid_density, liquid), (:rated_density, rated)])
+  given.dial = :ones
+  expect given.transfer().map(moved => (moved.rpm, moved.limit)) == some((limit, limit))
+}
+
 test "a force needs no radius from the method" {
   // 1500 × g at 170 mm is 2809 rpm, and 300 s × (2809 ÷ 2800)² is 301.9 s.
   var given = sheet_with([(:method_speed, "1500"), (:method_bottom, ""), (:method_surface, "")])

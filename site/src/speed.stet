@@ -55,8 +55,24 @@ pub fn exact_speed(force: Force, radius: Millimeters) -> Size {
   (force / radius.units).isqrt()
 }
 
-spec fn miss(rpm: Int, radius: Millimeters, force: Force) -> Int {
+pub spec fn miss(rpm: Int, radius: Millimeters, force: Force) -> Int {
   (load(rpm, radius.units) - force).abs()
+}
+
+// No safe setting on the dial pulls more nearly as hard as `force` than this speed does.
+pub spec fn is_nearest(
+  rpm: Int,
+  force: Force,
+  radius: Millimeters,
+  dial: Dial,
+  rating: Rating,
+  liquid: LiquidDensity,
+) -> Bool {
+  every other in 1..=rating.top_speed {
+    if other % dial.step == 0 and is_safe(other, rating, liquid) {
+      miss(rpm, radius, force) <= miss(other, radius, force)
+    }
+  }
 }
 
 // Of the safe settings on the dial, the one whose pull is nearest to `force`.
@@ -69,11 +85,7 @@ pub fn suggest(
 ) -> Rpm {
   claim result <= rating.top_speed and is_safe(result, rating, liquid)
   claim result > 0 and result % dial.step == 0
-  claim every other in 1..=rating.top_speed {
-    if other % dial.step == 0 and is_safe(other, rating, liquid) {
-      miss(result, radius, force) <= miss(other, radius, force)
-    }
-  }
+  claim is_nearest(result, force, radius, dial, rating, liquid)
 
   limit = speed_limit(rating, liquid)
   exact = exact_speed(force, radius)

@@ -48,6 +48,14 @@ fn Spin.clearing_power(self) -> F64 { @angular_speed().powi(2) / @column.path() 
 pub fn transfer(method: Spin, centrifuge: Centrifuge, liquid: LiquidDensity) -> Transfer {
   claim 0 < result.rpm <= result.limit <= centrifuge.rating.top_speed
   claim speed.is_safe(result.rpm, centrifuge.rating, liquid)
+  claim speed.is_safe(result.limit, centrifuge.rating, liquid)
+  claim not speed.is_safe(result.limit + 1, centrifuge.rating, liquid)
+  claim result.rpm % centrifuge.dial.step == 0
+  claim speed.is_nearest(
+    result.rpm, method.force, centrifuge.column.bottom, centrifuge.dial, centrifuge.rating, liquid,
+  )
+  claim result.is_held_back
+    == (result.limit * result.limit * centrifuge.column.bottom.units < method.force)
   claim result.spin.column == centrifuge.column and result.top_speed == centrifuge.rating.top_speed
 
   (column, rating) = (centrifuge.column, centrifuge.rating)
