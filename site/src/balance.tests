@@ -70,3 +70,10 @@ test "a pattern refuses a group that overlaps another, or doesn't come out even"
   expect triangle.plus(Group { first: 1, step: 12 }) is none
   expect triangle.plus(Group { first: 1, step: 6 }) is not none
 }
+
+test "a rotor with no opposite holes is loaded the same with pairs only" {
+  holes = 2 * each(1..30) + 1
+  for samples in 1..=holes {
+    expect layout(holes, samples, pairs_only: true) == layout(holes, samples)
+  }
+}

@@ -20,7 +20,9 @@ pub type Run {
   // Each of its samples is in one hole, and no other sample is in any.
   claim every number: Int { @holes_with(number) == Int(@first <= number <= @last) }
 
-spec fn Run.holes_with(self, number: Int) -> Int { @holes.count(hole => hole == :sample(number)) }
+pub spec fn Run.holes_with(self, number: Int) -> Int {
+  @holes.count(hole => hole == :sample(number))
+}
 
 pub fn Run.sample_count(self) -> Int { @last - @first + 1 }
 
@@ -28,8 +30,22 @@ pub fn Run.dummy_count(self) -> Int { @holes.count(hole => hole is :dummy) }
 
 // Each group with its holes, in the order that they come round the rotor.
 pub fn Run.groups(self) -> Map<Group, List<Int>> {
+  // Each tube is listed once, under its own group, and no empty hole is listed.
+  claim every slot in @pattern.holes {
+    if slot is some(group) { result.has(group) }
+  }
+
+  claim every group, listed in result {
+    listed == range_list(0, @holes.size).filter(at => @pattern.holes[at] == some(group))
+  }
+
   var groups = Map<Group, List<Int>>()
   for at, slot in @pattern.holes {
+    // A group's list has those of its holes that have been passed.
+    invariant every group, listed in groups {
+      listed == range_list(0, at).filter(hole => @pattern.holes[hole] == some(group))
+    }
+
     if slot is some(group) { groups.get_or_insert(group, []).push(at) }
   }
 
@@ -71,6 +87,10 @@ pub fn plan(rotor: Rotor, samples: SampleCount) -> List<Run> {
   }
 
   claim every run in result { run.holes.size == rotor.holes }
+  claim result.sum(run => run.last - run.first + 1) == samples
+
+  // One run fewer wouldn't hold them.
+  claim (result.size - 1) * rotor.holes < samples
 
   var runs = List<Run>(), loaded = 0
   while loaded < samples {
@@ -78,6 +98,8 @@ pub fn plan(rotor: Rotor, samples: SampleCount) -> List<Run> {
     invariant every number: Int {
       runs.sum(run => run.holes_with(number)) == Int(1 <= number <= loaded)
     }
+
+    invariant runs.size + (samples - loaded).ceil_div(rotor.holes) == samples.ceil_div(rotor.holes)
 
     size = next_run_size(rotor, samples - loaded)
     runs.push(load(rotor, loaded + 1, size))
@@ -92,6 +114,7 @@ pub fn plan(rotor: Rotor, samples: SampleCount) -> List<Run> {
 fn next_run_size(rotor: Rotor, remaining: Int) -> Int {
   require remaining >= 1
   claim 1 <= result <= min(remaining, rotor.holes)
+  claim (remaining - result).ceil_div(rotor.holes) == remaining.ceil_div(rotor.holes) - 1
 
   if remaining <= rotor.holes { return remaining }
   if remaining > 2 * rotor.holes { return rotor.holes }

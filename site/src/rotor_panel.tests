@@ -98,3 +98,11 @@ test "pointing at a group picks out its tubes" {
   tab.hover(css("h1"))
   expect tab.count(css(".rotor .faded")) == 0
 }
+
+test "the most samples that can be entered all get a hole" {
+  tab = open_tab("/")
+  tab.type("Sample tubes", "240")
+  expect summary_on(tab) == ["240 samples and no dummies, balanced in 20 runs."]
+  tab.click("Run 20")
+  expect drawn_holes(tab).map(hole => hole.0) == List.filled_by(12, at => "S{229 + at}")
+}

@@ -219,6 +219,19 @@ pub fn Sheet.transfer(self) -> Transfer? {
 }
 
 pub fn Sheet.runs(self) -> List<Run>? {
+  claim (result is not none) == @has_entries([:holes, :samples])
+
+  // Each of the typed number of samples is in one hole, and no other sample is in any.
+  claim if result is some(runs) {
+    @entered_whole(:samples) is some(samples) and every number: Int {
+      runs.sum(run => run.holes_with(number)) == Int(1 <= number <= samples)
+    }
+  }
+
+  claim if result is some(runs) {
+    every run in runs { @entered_whole(:holes) == some(run.holes.size) }
+  }
+
   rotor = Rotor { holes: try HoleCount.of(try @whole(:holes)), pairs_only: @pairs_only }
   loading.plan(rotor, try SampleCount.of(try @whole(:samples)))
 }
