@@ -3,6 +3,7 @@ import icons { Icon }
 import extra/data_table
 import ./bench
 import ./examples { KnownGrain }
+import ./outcomes
 import ./scales { Scale }
 import ./settling { Fate }
 import ./sheet { GrainRow }
@@ -89,7 +90,7 @@ view Number(label: Str, scale: Scale, text: Str, on.enter: Text) {
 view Answer(row: GrainRow, field: Str) {
   if row.grain() is some(grain) and bench.liquid is some(liquid) and bench.transfer is some(moved) {
     match field {
-      "outcome" => <Outcome fate={settling.fate(grain, liquid, moved.spin)}/>
+      "outcome" => if row.fate(liquid, moved.spin) is some(fate) { <Outcome fate={fate}/> }
       "time" => <span class="time">
         {settling.clearing_seconds(grain, liquid, moved.spin).map(words.estimate) else "never"}
       </span>
@@ -103,21 +104,13 @@ view Answer(row: GrainRow, field: Str) {
 }
 
 view Outcome(fate: Fate) {
-  icon = match fate {
-    :settled => icons.arrow_down_to_line
-    :sinking(_) => icons.arrow_down
-    :suspended => icons.equal
-    :rising(_) => icons.arrow_up
-    :floating => icons.arrow_up_to_line
-  }
-
   <span
     class="outcome"
     class.down={fate.goes_down()}
     class.up={fate.goes_up()}
     class.cleared={fate is :settled | :floating}
   >
-    <Icon name={icon}/>
+    <Icon name={outcomes.arrow(fate)}/>
     {words.outcome(fate)}
   </span>
 }

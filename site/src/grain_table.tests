@@ -26,6 +26,38 @@ test "a grain's outcome follows its size and density" {
   expect tab.texts(css(".smallest"))[4] == "2.9 µm"
 }
 
+test "each of the five fates has its own words, arrow, color and layer" {
+  tab = open_tab("/")
+  tab.type("Density of Pine pollen", "1.9")
+  tab.type("Diameter of Grass pollen", "0.5")
+  expect outcomes(tab) == ["Stays suspended", "9% afloat", "Floating", "Settled", "74% settled"]
+
+  badges = List.filled_by(5, at => "tr:nth-child({at + 1}) .outcome")
+  expect badges.map(badge => tab.attribute(css(badge), "class") else "")
+    == ["outcome", "outcome up", "outcome up cleared", "outcome down cleared", "outcome down"]
+
+  // These draw an equals sign, an arrow up, one up to a line, one down to a line, and one down.
+  expect badges.map(badge => tab.attribute(css("{badge} path"), "d") else "") == [
+    "M5 9 19 9M5 15 19 15",
+    "M5 12l7-7 7 7M12 19V5",
+    "M5 3h14M18 13l-6-6-6 6M12 7v14",
+    "M12 17V3M6 11l6 6 6-6M19 21H5",
+    "M12 5v14M19 12l-7 7-7-7",
+  ]
+
+  expect tab.texts(css(".panel dt, .panel dd .kind")) == [
+    "All floating", "Chestnut pollen",
+    "Not cleared", "Pine pollen", "Grass pollen", "Clay",
+    "All in the pellet", "Quartz silt",
+  ]
+
+  tab.click("Copy for the lab book")
+  expect (tab.copied() else "").lines()[5..7] == [
+    "Pine pollen (70 µm, 1.9 g/cm³): Stays suspended. Time to clear: never.",
+    "Grass pollen (0.5 µm, 1.4 g/cm³): 9% afloat. Time to clear: 38 min 27 s.",
+  ]
+}
+
 test "a half-filled row has no outcome, and leaves the others theirs" {
   tab = open_tab("/")
   tab.type("Diameter of Quartz silt", "")

@@ -93,8 +93,11 @@ fn spin_details(run: Spin) -> Text {
 }
 
 fn grain_line(row: GrainRow, liquid: Liquid, run: Spin) -> Text {
-  grain = row.grain() else return "{row.title()}: not filled in"
-  outcome = words.outcome(settling.fate(grain, liquid, run))
+  claim if row.fate(liquid, run) is some(fate) { result.contains("): {words.outcome(fate)}. ") }
+
+  (some(grain), some(fate)) =
+    (row.grain(), row.fate(liquid, run)) else return "{row.title()}: not filled in"
+  outcome = words.outcome(fate)
   time = settling.clearing_seconds(grain, liquid, run).map(words.estimate) else "never"
   "{row.title()} ({plain(grain.diameter)} µm, {plain(grain.density)} g/cm³): {outcome}. Time to clear: {time}."
 }

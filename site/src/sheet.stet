@@ -6,7 +6,7 @@ import ./balance { Rotor }
 import ./loading { Run, SampleCount }
 import ./pattern { HoleCount }
 import ./scales { Scale }
-import ./settling { Grain, Liquid }
+import ./settling { Fate, Grain, Liquid }
 import ./speed { Dial, Force, Rating }
 import ./spin { Centrifuge, Column, Spin, Transfer }
 import ./units {
@@ -257,11 +257,28 @@ pub fn Sheet.add_samples(edit self, change: Int) {
   @typed[:samples] = "{count}"
 }
 
+pub spec fn GrainRow.entered_density(self) -> Measure? { Scale.grain_density.read(@density) }
+
 pub fn GrainRow.grain(self) -> Grain? {
+  claim if result is some(found) {
+    Scale.diameter.read(@diameter) == found.diameter and @entered_density() == found.density
+  }
+
   Grain {
     diameter: try Micrometers.of(try Scale.diameter.read(@diameter)),
     density: try Density.of(try Scale.grain_density.read(@density)),
   }
+}
+
+pub fn GrainRow.fate(self, liquid: Liquid, run: Spin) -> Fate? {
+  claim (result is none) == (Scale.diameter.read(@diameter) is none or @entered_density() is none)
+  claim if result is some(found) {
+    @entered_density() is some(density)
+      and (found is :settled | :sinking(_)) == (density > liquid.density)
+      and (found is :floating | :rising(_)) == (density < liquid.density)
+  }
+
+  settling.fate(try @grain(), liquid, run)
 }
 
 pub fn GrainRow.title(self) -> Text {

@@ -2,7 +2,8 @@
 import icons { Icon }
 import ./bench
 import ./entry { Waiting }
-import ./settling { Fate, Liquid }
+import ./outcomes { Layer }
+import ./settling { Liquid }
 import ./sheet
 import ./spin { Spin }
 import ./tube_drawing { TubeDrawing }
@@ -90,26 +91,12 @@ view Player(seconds: F64, total: Int) {
   </div>
 }
 
-table Layer | label: Str {
-  surface   | "All floating"
-  liquid    | "Not cleared"
-  pellet    | "All in the pellet"
-}
-
-table layer_of(fate: Fate) -> Layer {
-  :floating => :surface
-  :settled  => :pellet
-  else      => :liquid
-}
-
 // This is also the key to the dots' colors.
 view Layers(liquid: Liquid, run: Spin) {
   <h3>"When your spin ends"</h3>
   <dl>
     for layer in Layer.all {
-      rows = bench.entries.grains.filter(row => {
-        row.grain() is some(grain) and layer_of(settling.fate(grain, liquid, run)) == layer
-      })
+      rows = outcomes.rows_in(layer, bench.entries.grains, liquid, run)
 
       <dt>{layer.label}</dt>
       <dd id="layer-{layer.name}">

@@ -52,6 +52,10 @@ pub fn smallest_size(micrometers: F64) -> Text {
 }
 
 pub fn outcome(fate: Fate) -> Text {
+  claim (result == "Settled") == (fate is :settled)
+  claim result.contains("ettled") == (fate is :settled | :sinking(_))
+  claim (result == "Floating" or result.ends_with("% afloat")) == (fate is :floating | :rising(_))
+
   match fate {
     :settled => "Settled"
     :sinking(percent) => "{percent}% settled"
