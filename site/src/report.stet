@@ -53,7 +53,20 @@ pub fn weighing_advice(runs: [Run], liquid: LiquidDensity?) -> Text {
 }
 
 // Everything on the page as plain text, or none while an answer is missing.
-pub fn lab_record(entries: Sheet) -> Text? {
+pub fn lab_record(entries: Sheet) -> Text? { (try record_lines(entries)).join("\n") }
+
+fn record_lines(entries: Sheet) -> List<Text>? {
+  claim (result is none)
+    == (entries.transfer() is none or entries.liquid() is none or entries.runs() is none)
+
+  // The speed that's written down is the suggested one, and the typed limits allow it.
+  claim if result is some(lines) {
+    entries.transfer() is some(moved)
+      and entries.allows(moved.rpm)
+      and lines.size > 1
+      and lines[1].starts_with("Our spin: {moved.rpm.with_commas()} rpm ")
+  }
+
   (moved, liquid, runs) = (try entries.transfer(), try entries.liquid(), try entries.runs())
   method = try entries.method()
   held_back = if moved.is_held_back { ", which held the speed back" } else { "" }
@@ -78,7 +91,7 @@ pub fn lab_record(entries: Sheet) -> Text? {
   }
 
   lines.push(weighing_advice(runs, liquid.density))
-  lines.join("\n")
+  lines
 }
 
 fn own_spin_line(moved: Transfer) -> Text {
