@@ -52,10 +52,7 @@ fn without_grouping(text: Str) -> Text? {
 }
 
 // A point may be at either end, as it is in ".5", or while "2.5" is being typed.
-fn with_decimal_point(text: Str) -> Text {
-  pointed = "0" + text.replace(",", ".")
-  pointed.strip_suffix(".") else pointed
-}
+fn with_decimal_point(text: Str) -> Text { "0" + text.replace(",", ".") }
 
 pub fn Scale.problem(self, typed: Str) -> Text? {
   readings = @readings(typed)
@@ -63,7 +60,9 @@ pub fn Scale.problem(self, typed: Str) -> Text? {
   if readings is [grouped, decimal] { return "Write either {plain(grouped)} or {plain(decimal)}." }
 
   (_, decimals) = typed.trim().replace(",", ".").cut('.')
-  if not @is_whole and (decimals?.size else 0) > 3 { return "Use at most three decimal places." }
+  if not @is_whole and decimals is some(digits) and is_digits(digits) and digits.size > 3 {
+    return "Use at most three decimal places."
+  }
 
   kind = if @is_whole { "a whole number" } else { "a number" }
   "Enter {kind} from {plain(@low)} to {plain(@high)}."

@@ -28,3 +28,50 @@ test "the ends of each range read as they're shown" {
     expect scale.read(plain(scale.high)) == scale.high
   }
 }
+
+test "a number with two marks is refused, since either could be the decimal one" {
+  typed = each("1,000.", "1,000.5", "1.000,", "1.5.", "1,2,")
+  expect Scale.diameter.read(typed) is none
+  expect Scale.diameter.problem(typed) == "Enter a number from 0.01 to 2000."
+}
+
+// The proofs start from what `read` returns, so the entries that the rules rest on are tried in
+// full.
+test "every speed and count reads as it's typed, and only within its range" {
+  (scale, low, high) = each(
+    (Scale.speed, 10, 100_000),
+    (Scale.top_speed, 500, 100_000),
+    (Scale.holes, 2, 60),
+    (Scale.samples, 1, 240),
+  )
+  for number in 0..=high + 100 {
+    expected = if low <= number <= high { some(Measure.units(1000 * number)) } else { none }
+    expect scale.read("{number}") == expected and scale.read(number.with_commas()) == expected
+  }
+}
+
+test "every density reads as it's typed, with either mark, and only within its range" {
+  (scale, low, high) = each(
+    (Scale.rated_density, 1000, 4000),
+    (Scale.liquid_density, 500, 4000),
+    (Scale.grain_density, 10, 25_000),
+  )
+  for thousandths in 0..=high + 100 {
+    expected = if low <= thousandths <= high { some(Measure.units(thousandths)) } else { none }
+    (whole, decimals) = (thousandths / 1000, (thousandths % 1000).zero_pad(3))
+    expect scale.read("{whole}.{decimals}") == expected
+      and scale.read("{whole},{decimals}") == expected
+    expect scale.read(plain(Measure.units(thousandths))) == expected
+  }
+}
+
+type Thousandths = Int where 10 <= it <= 2_000_000
+
+test "any other measurement reads back as it's shown" (thousandths: Thousandths) {
+  value = Measure.units(thousandths)
+  for scale in [Scale.time, :radius, :viscosity, :diameter] {
+    expected = if scale.low <= value <= scale.high { some(value) } else { none }
+    expect scale.read(plain(value)) == expected
+    expect scale.read("{thousandths / 1000}.{(thousandths % 1000).zero_pad(3)}") == expected
+  }
+}
