@@ -1,0 +1,279 @@
+// No claim says what a view draws, so these give the page generated entries and read each rule back
+// from the screen and from the lab book. The expected answers use none of the page's own code.
+import json
+import test_tabs { BrowserTab, css, open_blank_tab }
+import ./examples
+import ./sheet { Field, GrainRow, Sheet, SpeedUnit }
+import ./speed { Dial }
+
+with test_tabs
+
+type Radius = Int where 5 <= it <= 500
+type Speed = Int where 10 <= it <= 100_000
+type TopSpeed = Int where 500 <= it <= 100_000
+type Minutes = Int where 1 <= it <= 600
+
+// Densities are in thousandths of a g/cm³.
+type RatedDensity = Int where 1000 <= it <= 4000
+type LiquidDensity = Int where 500 <= it <= 4000
+
+data Radii { surface: Radius, bottom: Radius } where surface < bottom
+
+data Setup {
+  speed: Speed,
+  unit: SpeedUnit,
+  minutes: Minutes,
+  theirs: Radii,
+  ours: Radii,
+  dial: Dial,
+  top_speed: TopSpeed,
+  rated: RatedDensity,
+  liquid: LiquidDensity,
+}
+
+fn decimal(thousandths: Int) -> Text { "{thousandths / 1000}.{(thousandths % 1000).zero_pad(3)}" }
+
+fn sheet_with(entries: [(Field, Text)]) -> Sheet {
+  var changed = examples.first_sheet()
+  for (field, text) in entries { changed.typed[field] = text }
+  changed
+}
+
+fn open_with(entries: Sheet) -> BrowserTab {
+  tab = open_blank_tab()
+  tab.store(:local, "worksheet", json.encode(entries))
+  tab.visit("/")
+  tab
+}
+
+fn lab_book(tab: BrowserTab) -> List<Text> {
+  tab.click("Copy for the lab book")
+  (tab.copied() else panic("nothing was copied")).lines().map(line => "{line}")
+}
+
+fn Setup.sheet(self) -> Sheet {
+  typed = sheet_with([
+    (:method_speed, "{@speed}"),
+    (:method_time, "{@minutes}"),
+    (:method_surface, "{@theirs.surface}"),
+    (:method_bottom, "{@theirs.bottom}"),
+    (:own_surface, "{@ours.surface}"),
+    (:own_bottom, "{@ours.bottom}"),
+    (:top_speed, "{@top_speed}"),
+    (:rated_density, decimal(@rated)),
+    (:liquid_density, decimal(@liquid)),
+  ])
+
+  Sheet { ..typed, speed_unit: @unit, dial: @dial }
+}
+
+// The method's rpm² × its radius in µm.
+fn Setup.pull(self) -> Int {
+  match @unit {
+    :rpm => @speed * @speed * @theirs.bottom * 1000
+    :gravity => @speed * 894_259_247
+  }
+}
+
+fn Setup.limit(self) -> Int {
+  var rpm: Int = @top_speed
+  while rpm * rpm * @liquid > @top_speed * @top_speed * @rated { rpm -= 1 }
+  rpm
+}
+
+// Tries every setting on the dial, and takes the slower of two that are equally near.
+fn Setup.best_speed(self) -> Int {
+  step = match @dial {
+    :ones => 1
+    :tens => 10
+    :fifties => 50
+    :hundreds => 100
+  }
+
+  settings = List.filled_by(@limit() / step, at => (at + 1) * step)
+  settings.min_by(rpm => (rpm * rpm * @ours.bottom * 1000 - @pull()).abs())
+    else panic("no setting is safe")
+}
+
+fn Radii.path(self) -> F64 { (F64(@bottom) / F64(@surface)).ln() }
+
+fn seconds_in(duration: Str) -> Int {
+  var total = 0
+  for pair in duration.replace(",", "").split(' ').list().chunks(2) {
+    count = pair[0].to_int() else panic("{duration} isn't a time")
+    total += count * match pair[1] {
+      "h" => 3600
+      "min" => 60
+      else => 1
+    }
+  }
+
+  total
+}
+
+test "the same safe speed and its time are shown everywhere" (setup: Setup) {
+  tab = open_with(setup.sheet())
+  (rpm, limit) = (setup.best_speed(), setup.limit())
+  (shown, time) = ("{rpm.with_commas()} rpm", tab.texts(css("#time"))[0])
+  expect tab.texts(css("#speed, #own-tube .setting")) == [shown, shown]
+
+  their_square = F64(setup.pull()) / F64(1000 * setup.theirs.bottom)
+  seconds = F64(60 * setup.minutes) * their_square / F64(rpm * rpm) * setup.ours.path()
+    / setup.theirs.path()
+  expect seconds * 0.999999 <= F64(seconds_in(time)) <= seconds * 1.000001 + 1.0
+
+  is_held_back = limit * limit * setup.ours.bottom * 1000 < setup.pull()
+  expect tab.count(css(".held-back")) == Int(is_held_back)
+  expect tab.has_text(css(".readout"), "lowers its limit to {limit.with_commas()} rpm")
+    == (setup.liquid > setup.rated)
+
+  lines = lab_book(tab)
+  remark = if is_held_back { ", which held the speed back" } else { "" }
+  expect lines[1].starts_with("Our spin: {shown} for {time}, ")
+  expect lines[2] == "Rotor's limit with this liquid: {limit.with_commas()} rpm{remark}"
+
+  tab.resize(390, 700)
+  expect tab.texts(css(".glance")) == ["{shown} for {time}"]
+}
+
+// A grain's diameter is in nanometers. Its density is either its own, or a hair from the liquid's.
+type Diameter = Int where 10 <= it <= 2_000_000
+type GrainDensity = Int where 10 <= it <= 25_000
+type Weight = just_lighter | same | just_denser | own(GrainDensity)
+type Grains = List<(Diameter, Weight)> where 1 <= it.size <= 4
+
+fn Weight.density(self, liquid: Int) -> Int {
+  match self {
+    :just_lighter => liquid - 1
+    :same => liquid
+    :just_denser => liquid + 1
+    :own(density) => density
+  }
+}
+
+fn dot_heights(tab: BrowserTab, id: Int) -> List<F64> {
+  ["#method-tube", "#own-tube"].flat_map(tube => [1, 12, 24].map(dot => {
+    circle = css("{tube} .grain-{id} circle:nth-child({dot})")
+    tab.attribute(circle, "cy")?.to_float() else panic("a dot is missing")
+  }))
+}
+
+test "only a grain that's denser than the liquid is shown going down" (
+  setup: Setup,
+  grains: Grains,
+) {
+  densities = grains.map(grain => grain.1.density(setup.liquid))
+  rows = List.filled_by(grains.size, at => GrainRow {
+    id: at + 1,
+    name: "Kind {at + 1}",
+    diameter: decimal(grains[at].0),
+    density: decimal(densities[at]),
+  })
+
+  tab = open_with(Sheet { ..setup.sheet(), grains: rows })
+
+  (outcomes, lines) = (tab.texts(css(".outcome")), lab_book(tab))
+  ends = rows.map(row => dot_heights(tab, row.id))
+  tab.type("Time into your spin", "0")
+  expect outcomes.size == rows.size
+
+  for at, row in rows {
+    (is_denser, is_lighter) = (densities[at] > setup.liquid, densities[at] < setup.liquid)
+    outcome = outcomes[at]
+    expect (outcome == "Settled" or outcome.ends_with("% settled")) == is_denser
+    expect (outcome == "Floating" or outcome.ends_with("% afloat")) == is_lighter
+    expect lines[5 + at].starts_with("{row.name} (") and lines[5 + at].contains("): {outcome}. ")
+
+    layer = match outcome {
+      "Settled" => "pellet"
+      "Floating" => "surface"
+      else => "liquid"
+    }
+
+    expect tab.count(css(".kind.grain-{row.id}")) == 1
+    expect tab.texts(css("#layer-{layer} .grain-{row.id}")) == [row.name]
+
+    // Heights grow away from the axis.
+    for dot, start in dot_heights(tab, row.id) {
+      expect (ends[at][dot] <= start or is_denser) and (ends[at][dot] >= start or is_lighter)
+    }
+  }
+}
+
+type HoleCount = Int where 2 <= it <= 60
+type SampleCount = Int where 1 <= it <= 240
+
+// The tubes in a line such as "Pair: S1 in hole 1, dummy in hole 3", each with its hole.
+fn tubes_in(line: Str) -> List<(Text, Int)> {
+  (_, some(listed)) = line.cut(':') else panic("{line} lists no tubes")
+  listed.split(',').list().map(placement => {
+    [name, "in", "hole", hole] = placement.trim().split(' ').list() else panic("can't read {line}")
+    ("{name}", hole.to_int() else panic("can't read {line}"))
+  })
+}
+
+// The lab book's lines for each run.
+fn listed_runs(lines: [Text]) -> List<List<Text>> {
+  var runs = List<List<Text>>()
+  for line in lines {
+    if line.starts_with("Run ") { runs.push([]) }
+    if line.starts_with("  ") { runs[runs.size - 1].push(line.trim()) }
+  }
+
+  runs
+}
+
+fn center(tab: BrowserTab, hole: Int, shape: Str) -> (F64, F64) {
+  circle = css(".rotor g:nth-of-type({hole}) {shape}")
+  [x, y] = ["cx", "cy"].filter_map(name => tab.attribute(circle, name)?.to_float())
+    else panic("hole {hole} has no {shape}")
+  (x, y)
+}
+
+test "each sample is listed once and drawn where it's listed, and the drawing balances" (
+  holes: HoleCount,
+  samples: SampleCount,
+  pairs_only: Bool,
+  pick: u8,
+) {
+  tab = open_with(Sheet {
+    ..sheet_with([(:holes, "{holes}"), (:samples, "{samples}")]),
+    pairs_only,
+    grains: [],
+  })
+
+  runs = listed_runs(lab_book(tab))
+  expect runs.size == samples.ceil_div(holes)
+
+  names = runs.flat_map(run => run.flat_map(tubes_in)).map(tube => tube.0)
+  expect names.filter(name => name != "dummy").sorted()
+    == List.filled_by(samples, at => "S{at + 1}").sorted()
+
+  summary = tab.texts(css("#load-summary"))[0]
+  dummies = if names.size == samples { "no dummies" } else { "{names.size - samples} water-filled" }
+  expect summary.starts_with("{samples} sample") and summary.contains(" and {dummies}")
+
+  for run in runs {
+    taken = run.flat_map(tubes_in).map(tube => tube.1)
+    expect Set.of(taken).size == taken.size and taken.all(hole => 1 <= hole <= holes)
+    if pairs_only and holes % 2 == 0 { expect run.all(line => line.starts_with("Pair: ")) }
+  }
+
+  // Dummies and odd groups are in the last two runs.
+  for at in Set.of([Int(pick) % runs.size, max(0, runs.size - 2), runs.size - 1]) {
+    if runs.size > 1 { tab.click("Run {at + 1}") }
+    tubes = runs[at].flat_map(tubes_in).sorted_by(tube => tube.1)
+    expect tab.texts(css(".groups li")) == runs[at]
+    expect tab.texts(css(".tube-label")) == tubes.map(tube => tube.0.replace("dummy", "H₂O"))
+    expect (tab.count(css(".rotor .tube")), tab.count(css(".rotor .vacant")))
+      == (tubes.size, holes - tubes.size)
+
+    var x = 0.0, y = 0.0
+    for (_, hole) in tubes {
+      (tube_x, tube_y) = center(tab, hole, ".tube")
+      (x, y) = (x + tube_x, y + tube_y)
+    }
+
+    expect x.hypot(y) < 0.1
+  }
+}
