@@ -1,4 +1,5 @@
 import test_tabs { css, open_tab }
+import ./sheet { Field }
 
 with test_tabs
 
@@ -72,4 +73,26 @@ test "random use doesn't break the page" {
   tab = open_tab("/")
   tab.set_frame_rate(4)
   tab.run_random_steps(120)
+}
+
+test "a mistake in any field hides just the answers that depend on it, and each names the field" {
+  field = Field.all[each(0..Field.all.size)]
+  hidden: List<Text> = match field {
+    :holes | :samples => ["the arrangement"]
+    :viscosity => ["the tubes"]
+    else => ["the speed", "the tubes"]
+  }
+
+  tab = open_tab("/")
+  tab.type(field.label, "?")
+  for (answer, shown) in [
+    ("the speed", "#speed"), ("the tubes", ".tubes"), ("the arrangement", ".rotor"),
+  ] {
+    expect tab.is_visible(css(shown)) == not hidden.has(answer)
+    expect tab.is_visible("{field.label}, needed for {answer}") == hidden.has(answer)
+  }
+
+  expect tab.count(css(".waiting li")) == hidden.size
+  expect tab.count(css(".outcome")) == if hidden.has("the tubes") { 0 } else { 5 }
+  expect tab.is_disabled("Copy for the lab book")
 }

@@ -101,3 +101,15 @@ test "Undo says so if the list has filled up since" {
   tab.click("Undo")
   expect tab.is_visible("The list is full, so Clay can't go back.") and outcomes(tab).size == 10
 }
+
+test "two tabs can change the list by turns, and each grain keeps its own outcome" {
+  (tab, other) = (open_tab("/"), open_tab("/"))
+  tab.click("Remove Pine pollen")
+  other.click("Add Pyrite")
+  tab.click("Undo")
+  other.type("Density of Pyrite", "1.9")
+  tab.type("Density of Grass pollen", "3")
+  expect outcomes(tab)
+    == ["Floating", "Settled", "Floating", "Settled", "74% settled", "Stays suspended"]
+  expect outcomes(other) == outcomes(tab)
+}

@@ -106,3 +106,26 @@ test "the most samples that can be entered all get a hole" {
   tab.click("Run 20")
   expect drawn_holes(tab).map(hole => hole.0) == List.filled_by(12, at => "S{229 + at}")
 }
+
+test "a tube's name is drawn on it, and its hole's number beside it, clockwise from the top" {
+  hole_count = each(2, 7, 12, 60)
+  tab = open_tab("/")
+  tab.type("Holes in the rotor", "{hole_count}")
+  tab.type("Sample tubes", "{hole_count - 1}")
+  expect tab.texts(css(".hole-number")) == List.filled_by(hole_count, at => "{at + 1}")
+
+  for at, (_, x, y) in drawn_holes(tab) {
+    hole = ".rotor g:nth-of-type({at + 1})"
+    [label, number] = [".tube-label", ".hole-number"].map(
+      part => (coordinate(tab, "{hole} {part}", "x"), coordinate(tab, "{hole} {part}", "y"))
+    ) else panic("there are two")
+    expect label == (x, y)
+
+    angle = (360.0 * F64(at) / F64(hole_count)).to_radians()
+    for (across, down) in [label, number] {
+      radius = across.hypot(down)
+      expect (across / radius).is_near(angle.sin(), 0.001)
+        and (down / radius).is_near(-angle.cos(), 0.001)
+    }
+  }
+}

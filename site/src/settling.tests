@@ -37,6 +37,10 @@ test "the smallest size that clears is where the fate changes" {
   expect diameter.is_near(1.3939, 0.0001)
   expect fate(grain_of(1.394, 2.6), tungstate, run) == :settled
   expect fate(grain_of(1.393, 2.6), tungstate, run) == :sinking(99)
+
+  // A grain that's as much lighter than the liquid crosses in the same time.
+  expect fate(grain_of(1.394, 1.4), tungstate, run) == :floating
+  expect fate(grain_of(1.393, 1.4), tungstate, run) == :rising(99)
 }
 
 // This knows only the balance of buoyancy and drag, and moves one grain in small steps.

@@ -288,6 +288,15 @@ pub fn GrainRow.title(self) -> Text {
 // Puts a row at a position, or last if the list is shorter than that. The row keeps its id if
 // that's free. Returns the id that it gets, or none if the list is full.
 pub fn Sheet.insert_grain(edit self, position: Size, row: GrainRow) -> Int? {
+  // Edits find their row by its id, so a shared one would give a grain another's density.
+  claim if result is some(given) {
+    every other in old @grains { other.id != given }
+  }
+
+  claim if result is some(given) {
+    1 <= given <= max_grains and @grains.has(GrainRow { ..row, id: given })
+  }
+
   free =
     List.filled_by(max_grains, at => Int(at) + 1).filter(id => @grains.all(other => other.id != id))
   id = if free.has(row.id) { row.id } else { try free.first() }

@@ -81,3 +81,15 @@ test "a grain may have any size and density that its fields accept" {
   density = scales.plain(each(Scale.grain_density.low, Scale.grain_density.high))
   expect GrainRow { id: 1, name: "", diameter, density }.grain() is not none
 }
+
+test "the method's minutes go to the nearest second" {
+  (minutes, seconds) = each(("0.05", 3), ("0.108", 6), ("0.109", 7), ("2.05", 123), ("600", 36_000))
+  expect sheet_with([(:method_time, minutes)]).method()?.seconds == some(seconds)
+}
+
+test "a force with only a surface takes your radius to the bottom, and says that it's assumed" {
+  var given = sheet_with([(:method_bottom, "")])
+  given.speed_unit = :gravity
+  expect given.method()?.column == Column { surface: 65, bottom: 170 }
+  expect given.has_assumed_radii()
+}
