@@ -46,6 +46,16 @@ pub fn Run.groups(self) -> Map<Group, List<Int>> {
       listed == range_list(0, at).filter(hole => @pattern.holes[hole] == some(group))
     }
 
+    // A group that has no list yet has no earlier holes.
+    invariant every hole in 0..at {
+      if @pattern.holes[hole] is some(group) { groups.has(group) }
+    }
+
+    // This is what its new list starts from.
+    prove if slot is some(group) and not groups.has(group) {
+      range_list(0, at).filter(hole => @pattern.holes[hole] == some(group)) == []
+    }
+
     if slot is some(group) { groups.get_or_insert(group, []).push(at) }
   }
 

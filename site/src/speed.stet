@@ -93,8 +93,10 @@ pub fn suggest(
   slower = exact.round_down(dial.step)
   faster = slower + dial.step
 
-  // The force lies between the pulls of two settings that have no other between them.
+  // The force lies between the pulls of two settings.
   prove load(slower, radius.units) <= force < load(faster, radius.units)
+
+  // No other setting is between those two, so one of them is the nearest.
   prove every other: Int {
     if other % dial.step == 0 { other <= slower or other >= faster }
   }
