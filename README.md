@@ -15,7 +15,7 @@ liquid, the grains and today's number of tubes. The page shows:
 Entries are saved in the browser, and **Copy for the lab book** gives the whole plan as text.
 
     stet run --watch    # serves it at http://127.0.0.1:8080 (needs Node 22.15 or later)
-    stet test           # a few of the tests need Chromium
+    stet test           # takes about two minutes, and a few of the tests need Chromium
     stet prove
     stet release        # writes the site to site/dist
 
@@ -37,36 +37,65 @@ The brief leaves these open, so they're choices that a laboratory should check.
   typical figures, and the example methods are illustrations.
 - **The rotor** is one ring of 2 to 60 evenly spaced holes. Buckets that hold several tubes aren't
   modeled. Up to 240 samples go in the fewest runs, and then with the fewest dummies.
+- **A number** may have a decimal point or a decimal comma. One that could be read two ways is
+  refused, such as a viscosity of "1,412" or a diameter of "1,000.5".
 - **A mistaken entry** hides the answers that depend on it, so an old answer never stays in view.
 
 ## The rules that it keeps
 
-**Every sample occupies exactly one hole.** It's proved that, across all the runs of a plan, each
-sample is in one hole, no other sample appears, and each run has the rotor's number of holes
-(loading.stet).
+Each proof starts from the numbers that are read from the fields, and stops at the values and words
+that are handed to the views. Reading a number and drawing the page are only tested. The proofs
+are about calls that return, and don't rule out a panic.
+
+**Every sample occupies exactly one hole.** It's proved that valid counts always get a plan, and
+that across its runs each of the typed number of samples is in one hole and no other sample
+appears. Each run has the typed number of holes, no fewer runs would do, and a run's groups have
+each of its tubes once (sheet.stet, loading.stet). Writing those groups out, drawing them and the
+sentence that counts them are only tested.
 
 **The arrangement balances for tubes of equal weight.** It's proved that a run's tubes, dummies
 included, make up whole groups of two or more that are evenly spaced round the rotor and share no
 hole (pattern.stet, loading.stet). That this puts their center on the axis is geometry which isn't
-proved. It's tested for every number of tubes in every size of rotor.
+proved. It's tested for every number of tubes in every size of rotor, and so is **Pairs only**.
 
-**The suggested speed never exceeds the rotor's limit.** It's proved that the speed is above zero,
-is on the dial, is within both the top speed and the lower limit for a dense liquid, and that no
-other such setting is nearer to the method's force (speed.stet, spin.stet).
+**The suggested speed never exceeds the rotor's limit.** It's proved that:
+
+- the speed is above zero, and is within both the typed top speed and the lower limit for the typed
+  liquid and rated density. The limit that's given is the fastest whole rpm that is;
+- it's on the chosen dial, and no other safe setting is nearer to the typed method's force at the
+  typed radius;
+- there's a speed whenever the method, your centrifuge and the liquid's density are filled in
+  validly. That there's one when the method leaves out a radius is only tested;
+- the spin from which the force and the grains' fates are worked out turns at that speed, and the
+  lab book's "Our spin" line gives it (sheet.stet, spin.stet, speed.stet, report.stet).
+
+That the readout, the drawn tube and a phone's summary show that same speed is only tested. So are
+the figure for one g and the sizes of the dial's steps, which the claims share with the code.
 
 **Grains lighter than the liquid are never reported as settling.** It's proved that a grain's fate
-is to settle or sink just when it's denser than the liquid, and to float or rise just when it's
-lighter (settling.stet).
+is to settle or sink just when its typed density is above the liquid's, and to float or rise just
+when it's below (sheet.stet, settling.stet). It's also proved that:
 
-These are only tested:
+- its outcome says "settled", and its arrow points down, just when it settles or sinks, and its line
+  in the lab book has that outcome (words.stet, outcomes.stet, report.stet);
+- only a denser grain is listed in the pellet, and only a lighter one at the surface
+  (outcomes.stet).
 
-- reading what's typed, and passing it to those rules;
-- the run time, the clearing times, the percentages and the dots' positions, against figures worked
-  out separately and a step-by-step model;
-- that no dummy is wasted. One run is checked against Sivek's theorem for every rotor, and splits
-  between runs against a full search for eleven sizes of rotor;
-- everything that the page draws and says. Page tests read back the figures, the lists and both
-  drawings, and try mistakes, Undo, reloads, two tabs, narrow screens and random use.
+That the views pass on the typed liquid, and put each answer in the right row and under the right
+heading, is only tested. So is the way that the dots move.
+
+### How the rest is tested
+
+- **Reading what's typed.** Every speed, count and density is tried, with each decimal mark, and
+  the other measurements are sampled. It's only proved that a number that's read is in its range.
+- **The times, the percentages and the dots' positions** are compared with figures worked out
+  separately, and with a step-by-step model.
+- **No dummy is wasted.** One run is checked against Sivek's theorem for every rotor, and splits
+  between runs against a full search for eleven sizes of rotor.
+- **What the page draws and says.** page_rules.tests gives it generated entries, and checks the four
+  rules on the screen and in the lab book. Other page tests read back the figures, the lists and
+  both drawings, and try a mistake in each field, Undo, reloads, two tabs, narrow screens and
+  random use.
 
 ## The code
 
@@ -75,7 +104,7 @@ It's all in site/src.
 | | |
 |-|-|
 | The rules | units, speed, spin, settling, pattern, balance, loading |
-| From typed text to answers, and back to words | scales, sheet, examples, words, report |
+| From typed text to answers, and back to words | scales, sheet, examples, words, outcomes, report |
 | The saved state | bench |
 | The views | app, setup, entry, readout, tube_panel, tube_drawing, rotor_panel, rotor_drawing, grain_table |
 
