@@ -37,8 +37,8 @@ The brief leaves these open, so they're choices that a laboratory should check.
   typical figures, and the example methods are illustrations.
 - **The rotor** is one ring of 2 to 60 evenly spaced holes. Buckets that hold several tubes aren't
   modeled. Up to 240 samples go in the fewest runs, and then with the fewest dummies.
-- **A number** may have a decimal point or a decimal comma. One that could be read two ways is
-  refused, such as a viscosity of "1,412" or a diameter of "1,000.5".
+- **A number** may have a decimal point or a decimal comma. It's refused if it has two marks, or if
+  it could be read two ways, as a viscosity of "1,412" could.
 - **A mistaken entry** hides the answers that depend on it, so an old answer never stays in view.
 
 ## The rules that it keeps
@@ -86,8 +86,9 @@ heading, is only tested. So is the way that the dots move.
 
 ### How the rest is tested
 
-- **Reading what's typed.** Every speed, count and density is tried, with each decimal mark, and
-  the other measurements are sampled. It's only proved that a number that's read is in its range.
+- **Reading what's typed.** Every speed and count is tried, and every density with each decimal
+  mark. The other measurements are sampled. It's proved that a number that's read is in its range,
+  but not that it's the one that was typed.
 - **The times, the percentages and the dots' positions** are compared with figures worked out
   separately, and with a step-by-step model.
 - **No dummy is wasted.** One run is checked against Sivek's theorem for every rotor, and splits
