@@ -95,3 +95,18 @@ test "a rotor that's far too slow is given its limit, wherever the speed is show
     "Rotor's limit with this liquid: 1,000 rpm, which held the speed back",
   ]
 }
+
+test "a speed that's only checked against the example's top speed says so" {
+  warning = "The top speed is still the example's. Enter your rotor's own before you spin."
+  tab = open_tab("/")
+  tab.type("Method speed", "4000")
+  tab.type("Your radius to tube bottom", "130")
+  tab.type("Your radius to liquid surface", "60")
+  tab.type("Liquid density", "1")
+  expect figures(tab)[0] == "4,150 rpm" and tab.is_visible(warning)
+
+  // A rotor may really have the example's top speed.
+  tab.type("Top speed", "")
+  tab.type("Top speed", "4400")
+  expect figures(tab)[0] == "4,150 rpm" and not tab.is_visible(warning)
+}
