@@ -277,3 +277,40 @@ test "each sample is listed once and drawn where it's listed, and the drawing ba
     expect x.hypot(y) < 0.1
   }
 }
+
+// This has the example's figures, and doesn't say whether anyone typed them.
+const bare_save = """
+  \{"typed": [
+    ["method_speed", "3000"], ["method_time", "5"], ["method_bottom", "140"],
+    ["method_surface", "65"], ["own_bottom", "170"], ["own_surface", "95"], ["top_speed", "4400"],
+    ["rated_density", "1.2"], ["liquid_density", "1.9"], ["viscosity", "2.2"], ["holes", "12"],
+    ["samples", "7"]
+  ]}
+  """
+
+type Arrival = first_visit | unreadable_save | bare_save
+type Retyped = List<Field> where it.size <= 3
+
+test "no speed is given without a warning until someone has typed a top speed" (
+  arrival: Arrival,
+  retyped: Retyped,
+) {
+  warning = "The top speed is still the example's. Enter your rotor's own before you spin."
+  tab = open_blank_tab()
+  match arrival {
+    :first_visit => {}
+    :unreadable_save => tab.store(:local, "worksheet", "not a worksheet")
+    :bare_save => tab.store(:local, "worksheet", bare_save)
+  }
+
+  tab.visit("/")
+  for field in retyped {
+    text = tab.value(field.label)
+    tab.type(field.label, "")
+    tab.paste(field.label, text)
+  }
+
+  tab.reload()
+  is_warned = not retyped.has(:top_speed)
+  expect (tab.is_visible(warning), lab_book(tab).has(warning)) == (is_warned, is_warned)
+}
