@@ -27,6 +27,8 @@ The brief leaves these open, so they're choices that a laboratory should check.
   dial whose force is nearest, which may be a little above or below.
 - **The limit** is the rotor's top speed. For a liquid denser than the rotor is rated for, it's
   multiplied by √(rated density ÷ liquid's density), as rotor manuals commonly advise.
+- **The page opens with a made-up centrifuge.** Until someone types a top speed, the readout and
+  the lab book warn that it's the example's.
 - **The time** is scaled so that the same grains cross the whole liquid, as with k-factors, and is
   rounded up to a second. Both centrifuges are taken to spin the same liquid.
 - **A radius that the method leaves out** is assumed from your rotor, and the page says so. The

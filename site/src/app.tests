@@ -13,6 +13,7 @@ test "the lab book's record has the settings, the grains and every run" {
     Our spin: 2,700 rpm for 4 min 41 s, 1,386 × g, liquid 95 to 170 mm from the axis
     Rotor's limit with this liquid: 3,496 rpm
     Liquid: 1.9 g/cm³, 2.2 mPa·s
+    The top speed is still the example's. Enter your rotor's own before you spin.
 
     Pine pollen: not filled in
     Grass pollen (30 µm, 1.4 g/cm³): Floating. Time to clear: under 1 s.

@@ -13,7 +13,7 @@ pub live transfer = @entries.transfer()
 pub live liquid = @entries.liquid()
 pub live runs = @entries.runs()
 
-pub fn enter(field: Field, text: Str) { @store.change(it => it.typed[field] = text) }
+pub fn enter(field: Field, text: Str) { @store.change(it => it.enter(field, text)) }
 
 pub fn choose_speed_unit(unit: SpeedUnit) { @store.change(it => it.speed_unit = unit) }
 

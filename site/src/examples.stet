@@ -60,12 +60,17 @@ pub fn Example.part(self) -> Part {
   Part { entries: method + @liquid.entries(), speed_unit: :rpm }
 }
 
+const example_top_speed = "4400"
 const first_grains = [KnownGrain.pine, :grass, :chestnut, :silt, :clay]
 
 pub fn first_sheet() -> Sheet {
   centrifuge: List<(Field, Text)> = [
-    (:own_bottom, "170"), (:own_surface, "95"), (:top_speed, "4400"), (:rated_density, "1.2"),
-    (:holes, "12"), (:samples, "7"),
+    (:own_bottom, "170"),
+    (:own_surface, "95"),
+    (:top_speed, example_top_speed),
+    (:rated_density, "1.2"),
+    (:holes, "12"),
+    (:samples, "7"),
   ]
 
   Sheet {
@@ -75,4 +80,9 @@ pub fn first_sheet() -> Sheet {
       id: at + 1,
     }),
   }
+}
+
+// The first sheet's top speed is made up, so a speed that's within it may not be safe.
+pub fn has_example_top_speed(entries: Sheet) -> Bool {
+  not entries.was_top_speed_typed and entries.text(:top_speed) == example_top_speed
 }

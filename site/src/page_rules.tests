@@ -35,7 +35,7 @@ fn decimal(thousandths: Int) -> Text { "{thousandths / 1000}.{(thousandths % 100
 
 fn sheet_with(entries: [(Field, Text)]) -> Sheet {
   var changed = examples.first_sheet()
-  for (field, text) in entries { changed.typed[field] = text }
+  for (field, text) in entries { changed.enter(field, text) }
   changed
 }
 

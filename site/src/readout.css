@@ -13,7 +13,7 @@ dd { margin: 0; color: var(--glow); font-size: clamp(1.9rem, 3.6vw, 3.1rem); fon
 
 .note { color: #cfe3e0; font-size: 0.9rem; line-height: 1.4 }
 .note + .note { margin-top: -0.3rem }
-.held-back strong { color: #ffab9b }
+.note strong { color: #ffab9b }
 
 @media (max-width: 46rem) {
   .readout { padding: 1rem }
@@ -24,6 +24,6 @@ dd { margin: 0; color: var(--glow); font-size: clamp(1.9rem, 3.6vw, 3.1rem); fon
 /* Printers leave out backgrounds, which would leave pale text on white paper. */
 @media print {
   .readout { --glow: black; --dim: black; border: 2px solid black; background: none }
-  .readout, .note, .held-back strong { color: black }
+  .readout, .note, .note strong { color: black }
   .gauge { display: none }
 }

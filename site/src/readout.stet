@@ -1,6 +1,7 @@
 // The answer to the main question, drawn like a centrifuge's own display.
 import ./bench
 import ./entry { Waiting }
+import ./examples
 import ./report
 import ./sheet
 import ./spin { Spin, Transfer }
@@ -16,6 +17,9 @@ pub view Readout() {
         <div class="minor"><dt>"Force"</dt><dd id="force">{words.force(moved.spin.force)}</dd></div>
       </dl>
       <Gauge moved={moved}/>
+      if examples.has_example_top_speed(bench.entries) {
+        <p class="note"><strong>{report.unchecked_top_speed}</strong></p>
+      }
       <Explanation method={method} moved={moved}/>
     } else {
       <Waiting answer="the speed" needs={sheet.speed_fields}/>

@@ -8,6 +8,7 @@ test "the first screen moves the example method" {
   tab = open_tab("/")
   expect figures(tab) == ["2,700 rpm", "4 min 41 s", "1,386 × g"]
   expect tab.texts(css(".readout .note")) == [
+    "The top speed is still the example's. Enter your rotor's own before you spin.",
     "The method's 1,409 × g takes 2,722 rpm in your rotor. This is the nearest safe setting, timed so that the same grains clear.",
     "This liquid is denser than your rotor is rated for, which lowers its limit to 3,496 rpm.",
   ]

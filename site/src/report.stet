@@ -1,4 +1,5 @@
 // The answers in sentences, for the page and for a lab book.
+import ./examples
 import ./loading { Hole, Run }
 import ./scales { plain }
 import ./settling { Liquid }
@@ -11,6 +12,9 @@ const water_density = 0.998
 
 pub const assumed_radii =
   "What the method leaves out about its rotor is assumed from yours, so the time is less certain."
+
+pub const unchecked_top_speed =
+  "The top speed is still the example's. Enter your rotor's own before you spin."
 
 pub fn load_summary(runs: [Run]) -> Text {
   samples = runs.sum(run => run.sample_count()).with_noun("sample")
@@ -78,6 +82,7 @@ fn record_lines(entries: Sheet) -> List<Text>? {
     "Liquid: {plain(liquid.density)} g/cm³, {plain(liquid.viscosity)} mPa·s",
   ]
 
+  if examples.has_example_top_speed(entries) { lines.push(unchecked_top_speed) }
   if entries.has_assumed_radii() { lines.push(assumed_radii) }
   lines.push("")
   for row in entries.grains { lines.push(grain_line(row, liquid, moved.spin)) }

@@ -52,11 +52,18 @@ pub data Sheet {
   dial: Dial = :fifties,
   pairs_only: Bool = false,
   grains: List<GrainRow> = [],
+  // A rotor may really have the example's top speed, so the figure alone doesn't show whose it is.
+  was_top_speed_typed: Bool = false,
 }
 
 pub Sheet is Json
 
 pub fn Sheet.text(self, field: Field) -> Text { @typed.get(field) else "" }
+
+pub fn Sheet.enter(edit self, field: Field, text: Str) {
+  @typed[field] = text
+  if field is :top_speed { @was_top_speed_typed = true }
+}
 
 fn Sheet.number(self, field: Field) -> Measure? { field.scale.read(@text(field)) }
 
