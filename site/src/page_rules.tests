@@ -289,28 +289,27 @@ const bare_save = """
   """
 
 type Arrival = first_visit | unreadable_save | bare_save
-type Retyped = List<Field> where it.size <= 3
 
-test "no speed is given without a warning until someone has typed a top speed" (
-  arrival: Arrival,
-  retyped: Retyped,
-) {
+test "no speed is given without a warning until someone has typed a top speed" {
+  set_time_limit(120s)
   warning = "The top speed is still the example's. Enter your rotor's own before you spin."
   tab = open_blank_tab()
-  match arrival {
+  match each(Arrival.first_visit, :unreadable_save, :bare_save) {
     :first_visit => {}
     :unreadable_save => tab.store(:local, "worksheet", "not a worksheet")
     :bare_save => tab.store(:local, "worksheet", bare_save)
   }
 
   tab.visit("/")
-  for field in retyped {
+  expect tab.is_visible(warning)
+  for field in Field.all.filter(field => field is not :top_speed) + [Field.top_speed] {
     text = tab.value(field.label)
     tab.type(field.label, "")
     tab.paste(field.label, text)
+    is_warned = field is not :top_speed
+    expect (tab.is_visible(warning), lab_book(tab).has(warning)) == (is_warned, is_warned)
   }
 
   tab.reload()
-  is_warned = not retyped.has(:top_speed)
-  expect (tab.is_visible(warning), lab_book(tab).has(warning)) == (is_warned, is_warned)
+  expect tab.is_visible("2,700 rpm") and not tab.is_visible(warning)
 }
