@@ -42,3 +42,24 @@ test "a phone keeps the answer in sight beside the entries" {
   tab.type("Method time", "")
   expect tab.texts(css(".glance")) == ["Check the marked entries"]
 }
+
+test "Undo leaves what has been typed since, in another tab too" {
+  (tab, other) = (open_tab("/"), open_tab("/"))
+  tab.click("Example methods")
+  tab.click("Wash in water")
+  other.type("Liquid density", "2.35")
+  tab.click("Undo")
+  expect (other.value("Liquid density"), other.value("Method speed")) == ("2.35", "3000")
+}
+
+test "Undo brings back your method after two examples, even if the oldest is pressed first" {
+  tab = open_tab("/")
+  tab.type("Method speed", "1234")
+  for example in ["Wash in water", "Short spin, to pour off clay"] {
+    tab.click("Example methods")
+    tab.click(example)
+  }
+
+  while tab.count(css(".toast")) > 0 { tab.click(css(".toast:last-child button", text: "Undo")) }
+  expect tab.value("Method speed") == "1234"
+}
