@@ -41,6 +41,8 @@ The brief leaves these open, so they're choices that a laboratory should check.
   modeled. Up to 240 samples go in the fewest runs, and then with the fewest dummies.
 - **A number** may have a decimal point or a decimal comma. It's refused if it has two marks, or if
   it could be read two ways, as a viscosity of "1,412" could.
+- **Undo** is offered for ten seconds after an example is loaded. It goes back to your own entries,
+  however many examples you tried meanwhile, and leaves whatever has been typed since.
 - **A mistaken entry** hides the answers that depend on it, so an old answer never stays in view.
 
 ## The rules that it keeps
@@ -108,7 +110,7 @@ It's all in site/src.
 |-|-|
 | The rules | units, speed, spin, settling, pattern, balance, loading |
 | From typed text to answers, and back to words | scales, sheet, examples, words, outcomes, report |
-| The saved state | bench |
+| The saved state | bench, undo |
 | The views | app, setup, entry, readout, tube_panel, tube_drawing, rotor_panel, rotor_drawing, grain_table |
 
 The page uses Stet's look, icons, data table, tabs, menus and toasts. The table's sorting is turned

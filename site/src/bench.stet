@@ -4,8 +4,12 @@ import widgets/toasts
 import ./examples { Example, KnownLiquid }
 import ./sheet { Field, GrainRow, SpeedUnit }
 import ./speed { Dial }
+import ./undo { Fill }
 
 live store = storage.slot("worksheet", examples.first_sheet())
+
+// What Undo would take back, for as long as it's offered.
+var undoable: Fill? = none
 
 pub live entries = @store.value
 pub live method = @entries.method()
@@ -25,12 +29,14 @@ pub fn choose_liquid(known: KnownLiquid) {
 
 // An example leaves the technician's own centrifuge, tubes and grains as they are.
 pub action load_example(example: Example) {
-  overlap if running
+  restart if running
 
-  replaced = @store.change(it => it.swap_in(example.part()))
-  if await toasts.show_with_button("Loaded “{example.label}”.", "Undo") {
-    _ = @store.change(it => it.swap_in(replaced))
-  }
+  earlier = copy @undoable
+  fill = @store.change(it => undo.fill_in(edit it, example.part(), earlier))
+  @undoable = fill
+  is_undone = await toasts.show_with_button("Loaded “{example.label}”.", "Undo")
+  @undoable = none
+  if is_undone { @store.change(it => undo.take_back(edit it, fill)) }
 }
 
 pub fn allow_only_pairs(is_on: Bool) { @store.change(it => it.pairs_only = is_on) }

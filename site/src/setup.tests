@@ -1,4 +1,4 @@
-import test_tabs { css, open_tab }
+import test_tabs { css, open_tab, wait }
 
 with test_tabs
 
@@ -62,4 +62,25 @@ test "Undo brings back your method after two examples, even if the oldest is pre
 
   while tab.count(css(".toast")) > 0 { tab.click(css(".toast:last-child button", text: "Undo")) }
   expect tab.value("Method speed") == "1234"
+}
+
+test "Undo doesn't put an old speed with a unit that was chosen since" {
+  tab = open_tab("/")
+  tab.click("Example methods")
+  tab.click("Wash in water")
+  tab.type("Method speed unit", "× g")
+  tab.click("Undo")
+  names = ["Method speed", "Method speed unit", "Method time"]
+  expect names.map(name => tab.value(name)) == ["2500", "gravity", "5"]
+}
+
+test "an example that was kept is what the next one's Undo goes back to" {
+  tab = open_tab("/")
+  tab.click("Example methods")
+  tab.click("Wash in water")
+  wait(11s)
+  tab.click("Example methods")
+  tab.click("Short spin, to pour off clay")
+  tab.click("Undo")
+  expect tab.value("Method speed") == "2500"
 }

@@ -246,18 +246,6 @@ pub fn Sheet.runs(self) -> List<Run>? {
 // Some of a sheet's entries, such as those that describe a method.
 pub data Part { entries: List<(Field, Text)>, speed_unit: SpeedUnit }
 
-// Returns what the part replaced, which can be swapped back in to undo it.
-pub fn Sheet.swap_in(edit self, part: Part) -> Part {
-  replaced = Part {
-    entries: part.entries.map(entry => (entry.0, @text(entry.0))),
-    speed_unit: @speed_unit,
-  }
-
-  for (field, text) in part.entries { @typed[field] = text }
-  @speed_unit = part.speed_unit
-  replaced
-}
-
 // The count stays in its range, and starts again from 1 if it can't be read.
 pub fn Sheet.add_samples(edit self, change: Int) {
   count = @whole(:samples).map(it => SampleCount.of(it + change) else it) else 1

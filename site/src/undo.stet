@@ -1,0 +1,59 @@
+// Fills in ready-made figures, and takes them back without losing anything that was typed.
+import ./sheet { Field, Part, Sheet, SpeedUnit }
+
+// A sheet without the ready-made figures, and with them.
+pub data Fill { before: Sheet, after: Sheet }
+
+// If an `earlier` fill can still be undone, this one takes its place and goes back just as far.
+pub fn fill_in(edit entries: Sheet, part: Part, earlier: Fill?) -> Fill {
+  var before = copy entries
+  if earlier is some(fill) { take_back(edit before, fill) }
+
+  for (field, text) in part.entries { entries.typed[field] = text }
+  entries.speed_unit = part.speed_unit
+  Fill { before, after: entries }
+}
+
+spec fn speed_of(entries: Sheet) -> (Text, SpeedUnit) {
+  (entries.text(:method_speed), entries.speed_unit)
+}
+
+pub fn take_back(edit entries: Sheet, fill: Fill) {
+  // What has been typed since stays, whichever tab it came from, and the rest goes back.
+  claim every field: Field {
+    now = (old entries).text(field)
+    field is :method_speed
+      or entries.text(field)
+        == if now == fill.after.text(field) { fill.before.text(field) } else { now }
+  }
+
+  // So does the speed, which is never parted from its unit.
+  spec speed_now = speed_of(old entries)
+  claim speed_of(entries)
+    == if speed_now == speed_of(fill.after) { speed_of(fill.before) } else { speed_now }
+
+  is_speed_untouched = entries.speed_unit == fill.after.speed_unit
+    and entries.text(:method_speed) == fill.after.text(:method_speed)
+  if is_speed_untouched {
+    entries.typed[:method_speed] = fill.before.text(:method_speed)
+    entries.speed_unit = fill.before.speed_unit
+  }
+
+  for at, field in Field.all {
+    // Only the fields that have been passed have gone back.
+    invariant every other: Field {
+      was = (old entries).text(other)
+      other is :method_speed
+        or entries.text(other)
+          == if Int(other) < at and was == fill.after.text(other) {
+            fill.before.text(other)
+          } else {
+            was
+          }
+    }
+
+    if field is not :method_speed and entries.text(field) == fill.after.text(field) {
+      entries.typed[field] = fill.before.text(field)
+    }
+  }
+}
