@@ -84,3 +84,16 @@ test "an example that was kept is what the next one's Undo goes back to" {
   tab.click("Undo")
   expect tab.value("Method speed") == "2500"
 }
+
+test "Undo brings back a measured liquid that the list replaced" {
+  tab = open_tab("/")
+  tab.type("Liquid", "Glycerol, 50%")
+  expect not tab.is_visible("Undo")
+
+  // The arrow keys choose each liquid that they pass.
+  tab.type("Liquid density", "2.35")
+  tab.type("Liquid", "Water")
+  tab.type("Liquid", "Ethanol")
+  tab.click("Undo")
+  expect (tab.value("Liquid density"), tab.value("Viscosity")) == ("2.35", "6")
+}
