@@ -38,13 +38,14 @@ test "after every Undo on offer, each field has what was last typed in it, in ei
   for field in filled_fields { retype(tab, field, "2.01", edit own) }
 
   for step in 1..=40 {
-    match draw.below(5) {
-      0 | 1 => {
+    match draw.below(6) {
+      0 => tab.type("Liquid", KnownLiquid.all[draw.below(KnownLiquid.all.size)].label)
+      1 | 2 => {
         tab.click("Example methods")
         tab.click(Example.all[draw.below(Example.all.size)].label)
       }
-      2 | 3 => {
-        // No example has this figure, and no earlier step typed it.
+      3 | 4 => {
+        // Nothing ready-made has this figure, and no earlier step typed it.
         (field, text) = (filled_fields[draw.below(filled_fields.size)], "{step}.01")
         retype(if draw.below(2) == 0 { tab } else { other }, field, text, edit own)
       }
