@@ -41,8 +41,9 @@ The brief leaves these open, so they're choices that a laboratory should check.
   modeled. Up to 240 samples go in the fewest runs, and then with the fewest dummies.
 - **A number** may have a decimal point or a decimal comma. It's refused if it has two marks, or if
   it could be read two ways, as a viscosity of "1,412" could.
-- **Undo** is offered for ten seconds after an example is loaded. It goes back to your own entries,
-  however many examples you tried meanwhile, and leaves whatever has been typed since.
+- **Undo** is offered for ten seconds after an example is loaded, or a listed liquid replaces your
+  own figures. It goes back to your own entries, however many of those you tried meanwhile, and
+  leaves whatever has been typed since.
 - **A mistaken entry** hides the answers that depend on it, so an old answer never stays in view.
 
 ## The rules that it keeps

@@ -2,7 +2,7 @@
 import storage
 import widgets/toasts
 import ./examples { Example, KnownLiquid }
-import ./sheet { Field, GrainRow, SpeedUnit }
+import ./sheet { Field, GrainRow, Part, SpeedUnit }
 import ./speed { Dial }
 import ./undo { Fill }
 
@@ -15,6 +15,7 @@ pub live entries = @store.value
 pub live method = @entries.method()
 pub live transfer = @entries.transfer()
 pub live liquid = @entries.liquid()
+pub live listed_liquid = if @liquid is some(liquid) { examples.known_liquid(liquid) } else { none }
 pub live runs = @entries.runs()
 
 pub fn enter(field: Field, text: Str) { @store.change(it => it.enter(field, text)) }
@@ -23,18 +24,26 @@ pub fn choose_speed_unit(unit: SpeedUnit) { @store.change(it => it.speed_unit = 
 
 pub fn choose_dial(dial: Dial) { @store.change(it => it.dial = dial) }
 
+// Trading one listed liquid for another loses nothing, so that needs no Undo.
 pub fn choose_liquid(known: KnownLiquid) {
-  @store.change(it => for (field, text) in known.entries() { it.typed[field] = text })
+  part = Part { entries: known.entries() }
+  if @listed_liquid is not none and @undoable is none {
+    _ = @store.change(it => undo.fill_in(edit it, part, none))
+  } else {
+    fill_in(part, "Filled in the figures for “{known.label}”.")
+  }
 }
 
 // An example leaves the technician's own centrifuge, tubes and grains as they are.
-pub action load_example(example: Example) {
+pub fn load_example(example: Example) { fill_in(example.part(), "Loaded “{example.label}”.") }
+
+action fill_in(part: Part, notice: Text) {
   restart if running
 
   earlier = copy @undoable
-  fill = @store.change(it => undo.fill_in(edit it, example.part(), earlier))
+  fill = @store.change(it => undo.fill_in(edit it, part, earlier))
   @undoable = fill
-  is_undone = await toasts.show_with_button("Loaded “{example.label}”.", "Undo")
+  is_undone = await toasts.show_with_button(notice, "Undo")
   @undoable = none
   if is_undone { @store.change(it => undo.take_back(edit it, fill)) }
 }

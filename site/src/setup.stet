@@ -74,14 +74,12 @@ view OwnCentrifuge() {
 }
 
 view Liquid() {
-  live known = if bench.liquid is some(liquid) { examples.known_liquid(liquid) } else { none }
-
   <section aria-labelledby="liquid-title">
     <h2 id="liquid-title">"The liquid"</h2>
     <select
       class="whole-row"
       aria-label="Liquid"
-      value={@known}
+      value={bench.listed_liquid}
       on.change={if value is some(chosen) { bench.choose_liquid(chosen) }}
     >
       <option value="" disabled>"Your own figures"</option>

@@ -244,7 +244,7 @@ pub fn Sheet.runs(self) -> List<Run>? {
 }
 
 // Some of a sheet's entries, such as those that describe a method.
-pub data Part { entries: List<(Field, Text)>, speed_unit: SpeedUnit }
+pub data Part { entries: List<(Field, Text)>, speed_unit: SpeedUnit? = none }
 
 // The count stays in its range, and starts again from 1 if it can't be read.
 pub fn Sheet.add_samples(edit self, change: Int) {

@@ -10,7 +10,7 @@ pub fn fill_in(edit entries: Sheet, part: Part, earlier: Fill?) -> Fill {
   if earlier is some(fill) { take_back(edit before, fill) }
 
   for (field, text) in part.entries { entries.typed[field] = text }
-  entries.speed_unit = part.speed_unit
+  if part.speed_unit is some(unit) { entries.speed_unit = unit }
   Fill { before, after: entries }
 }
 
