@@ -18,6 +18,12 @@ expect Scale.time.problem("") == "Enter a number from 0.05 to 600."
 expect Scale.liquid_density.problem("0.9982") == "Use at most three decimal places."
 expect Scale.viscosity.problem("1,412") == "Write either 1412 or 1.412."
 
+test "thousands that are past the range aren't taken for decimals" {
+  (scale, typed) =
+    each((Scale.diameter, "2,500"), (Scale.viscosity, "5,000"), (Scale.time, "1,440"))
+  expect scale.read(typed) is none
+}
+
 test "an entry has either a value or a problem" (scale: Scale, typed: Text) {
   expect (scale.read(typed) is none) == (scale.problem(typed) is not none)
 }
