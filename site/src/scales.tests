@@ -81,3 +81,17 @@ test "any other measurement reads back as it's shown" (thousandths: Thousandths)
     expect scale.read("{thousandths / 1000}.{(thousandths % 1000).zero_pad(3)}") == expected
   }
 }
+
+type Thousands = Int where 1000 <= it <= 999_999
+
+// No radius or density is near a thousand, so there a comma can only be a decimal mark.
+test "a number whose thousands are marked is read as itself, or is refused" (number: Thousands) {
+  for scale in Scale.all.filter(scale => scale.unit != "mm" and scale.unit != "g/cm³") {
+    for typed in [number.with_commas(), number.with_commas().replace(",", " ")] {
+      expect match scale.read(typed) {
+        some(value) => value.units == 1000 * number
+        none => scale.problem(typed) is not none
+      }
+    }
+  }
+}
