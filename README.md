@@ -40,7 +40,8 @@ The brief leaves these open, so they're choices that a laboratory should check.
 - **The rotor** is one ring of 2 to 60 evenly spaced holes. Buckets that hold several tubes aren't
   modeled. Up to 240 samples go in the fewest runs, and then with the fewest dummies.
 - **A number** may have a decimal point or a decimal comma. It's refused if it has two marks, or if
-  it could be read two ways, as a viscosity of "1,412" could.
+  it could be read two ways, as a viscosity of "1,412" or a diameter of "2,500" could. In a radius
+  or a density, a comma is always a decimal mark.
 - **Undo** is offered for ten seconds after an example is loaded, or a listed liquid replaces your
   own figures. It goes back to your own entries, however many of those you tried meanwhile, and
   leaves whatever has been typed since.

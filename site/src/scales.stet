@@ -16,28 +16,35 @@ pub table Scale  | unit: Str | is_whole: Bool | low: Measure | high: Measure {
   grain_density  | "g/cm³"   | false          | 0.01         | 25
 }
 
-// A comma may be a decimal mark or may group thousands. The range usually shows which was meant,
-// and an entry that could be either is refused.
+fn Scale.has(self, value: Measure) -> Bool { @low <= value <= @high }
+
+// No radius or density is near a thousand. Other figures can be, even if that's past their range.
+fn Scale.can_be_thousands(self) -> Bool {
+  self is not :radius | :rated_density | :liquid_density | :grain_density
+}
+
+// A comma may be a decimal mark or may group thousands, and an entry that could be either is
+// refused.
 pub fn Scale.read(self, typed: Str) -> Measure? {
   claim if result is some(value) { @low <= value <= @high }
   claim if typed.is_blank() { result is none }
 
   if typed.is_blank() { return none }
   [only] = @readings(typed) else return none
-  only
+  if @has(only) { only } else { none }
 }
 
 fn Scale.readings(self, typed: Str) -> List<Measure> {
   text = typed.trim()
   var spellings = List<Text>()
-  if without_grouping(text) is some(digits) { spellings.push(digits) }
+  if @can_be_thousands() and without_grouping(text) is some(digits) { spellings.push(digits) }
   if not @is_whole {
     spellings.push(with_decimal_point(text))
   } else if is_digits(text) {
     spellings.push(text)
   }
 
-  spellings.filter_map(it => Measure.read(it)).filter(value => @low <= value <= @high)
+  spellings.filter_map(it => Measure.read(it))
 }
 
 fn is_digits(text: Str) -> Bool {
@@ -55,9 +62,11 @@ fn without_grouping(text: Str) -> Text? {
 fn with_decimal_point(text: Str) -> Text { "0" + text.replace(",", ".") }
 
 pub fn Scale.problem(self, typed: Str) -> Text? {
-  readings = @readings(typed)
-  if readings.size == 1 { return none }
-  if readings is [grouped, decimal] { return "Write either {plain(grouped)} or {plain(decimal)}." }
+  if @read(typed) is not none { return none }
+  if @readings(typed) is [grouped, decimal] and @has(decimal) {
+    if @has(grouped) { return "Write either {plain(grouped)} or {plain(decimal)}." }
+    return "Write {plain(decimal)} if you mean that. The most is {plain(@high)}."
+  }
 
   (_, decimals) = typed.trim().replace(",", ".").cut('.')
   if not @is_whole and decimals is some(digits) and is_digits(digits) and digits.size > 3 {

@@ -17,6 +17,10 @@ expect Scale.holes.problem("1") == "Enter a whole number from 2 to 60."
 expect Scale.time.problem("") == "Enter a number from 0.05 to 600."
 expect Scale.liquid_density.problem("0.9982") == "Use at most three decimal places."
 expect Scale.viscosity.problem("1,412") == "Write either 1412 or 1.412."
+expect Scale.diameter.problem("2,500") == "Write 2.5 if you mean that. The most is 2000."
+expect Scale.time.problem("700,000") == "Enter a number from 0.05 to 600."
+expect Scale.radius.read("142,500") == some(142.5)
+expect Scale.diameter.read("2,50") == some(2.5)
 
 test "thousands that are past the range aren't taken for decimals" {
   (scale, typed) =
