@@ -113,3 +113,13 @@ test "two tabs can change the list by turns, and each grain keeps its own outcom
     == ["Floating", "Settled", "Floating", "Settled", "74% settled", "Stays suspended"]
   expect outcomes(other) == outcomes(tab)
 }
+
+test "a grain that hasn't cleared isn't said to need just the time that it had" {
+  tab = open_tab("/")
+  tab.type("Method time", "60")
+  tab.type("Your radius to tube bottom", "140")
+  tab.type("Your radius to liquid surface", "65")
+  tab.type("Diameter of Clay", "0.343")
+  expect (tab.texts(css("#time"))[0], outcomes(tab)[4]) == ("1 h", "97% settled")
+  expect tab.texts(css(".time"))[4] == "1.1 h"
+}
