@@ -17,7 +17,7 @@ test "the lab book's record has the settings, the grains and every run" {
 
     Pine pollen: not filled in
     Grass pollen (30 µm, 1.4 g/cm³): Floating. Time to clear: under 1 s.
-    Chestnut pollen (12 µm, 1.4 g/cm³): Floating. Time to clear: 4.0 s.
+    Chestnut pollen (12 µm, 1.4 g/cm³): Floating. Time to clear: 4.1 s.
     Quartz silt (20 µm, 2.65 g/cm³): Settled. Time to clear: under 1 s.
     Clay (1 µm, 2.6 g/cm³): 74% settled. Time to clear: 6 min 52 s.
 

@@ -7,7 +7,7 @@ fn outcomes(tab: BrowserTab) -> List<Text> { tab.texts(css(".outcome")) }
 test "in a heavy liquid the pollen floats and the minerals sink" {
   tab = open_tab("/")
   expect outcomes(tab) == ["Floating", "Floating", "Floating", "Settled", "74% settled"]
-  expect tab.texts(css(".time")) == ["under 1 s", "under 1 s", "4.0 s", "under 1 s", "6 min 52 s"]
+  expect tab.texts(css(".time")) == ["under 1 s", "under 1 s", "4.1 s", "under 1 s", "6 min 52 s"]
   expect tab.texts(css(".smallest")) == ["1.5 µm", "1.5 µm", "1.5 µm", "1.2 µm", "1.3 µm"]
 }
 

@@ -35,20 +35,26 @@ pub fn stopwatch(seconds: F64) -> Text {
   }
 }
 
-// A time that's estimated. Below a second, the rotor's own start matters more than Stokes' law.
+fn rounded_up(number: F64, places: Int) -> Text {
+  scale = 10.0.powi(places)
+  ((number * scale).ceil() / scale).to_fixed(places)
+}
+
+// A time that's estimated. It's rounded up, so that a spin of that length does clear the grain.
+// Below a second, the rotor's own start matters more than Stokes' law.
 pub fn estimate(seconds: F64) -> Text {
   if seconds < 1.0 { return "under 1 s" }
-  if seconds < 10.0 { return "{seconds.to_fixed(1)} s" }
+  if seconds < 10.0 { return "{rounded_up(seconds, 1)} s" }
   if seconds < 3600.0 { return duration(seconds.ceil().to_int_clamped()) }
-  if seconds < 48.0 * 3600.0 { return "{(seconds / 3600.0).to_fixed(1)} h" }
-  if seconds < 365.0 * 86_400.0 { "{rounded(seconds / 86_400.0)} days" } else { "over a year" }
+  if seconds < 48.0 * 3600.0 { return "{rounded_up(seconds / 3600.0, 1)} h" }
+  days = seconds / 86_400.0
+  if days < 365.0 { "{rounded_up(days, 0)} days" } else { "over a year" }
 }
 
 // Rounds up, so that a grain of the size that's shown does clear.
 pub fn smallest_size(micrometers: F64) -> Text {
   places = if micrometers < 1.0 { 2 } else if micrometers < 100.0 { 1 } else { 0 }
-  scale = 10.0.powi(places)
-  "{((micrometers * scale).ceil() / scale).to_fixed(places)} µm"
+  "{rounded_up(micrometers, places)} µm"
 }
 
 pub fn outcome(fate: Fate) -> Text {
@@ -66,7 +72,7 @@ pub fn outcome(fate: Fate) -> Text {
 }
 
 expect [0.6, 3.79, 545.9, 5400.0, 300_000.0, 1e12].map(estimate)
-  == ["under 1 s", "3.8 s", "9 min 6 s", "1.5 h", "3 days", "over a year"]
+  == ["under 1 s", "3.8 s", "9 min 6 s", "1.5 h", "4 days", "over a year"]
 
 expect [0.001, 1.31, 250.2].map(smallest_size) == ["0.01 µm", "1.4 µm", "251 µm"]
 expect duration(281) == "4 min 41 s"
