@@ -111,3 +111,14 @@ test "a speed that's only checked against the example's top speed says so" {
   tab.type("Top speed", "4400")
   expect figures(tab)[0] == "4,150 rpm" and not tab.is_visible(warning)
 }
+
+test "a speed that's just out of reach isn't given as the limit itself" {
+  // 1,409 × g at 140 mm is 3000.01 rpm.
+  tab = open_tab("/")
+  tab.type("Method speed unit", "× g")
+  tab.type("Method speed", "1409")
+  tab.type("Your radius to tube bottom", "140")
+  tab.type("Liquid", "Water")
+  tab.type("Top speed", "3000")
+  expect tab.has_text(css(".held-back"), "would take 3,001 rpm, and the limit is 3,000 rpm")
+}
