@@ -124,6 +124,14 @@ test "the same safe speed and its time are shown everywhere" (setup: Setup) {
 
   is_held_back = limit * limit * setup.ours.bottom * 1000 < setup.pull()
   expect tab.count(css(".held-back")) == Int(is_held_back)
+  if is_held_back {
+    // The warning names the slowest speed that would pull hard enough, which is past the limit.
+    var needed = (setup.pull() / (setup.ours.bottom * 1000)).isqrt()
+    if needed * needed * setup.ours.bottom * 1000 < setup.pull() { needed += 1 }
+    reason = "would take {needed.with_commas()} rpm, and the limit is {limit.with_commas()} rpm"
+    expect needed > limit and tab.has_text(css(".held-back"), reason)
+  }
+
   expect tab.has_text(css(".readout"), "lowers its limit to {limit.with_commas()} rpm")
     == (setup.liquid > setup.rated)
 
