@@ -43,7 +43,10 @@ view Gauge(moved: Transfer) {
 }
 
 view Explanation(method: Spin, moved: Transfer) {
-  (match_rpm, limit) = (words.rounded(moved.matching_rpm), moved.limit.with_commas())
+  // A speed that's just past the limit mustn't round back to it.
+  match_rpm =
+    words.rounded(if moved.is_held_back { moved.matching_rpm.ceil() } else { moved.matching_rpm })
+  limit = moved.limit.with_commas()
   pull = words.force(method.force)
 
   if moved.is_held_back {

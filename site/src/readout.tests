@@ -22,7 +22,7 @@ test "a slow rotor is held to its limit, and runs for longer" {
   tab.type("Top speed", "2,020")
   expect figures(tab) == ["2,000 rpm", "8 min 32 s", "760 × g"]
   expect tab.texts(css(".readout .note")) == [
-    "Held to your rotor's limit. The method's 1,409 × g would take 2,722 rpm, and the limit is 2,020 rpm. The time allows for the weaker pull.",
+    "Held to your rotor's limit. The method's 1,409 × g would take 2,723 rpm, and the limit is 2,020 rpm. The time allows for the weaker pull.",
   ]
 }
 
