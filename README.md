@@ -73,7 +73,7 @@ proved. It's tested for every number of tubes in every size of rotor, and so is 
 - there's a speed whenever the method, your centrifuge and the liquid's density are filled in
   validly. That there's one when the method leaves out a radius is only tested;
 - the spin from which the force and the grains' fates are worked out turns at that speed, and the
-  lab book's "Our spin" line gives it (sheet.stet, spin.stet, speed.stet, report.stet).
+  lab book gives that speed and that limit (sheet.stet, spin.stet, speed.stet, report.stet).
 
 That the readout, the drawn tube and a phone's summary show that same speed is only tested. So are
 the figure for one g and the sizes of the dial's steps, which the claims share with the code.
@@ -82,8 +82,8 @@ the figure for one g and the sizes of the dial's steps, which the claims share w
 is to settle or sink just when its typed density is above the liquid's, and to float or rise just
 when it's below (sheet.stet, settling.stet). It's also proved that:
 
-- its outcome says "settled", and its arrow points down, just when it settles or sinks, and its line
-  in the lab book has that outcome (words.stet, outcomes.stet, report.stet);
+- its outcome says "settled", and its arrow points down, just when it settles or sinks, and the lab
+  book has a line with that outcome, for the typed liquid (words.stet, outcomes.stet, report.stet);
 - only a denser grain is listed in the pellet, and only a lighter one at the surface
   (outcomes.stet).
 

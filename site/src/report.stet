@@ -57,7 +57,11 @@ pub fn weighing_advice(runs: [Run], liquid: LiquidDensity?) -> Text {
 }
 
 // Everything on the page as plain text, or none while an answer is missing.
-pub fn lab_record(entries: Sheet) -> Text? { (try record_lines(entries)).join("\n") }
+pub fn lab_record(entries: Sheet) -> Text? {
+  claim result == record_lines(entries).map(lines => lines.join("\n"))
+
+  (try record_lines(entries)).join("\n")
+}
 
 fn record_lines(entries: Sheet) -> List<Text>? {
   claim (result is none)
@@ -69,6 +73,22 @@ fn record_lines(entries: Sheet) -> List<Text>? {
       and entries.allows(moved.rpm)
       and lines.size > 1
       and lines[1].starts_with("Our spin: {moved.rpm.with_commas()} rpm ")
+  }
+
+  // The limit that's written down is the fastest speed that they allow.
+  claim if result is some(lines) {
+    entries.transfer() is some(moved)
+      and entries.allows(moved.limit)
+      and not entries.allows(moved.limit + 1)
+      and lines.size > 2
+      and lines[2].starts_with("Rotor's limit with this liquid: {moved.limit.with_commas()} rpm")
+  }
+
+  // Each grain has its line, for the typed liquid and the suggested spin.
+  claim if result is some(lines) {
+    entries.transfer() is some(moved)
+      and entries.liquid() is some(liquid)
+      and every row in entries.grains { lines.has(grain_line(row, liquid, moved.spin)) }
   }
 
   (moved, liquid, runs) = (try entries.transfer(), try entries.liquid(), try entries.runs())
@@ -88,6 +108,13 @@ fn record_lines(entries: Sheet) -> List<Text>? {
   for row in entries.grains { lines.push(grain_line(row, liquid, moved.spin)) }
   lines.push("")
   lines.push(load_summary(runs))
+  lines.extend(run_lines(runs))
+  lines.push(weighing_advice(runs, liquid.density))
+  lines
+}
+
+fn run_lines(runs: [Run]) -> List<Text> {
+  var lines = List<Text>()
   for at, run in runs {
     lines.push("Run {at + 1}, in {run.holes.size} holes")
     for _, holes in run.groups() {
@@ -95,7 +122,6 @@ fn record_lines(entries: Sheet) -> List<Text>? {
     }
   }
 
-  lines.push(weighing_advice(runs, liquid.density))
   lines
 }
 

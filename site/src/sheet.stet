@@ -239,6 +239,13 @@ pub fn Sheet.runs(self) -> List<Run>? {
     every run in runs { @entered_whole(:holes) == some(run.holes.size) }
   }
 
+  // One run fewer wouldn't hold them.
+  claim if result is some(runs) {
+    @entered_whole(:holes) is some(holes)
+      and @entered_whole(:samples) is some(samples)
+      and (runs.size - 1) * holes < samples
+  }
+
   rotor = Rotor { holes: try HoleCount.of(try @whole(:holes)), pairs_only: @pairs_only }
   loading.plan(rotor, try SampleCount.of(try @whole(:samples)))
 }
