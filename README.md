@@ -97,8 +97,8 @@ heading, is only tested. So is the way that the dots move.
   but not that it's the one that was typed.
 - **The times, the percentages and the dots' positions** are compared with figures worked out
   separately, and with a step-by-step model.
-- **No dummy is wasted.** One run is checked against Sivek's theorem for every rotor, and splits
-  between runs against a full search for eleven sizes of rotor.
+- **No dummy is wasted.** One run is checked against Sivek's theorem, and splits between runs
+  against a full search, for every rotor and every number of samples.
 - **What the page draws and says.** page_rules.tests gives it generated entries, and checks the four
   rules on the screen and in the lab book. Other page tests read back the figures, the lists and
   both drawings, and try a mistake in each field, Undo, reloads, two tabs, narrow screens and

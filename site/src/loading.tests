@@ -37,12 +37,8 @@ fn best_splits(rotor: Rotor, most: Int) -> List<(Int, Int)> {
 
 test "no other split takes fewer runs, or fewer dummies in as many runs" {
   set_time_limit(120s)
-  rotor = Rotor {
-    holes: each(2, 6, 7, 8, 10, 12, 15, 21, 24, 30, 45),
-    pairs_only: each(false, true),
-  }
-
-  best = best_splits(rotor, 3 * rotor.holes)
+  rotor = Rotor { holes: each(2..61), pairs_only: each(false, true) }
+  best = best_splits(rotor, 240)
   for samples in 1..best.size {
     runs = plan(rotor, samples)
     expect (runs.size, runs.sum(run => run.dummy_count())) == best[samples]

@@ -43,6 +43,23 @@ test "the most extreme entries still give a time" {
   expect moved.rpm == 200 and moved.spin.seconds > 1_000_000_000
 }
 
+test "the longest time that any entries can give fits its type" {
+  thinnest = Spin {
+    column: Column { surface: 499.999, bottom: 500 },
+    force: speed.force_at(100_000, 500),
+    seconds: 36_000,
+  }
+
+  deepest = Centrifuge {
+    column: Column { surface: 5, bottom: 500 },
+    dial: :hundreds,
+    rating: Rating { top_speed: 500, density: 1 },
+  }
+
+  // 36,000 s × (100,000 ÷ 200)² × ln(100) ÷ ln(500 ÷ 499.999) is 2.07 × 10¹⁶ s.
+  expect (F64(transfer(thinnest, deepest, 4).spin.seconds) / 1e16).is_near(2.07, 0.01)
+}
+
 test "a spin's speed is worked back from its force exactly" (rpm: units.TopSpeed, column: Column) {
   spin = Spin { column, force: speed.force_at(rpm, column.bottom), seconds: 1 }
   expect spin.rpm() == F64(rpm)
