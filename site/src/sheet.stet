@@ -157,7 +157,8 @@ pub fn Sheet.method(self) -> Spin? {
     :gravity => try Force.of(given * speed.gravity)
   }
 
-  seconds = (units.to_float(try @number(:method_time)) * 60.0).round().to_int_clamped(1, 36_000)
+  seconds = (units.to_float(try @number(:method_time)) * 60.0).round().to_int()
+    else panic("a typed time is finite")
   Spin { column, force, seconds }
 }
 
