@@ -15,9 +15,28 @@ liquid, the grains and today's number of tubes. The page shows:
 Entries are saved in the browser, and **Copy for the lab book** gives the whole plan as text.
 
     stet run --watch    # serves it at http://127.0.0.1:8080 (needs Node 22.15 or later)
-    stet test           # takes about two minutes, and a few of the tests need Chromium
+    stet test           # takes about three minutes, and a few of the tests need Chromium
     stet prove
     stet release        # writes the site to site/dist
+
+## Questions for the owner
+
+1. **Should a dummy for a heavy liquid be called water-filled?** The brief says so, but 10 mL of the
+   example's liquid weighs as much as 19 mL of water, and a dummy that's filled to the same line
+   won't balance. The drawing says H₂O, and a note under it says to weigh each one. It could say
+   "the same liquid" instead.
+2. **Does your rotor have buckets that hold several tubes?** The page knows only one ring of evenly
+   spaced holes. If four buckets of three are entered as 12 holes, its plan may not balance.
+3. **Do your tubes or adapters have a lower limit than the rotor?** The page asks only for the
+   rotor's, and for the density that it's rated for, which stays at 1.2 until someone changes it.
+4. **Should pine pollen be listed at 1.4 g/cm³?** It's then reported as settled in water, though
+   grains whose sacs hold air may float and be poured away. Only the page's footer says so, and the
+   lab book doesn't.
+5. **If a method gives a force and a radius to the surface, but none to the bottom, should the page
+   ask for it?** It takes yours, and says that the time is less certain. With their surface at
+   160 mm and your bottom at 170 mm, five minutes become 48.
+6. **Is ten seconds long enough for Undo?** After that, what an example or a listed liquid replaced
+   is gone, and so is a removed grain. The offer could stay until it's dismissed.
 
 ## How it works things out
 
@@ -35,8 +54,8 @@ The brief leaves these open, so they're choices that a laboratory should check.
   radius to the tube's bottom can only be left out if the method gives a force.
 - **Settling** follows Stokes' law, for separate spheres that start evenly mixed in a straight tube
   in a swing-out rotor. It leaves out shape, clumping, trapped air, diffusion, and speeding up and
-  braking. It overstates the speed of large, fast grains. The listed grains and liquids have
-  typical figures, and the example methods are illustrations.
+  braking. It overstates the speed of large, fast grains. A time to clear is rounded up. The listed
+  grains and liquids have typical figures, and the example methods are illustrations.
 - **The rotor** is one ring of 2 to 60 evenly spaced holes. Buckets that hold several tubes aren't
   modeled. Up to 240 samples go in the fewest runs, and then with the fewest dummies.
 - **A number** may have a decimal point or a decimal comma. It's refused if it has two marks, or if
@@ -76,7 +95,8 @@ proved. It's tested for every number of tubes in every size of rotor, and so is 
   lab book gives that speed and that limit (sheet.stet, spin.stet, speed.stet, report.stet).
 
 That the readout, the drawn tube and a phone's summary show that same speed is only tested. So are
-the figure for one g and the sizes of the dial's steps, which the claims share with the code.
+the figure for one g and the sizes of the dial's steps, which the claims share with the code, and
+the warning that the top speed is still the example's.
 
 **Grains lighter than the liquid are never reported as settling.** It's proved that a grain's fate
 is to settle or sink just when its typed density is above the liquid's, and to float or rise just
@@ -89,6 +109,10 @@ when it's below (sheet.stet, settling.stet). It's also proved that:
 
 That the views pass on the typed liquid, and put each answer in the right row and under the right
 heading, is only tested. So is the way that the dots move.
+
+**Undo keeps what has been typed since.** It's proved that taking back an example or a liquid
+restores just the fields that still hold its figures, and keeps a speed with its unit (undo.stet).
+That the right figures are remembered, over several examples and in two tabs, is only tested.
 
 ### How the rest is tested
 
