@@ -122,3 +122,25 @@ test "a speed that's just out of reach isn't given as the limit itself" {
   tab.type("Top speed", "3000")
   expect tab.has_text(css(".held-back"), "would take 3,001 rpm, and the limit is 3,000 rpm")
 }
+
+test "a method that gives a surface is asked for its bottom too" {
+  tab = open_tab("/")
+  tab.type("Method speed unit", "× g")
+  tab.type("Method speed", "1400")
+  tab.type("Method radius to liquid surface", "160")
+  tab.type("Method radius to tube bottom", "")
+  expect figures(tab) == [] and tab.count(css(".outcome, .tubes")) == 0
+  expect tab.texts(css("#problem-method_bottom")) == ["Enter this too, or clear the surface."]
+  expect tab.attribute("Method radius to tube bottom", "aria-invalid") == "true"
+  expect tab.attribute("Method radius to tube bottom", "placeholder") is none
+  expect tab.texts(css(".readout li")) == ["Method radius to tube bottom"]
+  expect tab.is_visible(css(".rotor")) and tab.is_disabled("Copy for the lab book")
+
+  tab.type("Method radius to tube bottom", "235")
+  expect figures(tab)[..2] == ["2,700 rpm", "5 min 32 s"]
+
+  tab.type("Method radius to tube bottom", "")
+  tab.type("Method radius to liquid surface", "")
+  expect figures(tab)[..2] == ["2,700 rpm", "5 min 4 s"]
+  expect tab.attribute("Method radius to tube bottom", "placeholder") == "as yours"
+}
