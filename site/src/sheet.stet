@@ -146,6 +146,19 @@ pub fn Sheet.method(self) -> Spin? {
     }
   }
 
+  // The time rests on the depth of liquid, so that's never measured between two different rotors.
+  // Either both radii are the method's, or it gives no surface and its liquid is as deep as yours.
+  claim if result is some(found) {
+    Column { surface, bottom } = found.column
+    if @text(:method_surface).is_blank() {
+      @entered(:own_surface) is some(own_surface)
+        and @entered(:own_bottom) is some(own_bottom)
+        and bottom - surface == own_bottom - own_surface
+    } else {
+      @entered(:method_surface) == surface and @entered(:method_bottom) == bottom
+    }
+  }
+
   // A method that's filled in is never refused.
   spec has_rotor = @has_radii(:method_surface, :method_bottom)
   claim if has_rotor and @has_entries([:method_speed, :method_time]) { result is not none }
