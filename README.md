@@ -32,10 +32,7 @@ Entries are saved in the browser, and **Copy for the lab book** gives the whole 
 4. **Should pine pollen be listed at 1.4 g/cm³?** It's then reported as settled in water, though
    grains whose sacs hold air may float and be poured away. Only the page's footer says so, and the
    lab book doesn't.
-5. **If a method gives a force and a radius to the surface, but none to the bottom, should the page
-   ask for it?** It takes yours, and says that the time is less certain. With their surface at
-   160 mm and your bottom at 170 mm, five minutes become 48.
-6. **Is ten seconds long enough for Undo?** After that, what an example or a listed liquid replaced
+5. **Is ten seconds long enough for Undo?** After that, what an example or a listed liquid replaced
    is gone, and so is a removed grain. The offer could stay until it's dismissed.
 
 ## How it works things out
@@ -51,7 +48,9 @@ The brief leaves these open, so they're choices that a laboratory should check.
 - **The time** is scaled so that the same grains cross the whole liquid, as with k-factors, and is
   rounded up to a second. Both centrifuges are taken to spin the same liquid.
 - **A radius that the method leaves out** is assumed from your rotor, and the page says so. The
-  radius to the tube's bottom can only be left out if the method gives a force.
+  radius to the tube's bottom can only be left out if the method gives a force and no surface. With
+  a force and a surface it's marked "Enter this too, or clear the surface." A method in rpm needs it
+  either way, so there it's just asked for.
 - **Settling** follows Stokes' law, for separate spheres that start evenly mixed in a straight tube
   in a swing-out rotor. It leaves out shape, clumping, trapped air, diffusion, and speeding up and
   braking. It overstates the speed of large, fast grains. A time to clear is rounded up. The listed
@@ -109,6 +108,11 @@ when it's below (sheet.stet, settling.stet). It's also proved that:
 
 That the views pass on the typed liquid, and put each answer in the right row and under the right
 heading, is only tested. So is the way that the dots move.
+
+**No time is worked out from the method's surface and your own rotor's bottom.** It's proved that
+if the method gives a surface, both of its radii are the ones typed for it, and that otherwise its
+liquid is as deep as yours (sheet.stet). Working the time out from those radii, and marking the
+missing one, are only tested.
 
 **Undo keeps what has been typed since.** It's proved that taking back an example or a liquid
 restores just the fields that still hold its figures, and keeps a speed with its unit (undo.stet).

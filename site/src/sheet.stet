@@ -85,9 +85,13 @@ spec fn Sheet.has_entries(self, fields: [Field]) -> Bool {
 }
 
 // Published methods often leave out how full the tubes were, and one that gives a force may leave
-// out its rotor too.
+// out its rotor altogether.
 pub fn Sheet.is_optional(self, field: Field) -> Bool {
-  field is :method_surface or (field is :method_bottom and @speed_unit is :gravity)
+  match field {
+    :method_surface => true
+    :method_bottom => @speed_unit is :gravity and @text(:method_surface).is_blank()
+    else => false
+  }
 }
 
 fn Sheet.is_left_out(self, field: Field) -> Bool { @is_optional(field) and @text(field).is_blank() }
@@ -97,10 +101,11 @@ pub fn Sheet.has_assumed_radii(self) -> Bool { Field.all.any(field => @is_left_o
 // A radius that the method leaves out is taken from the technician's own rotor.
 fn Sheet.radius(self, field: Field) -> Measure? {
   if not @is_left_out(field) { return @number(field) }
-  if field is :method_bottom { return @number(:own_bottom) }
+  bottom = @number(if @is_left_out(:method_bottom) { :own_bottom } else { :method_bottom })
+  if field is :method_bottom { return bottom }
 
   own = try column_of(@number(:own_surface), @number(:own_bottom))
-  (try @radius(:method_bottom)) - (own.bottom - own.surface)
+  (try bottom) - (own.bottom - own.surface)
 }
 
 fn column_of(surface_radius: Measure?, bottom_radius: Measure?) -> Column? {
@@ -111,6 +116,11 @@ fn column_of(surface_radius: Measure?, bottom_radius: Measure?) -> Column? {
 
 pub fn Sheet.problem(self, field: Field) -> Text? {
   if not @is_left_out(field) and field.scale.problem(@text(field)) is some(problem) {
+    // A speed in rpm needs the bottom anyway, so there it wouldn't help to clear the surface.
+    if field is :method_bottom and @speed_unit is :gravity and @text(field).is_blank() {
+      return "Enter this too, or clear the surface."
+    }
+
     return problem
   }
 

@@ -87,9 +87,15 @@ test "the method's minutes go to the nearest second" {
   expect sheet_with([(:method_time, minutes)]).method()?.seconds == some(seconds)
 }
 
-test "a force with only a surface takes your radius to the bottom, and says that it's assumed" {
-  var given = sheet_with([(:method_bottom, "")])
+test "a surface with no bottom is refused, and only a force can do without both" {
+  // Your own bottom is at 170 mm, and mustn't be held against their surface.
+  var given = sheet_with([(:method_surface, each("65", "200")), (:method_bottom, each("", " "))])
+  expect given.method() is none and given.problem(:method_bottom) == "Enter a number from 5 to 500."
+
   given.speed_unit = :gravity
-  expect given.method()?.column == Column { surface: 65, bottom: 170 }
-  expect given.has_assumed_radii()
+  expect given.method() is none and given.problem(:method_surface) is none
+  expect given.problem(:method_bottom) == "Enter this too, or clear the surface."
+
+  given.enter(:method_bottom, "?")
+  expect given.problem(:method_bottom) == "Enter a number from 5 to 500."
 }
