@@ -129,3 +129,18 @@ test "a tube's name is drawn on it, and its hole's number beside it, clockwise f
     }
   }
 }
+
+test "a dummy holds the liquid itself if that's denser than 1.1" {
+  tab = open_tab("/")
+  tab.type("Sample tubes", "11")
+  for (density, dummy, label) in [
+    ("1.9", "dummy of the same liquid", "Liq"),
+    ("1.101", "dummy of the same liquid", "Liq"),
+    ("1.1", "water-filled dummy", "H₂O"),
+    ("", "dummy", "D"),
+  ] {
+    tab.type("Liquid density", density)
+    expect summary_on(tab) == ["11 samples and 1 {dummy}, balanced in 1 run."]
+    expect drawn_holes(tab)[11].0 == label
+  }
+}
