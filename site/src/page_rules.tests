@@ -286,6 +286,57 @@ test "each sample is listed once and drawn where it's listed, and the drawing ba
   }
 }
 
+// A density is any at all, a hair from where water stops doing, or a mistake.
+type Hair = Int where -1 <= it <= 1
+type TypedDensity = any_valid(LiquidDensity) | borderline(Hair) | blank | too_high
+
+test "a dummy is called water just when the liquid is known to be no denser than 1.1" (
+  typed: TypedDensity,
+  samples: SampleCount,
+  has_viscosity: Bool,
+) {
+  (text, density) = match typed {
+    :any_valid(given) => (decimal(given), some(Int(given)))
+    :borderline(hair) => (decimal(1100 + hair), some(1100 + hair))
+    :blank => ("", none)
+    :too_high => ("19", none)
+  }
+
+  // Seven holes only balance when they're all full.
+  dummies = (-samples).floor_mod(7)
+  (label, counted) = match density {
+    none => ("D", dummies.with_noun("dummy", "dummies"))
+    some(..=1100) => ("H₂O", dummies.with_noun("water-filled dummy", "water-filled dummies"))
+    else => ("Liq", "{dummies.with_noun("dummy", "dummies")} of the same liquid")
+  }
+
+  tab = open_with(Sheet {
+    ..sheet_with([
+      (:liquid_density, text),
+      (:viscosity, if has_viscosity { "2" } else { "" }),
+      (:holes, "7"),
+      (:samples, "{samples}"),
+    ]),
+    grains: [],
+  })
+
+  if samples > 7 { tab.click("Run {samples.ceil_div(7)}") }
+  [summary, advice] = tab.texts(css("#load-summary, #weighing")) else panic("there are two")
+  expect summary.contains(" and {if dummies == 0 { "no dummies" } else { counted }}, balanced")
+  expect tab.texts(css(".tube-label.dummy")) == List<Text>.filled(dummies, label)
+  expect advice.contains("Fill each dummy on a balance") == (dummies > 0)
+
+  var said = tab.texts(css(".panel:has(.rotor)"))
+  if density is not none and has_viscosity {
+    lines = lab_book(tab)
+    expect lines.has(summary) and lines.has(advice)
+    said.extend(lines)
+  }
+
+  mentions_water = said.any(it => it.lower_ascii().contains("water") or it.contains("H₂O"))
+  expect mentions_water == (label == "H₂O" and dummies > 0)
+}
+
 // This has the example's figures, and doesn't say whether anyone typed them.
 const bare_save = """
   \{"typed": [
