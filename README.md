@@ -10,7 +10,7 @@ liquid, the grains and today's number of tubes. The page shows:
 - the speed and time to set;
 - which grains settle or float, and how long each takes, with both tubes drawn to scale and a
   playback of the spin;
-- the rotor, with each sample and water-filled dummy in its hole, over several runs if need be.
+- the rotor, with each sample and dummy in its hole, over several runs if need be.
 
 Entries are saved in the browser, and **Copy for the lab book** gives the whole plan as text.
 
@@ -21,18 +21,14 @@ Entries are saved in the browser, and **Copy for the lab book** gives the whole 
 
 ## Questions for the owner
 
-1. **Should a dummy for a heavy liquid be called water-filled?** The brief says so, but 10 mL of the
-   example's liquid weighs as much as 19 mL of water, and a dummy that's filled to the same line
-   won't balance. The drawing says H₂O, and a note under it says to weigh each one. It could say
-   "the same liquid" instead.
-2. **Does your rotor have buckets that hold several tubes?** The page knows only one ring of evenly
+1. **Does your rotor have buckets that hold several tubes?** The page knows only one ring of evenly
    spaced holes. If four buckets of three are entered as 12 holes, its plan may not balance.
-3. **Do your tubes or adapters have a lower limit than the rotor?** The page asks only for the
+2. **Do your tubes or adapters have a lower limit than the rotor?** The page asks only for the
    rotor's, and for the density that it's rated for, which stays at 1.2 until someone changes it.
-4. **Should pine pollen be listed at 1.4 g/cm³?** It's then reported as settled in water, though
+3. **Should pine pollen be listed at 1.4 g/cm³?** It's then reported as settled in water, though
    grains whose sacs hold air may float and be poured away. Only the page's footer says so, and the
    lab book doesn't.
-5. **Is ten seconds long enough for Undo?** After that, what an example or a listed liquid replaced
+4. **Is ten seconds long enough for Undo?** After that, what an example or a listed liquid replaced
    is gone, and so is a removed grain. The offer could stay until it's dismissed.
 
 ## How it works things out
@@ -57,6 +53,9 @@ The brief leaves these open, so they're choices that a laboratory should check.
   grains and liquids have typical figures, and the example methods are illustrations.
 - **The rotor** is one ring of 2 to 60 evenly spaced holes. Buckets that hold several tubes aren't
   modeled. Up to 240 samples go in the fewest runs, and then with the fewest dummies.
+- **A dummy** is water-filled, and drawn as "H₂O", for a liquid of up to 1.1 g/cm³. For a denser one
+  it holds the same liquid, and is drawn as "Liq". While the density is mistaken it's just a dummy,
+  drawn as "D". It's always to be filled on a balance.
 - **A number** may have a decimal point or a decimal comma. It's refused if it has two marks, or if
   it could be read two ways, as a viscosity of "1,412" or a diameter of "2,500" could. In a radius
   or a density, a comma is always a decimal mark.
@@ -109,6 +108,11 @@ when it's below (sheet.stet, settling.stet). It's also proved that:
 That the views pass on the typed liquid, and put each answer in the right row and under the right
 heading, is only tested. So is the way that the dots move.
 
+**A dummy is never called water for a liquid denser than 1.1 g/cm³.** It's proved that a dummy is
+water-filled just when the density is known and no more than that, and that above it neither the
+dummy's names nor the advice on filling it mention water (dummies.stet, report.stet). That the
+summary, the drawing and the lab book use those words, for the typed density, is only tested.
+
 **No time is worked out from the method's surface and your own rotor's bottom.** It's proved that
 if the method gives a surface, both of its radii are the ones typed for it, and that otherwise its
 liquid is as deep as yours (sheet.stet). Working the time out from those radii, and marking the
@@ -138,7 +142,7 @@ It's all in site/src.
 
 | | |
 |-|-|
-| The rules | units, speed, spin, settling, pattern, balance, loading |
+| The rules | units, speed, spin, settling, pattern, balance, loading, dummies |
 | From typed text to answers, and back to words | scales, sheet, examples, words, outcomes, report |
 | The saved state | bench, undo |
 | The views | app, setup, entry, readout, tube_panel, tube_drawing, rotor_panel, rotor_drawing, grain_table |

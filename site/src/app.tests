@@ -21,14 +21,14 @@ test "the lab book's record has the settings, the grains and every run" {
     Quartz silt (20 µm, 2.65 g/cm³): Settled. Time to clear: under 1 s.
     Clay (1 µm, 2.6 g/cm³): 74% settled. Time to clear: 6 min 52 s.
 
-    7 samples and 1 water-filled dummy, balanced in 2 runs.
+    7 samples and 1 dummy of the same liquid, balanced in 2 runs.
     Run 1, in 4 holes
       Pair: S1 in hole 1, S3 in hole 3
       Pair: S2 in hole 2, S4 in hole 4
     Run 2, in 4 holes
       Pair: S5 in hole 1, S7 in hole 3
       Pair: S6 in hole 2, dummy in hole 4
-    This balances only if all the tubes in a run weigh the same. Fill each dummy on a balance: 10 mL of this liquid weighs as much as 19.0 mL of water. If that won't fit, use the liquid itself.
+    This balances only if all the tubes in a run weigh the same. Fill each dummy on a balance, with the same liquid.
     """
 }
 

@@ -15,6 +15,7 @@ pub live entries = @store.value
 pub live method = @entries.method()
 pub live transfer = @entries.transfer()
 pub live liquid = @entries.liquid()
+pub live liquid_density = @entries.liquid_density()
 pub live listed_liquid = if @liquid is some(liquid) { examples.known_liquid(liquid) } else { none }
 pub live runs = @entries.runs()
 

@@ -258,7 +258,11 @@ test "each sample is listed once and drawn where it's listed, and the drawing ba
     == List.filled_by(samples, at => "S{at + 1}").sorted()
 
   summary = tab.texts(css("#load-summary"))[0]
-  dummies = if names.size == samples { "no dummies" } else { "{names.size - samples} water-filled" }
+  dummies = match names.size - samples {
+    0 => "no dummies"
+    count => "{count.with_noun("dummy", "dummies")} of the same liquid"
+  }
+
   expect summary.starts_with("{samples} sample") and summary.contains(" and {dummies}")
 
   for run in runs {
@@ -272,7 +276,7 @@ test "each sample is listed once and drawn where it's listed, and the drawing ba
     if runs.size > 1 { tab.click("Run {at + 1}") }
     tubes = runs[at].flat_map(tubes_in).sorted_by(tube => tube.1)
     expect tab.texts(css(".groups li")) == runs[at]
-    expect tab.texts(css(".tube-label")) == tubes.map(tube => tube.0.replace("dummy", "H₂O"))
+    expect tab.texts(css(".tube-label")) == tubes.map(tube => tube.0.replace("dummy", "Liq"))
     expect (tab.count(css(".rotor .tube")), tab.count(css(".rotor .vacant")))
       == (tubes.size, holes - tubes.size)
 

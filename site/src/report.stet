@@ -1,4 +1,5 @@
 // The answers in sentences, for the page and for a lab book.
+import ./dummies
 import ./examples
 import ./loading { Hole, Run }
 import ./scales { plain }
@@ -16,14 +17,15 @@ pub const assumed_radii =
 pub const unchecked_top_speed =
   "The top speed is still the example's. Enter your rotor's own before you spin."
 
-pub fn load_summary(runs: [Run]) -> Text {
+pub fn load_summary(runs: [Run], liquid: LiquidDensity?) -> Text {
   samples = runs.sum(run => run.sample_count()).with_noun("sample")
-  dummies = match runs.sum(run => run.dummy_count()) {
+  filling = dummies.filling_for(liquid)
+  added = match runs.sum(run => run.dummy_count()) {
     0 => "no dummies"
-    count => count.with_noun("water-filled dummy", "water-filled dummies")
+    count => count.with_noun(filling.singular, filling.plural)
   }
 
-  "{samples} and {dummies}, balanced in {runs.size.with_noun("run")}."
+  "{samples} and {added}, balanced in {runs.size.with_noun("run")}."
 }
 
 pub fn group_name(holes: [Int]) -> Text {
@@ -42,18 +44,19 @@ fn tube_name(hole: Hole) -> Text {
   }
 }
 
-// A dummy that's filled to the same line as a tube of heavy liquid is far too light.
 pub fn weighing_advice(runs: [Run], liquid: LiquidDensity?) -> Text {
+  claim if liquid is some(density) and density > 1.1 { not result.contains("water") }
+
   rule = "This balances only if all the tubes in a run weigh the same."
   if runs.all(run => run.dummy_count() == 0) { return rule }
 
   weigh = "{rule} Fill each dummy on a balance"
   density = liquid else return "{weigh}."
+  if dummies.filling_for(density) is :same_liquid { return "{weigh}, with the same liquid." }
+
   water = (10.0 * units.to_float(density) / water_density).to_fixed(1)
   if water == "10.0" { return "{weigh}." }
-
-  advice = "{weigh}: 10 mL of this liquid weighs as much as {water} mL of water."
-  if density > 1.1 { "{advice} If that won't fit, use the liquid itself." } else { advice }
+  "{weigh}: 10 mL of this liquid weighs as much as {water} mL of water."
 }
 
 // Everything on the page as plain text, or none while an answer is missing.
@@ -107,7 +110,7 @@ fn record_lines(entries: Sheet) -> List<Text>? {
   lines.push("")
   for row in entries.grains { lines.push(grain_line(row, liquid, moved.spin)) }
   lines.push("")
-  lines.push(load_summary(runs))
+  lines.push(load_summary(runs, liquid.density))
   lines.extend(run_lines(runs))
   lines.push(weighing_advice(runs, liquid.density))
   lines

@@ -14,8 +14,7 @@ test "dummies are weighed against the liquid, whichever run they're in" {
   expect advice(samples, none) == "{weigh}." and advice(samples, 0.998) == "{weigh}."
   expect advice(samples, 0.789) == "{compare} 7.9 mL of water."
   expect advice(samples, 1.1) == "{compare} 11.0 mL of water."
-  expect advice(samples, 1.126)
-    == "{compare} 11.3 mL of water. If that won't fit, use the liquid itself."
+  expect advice(samples, 1.126) == "{weigh}, with the same liquid."
 }
 
 expect advice(8, 1.9) == rule

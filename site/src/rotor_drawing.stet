@@ -1,4 +1,5 @@
 // The rotor from above. Hole 1 is at the top, and the numbers go clockwise.
+import ./dummies { Filling }
 import ./loading { Hole, Run }
 import ./pattern { Group }
 
@@ -22,7 +23,7 @@ fn corners(holes: [Int], hole_count: Int) -> Text {
 }
 
 // If a group is `picked`, the others fade.
-pub view RotorDrawing(run: Run, picked: Group?) {
+pub view RotorDrawing(run: Run, picked: Group?, filling: Filling) {
   count = run.holes.size
 
   <svg
@@ -49,13 +50,13 @@ pub view RotorDrawing(run: Run, picked: Group?) {
         class.pair={group is some(it) and 2 * it.step == count}
         class.faded={picked is not none and picked != group}
       >
-        <HoleDrawing hole={hole} at={at} count={count}/>
+        <HoleDrawing hole={hole} at={at} count={count} filling={filling}/>
       </g>
     }
   </svg>
 }
 
-view HoleDrawing(hole: Hole, at: Int, count: Int) {
+view HoleDrawing(hole: Hole, at: Int, count: Int, filling: Filling) {
   radius = hole_radius(count)
   (x, y) = place(at, count, ring(count))
   (number_x, number_y) = place(at, count, (body_radius + rim_radius) / 2.0)
@@ -67,7 +68,7 @@ view HoleDrawing(hole: Hole, at: Int, count: Int) {
     :empty => <circle class="vacant" cx={x} cy={y} r={radius}/>
     :dummy => {
       <circle class="tube dummy" cx={x} cy={y} r={radius}/>
-      <text class="tube-label dummy" x={x} y={y} font-size={radius * 0.66}>"H₂O"</text>
+      <text class="tube-label dummy" x={x} y={y} font-size={radius * 0.66}>{filling.label}</text>
     }
     :sample(number) => {
       <circle class="tube" cx={x} cy={y} r={radius}/>

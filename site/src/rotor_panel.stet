@@ -2,6 +2,7 @@
 import icons { Icon }
 import widgets/tabs
 import ./bench
+import ./dummies
 import ./entry { Entry, Waiting }
 import ./loading { Run }
 import ./pattern { Group }
@@ -14,11 +15,11 @@ pub view RotorPanel() {
     <h2 id="rotor-title">"Where the tubes go"</h2>
     <Counts/>
     if bench.runs is some(runs) {
-      <p class="summary" id="load-summary" role="status">{report.load_summary(runs)}</p>
-      <Runs runs={runs} key={runs.size}/>
-      <p class="hint" id="weighing">
-        {report.weighing_advice(runs, bench.entries.liquid_density())}
+      <p class="summary" id="load-summary" role="status">
+        {report.load_summary(runs, bench.liquid_density)}
       </p>
+      <Runs runs={runs} key={runs.size}/>
+      <p class="hint" id="weighing">{report.weighing_advice(runs, bench.liquid_density)}</p>
     } else {
       <Waiting answer="the arrangement" needs={sheet.rotor_fields}/>
     }
@@ -78,7 +79,7 @@ view RunPlan(run: Run) {
   live picked = if run.pattern.holes.has(@pointed_at) { @pointed_at } else { none }
 
   <div class="plan">
-    <RotorDrawing run={run} picked={@picked}/>
+    <RotorDrawing run={run} picked={@picked} filling={dummies.filling_for(bench.liquid_density)}/>
     <ul class="groups">
       for group, holes in run.groups() {
         <li

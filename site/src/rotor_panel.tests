@@ -50,14 +50,17 @@ test "the drawn tubes have their center on the axis, and each sample is drawn on
   for number in 1..=samples { expect holes.count(hole => hole.0 == "S{number}") == 1 }
 }
 
-test "pairs only adds a dummy, and says how much water it takes" {
+test "pairs only adds a dummy, and says how to fill it" {
   tab = open_tab("/")
   tab.click("Pairs only")
-  expect summary_on(tab) == ["7 samples and 1 water-filled dummy, balanced in 1 run."]
+  expect summary_on(tab) == ["7 samples and 1 dummy of the same liquid, balanced in 1 run."]
   expect tab.texts(css(".groups li")).last() == "Pair: S4 in hole 5, dummy in hole 11"
-  expect drawn_holes(tab)[10].0 == "H₂O"
-  expect tab.has_text(css("#weighing"), "weighs as much as 19.0 mL of water. If that won't fit")
+  expect drawn_holes(tab)[10].0 == "Liq"
+  expect tab.has_text(css("#weighing"), "Fill each dummy on a balance, with the same liquid.")
+  tab.type("Liquid", "Ethanol")
+  expect tab.has_text(css("#weighing"), "weighs as much as 7.9 mL of water.")
   tab.type("Liquid", "Water")
+  expect drawn_holes(tab)[10].0 == "H₂O"
   expect tab.has_text(css("#weighing"), "Fill each dummy on a balance.")
 
   tab.type("Holes in the rotor", "9")
