@@ -147,3 +147,19 @@ test "a dummy holds the liquid itself if that's denser than 1.1" {
     expect drawn_holes(tab)[11].0 == label
   }
 }
+
+test "the buttons leave a count that's too high as it was typed" {
+  tab = open_tab("/")
+  tab.type("Sample tubes", "241")
+  for button in ["One tube fewer", "One tube more"] {
+    tab.click(button)
+    expect tab.value("Sample tubes") == "241"
+    expect tab.attribute("Sample tubes", "aria-invalid") == "true"
+  }
+
+  tab.type("Sample tubes", "")
+  tab.click("One tube fewer")
+  expect tab.value("Sample tubes") == ""
+  tab.click("One tube more")
+  expect tab.value("Sample tubes") == "1"
+}
