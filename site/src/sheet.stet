@@ -279,6 +279,14 @@ pub data Part { entries: List<(Field, Text)>, speed_unit: SpeedUnit? = none }
 
 // The count stays in its range, and starts again from 1 if it can't be read.
 pub fn Sheet.add_samples(edit self, change: Int) {
+  // A count moves by just that change, and what was typed is never replaced by anything else.
+  spec typed = (old self).text(:samples)
+  claim match (old self).entered_whole(:samples) {
+    some(count) if 1 <= count + change <= 240 => @text(:samples) == "{count + change}"
+    none if typed.is_blank() and change > 0 => @text(:samples) == "1"
+    else => @text(:samples) == typed
+  }
+
   count = @whole(:samples).map(it => SampleCount.of(it + change) else it) else 1
   @typed[:samples] = "{count}"
 }
