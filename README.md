@@ -63,6 +63,8 @@ The brief leaves these open, so they're choices that a laboratory should check.
   own figures. It goes back to your own entries, however many of those you tried meanwhile, and
   leaves whatever has been typed since.
 - **A mistaken entry** hides the answers that depend on it, so an old answer never stays in view.
+  While the count of tubes is mistaken, neither of its buttons changes it, except that **One tube
+  more** turns a blank into 1.
 
 ## The rules that it keeps
 
@@ -121,6 +123,10 @@ missing one, are only tested.
 **Undo keeps what has been typed since.** It's proved that taking back an example or a liquid
 restores just the fields that still hold its figures, and keeps a speed with its unit (undo.stet).
 That the right figures are remembered, over several examples and in two tabs, is only tested.
+
+**The count's buttons never replace a mistaken count.** It's proved that they step a valid count
+within its range, start a blank at 1 on the way up, and otherwise leave what's typed (sheet.stet).
+Which way each button steps is only tested.
 
 ### How the rest is tested
 

@@ -80,12 +80,14 @@ test "more samples than holes take more runs, and fewer go back to one" {
   expect tab.texts(css(".rotor .tube-label")).first() == "S1"
 }
 
-test "the count stops at its ends, and recovers from a mistake" {
+test "the count stops at its ends, and doesn't step from a mistake" {
   tab = open_tab("/")
   tab.type("Sample tubes", "0")
   expect tab.count(css(".rotor")) == 0
     and tab.is_visible("Sample tubes, needed for the arrangement")
   tab.click("One tube more")
+  expect tab.value("Sample tubes") == "0"
+  tab.type("Sample tubes", "1")
   tab.click("One tube fewer")
   expect tab.value("Sample tubes") == "1"
   tab.type("Sample tubes", "239")

@@ -277,7 +277,6 @@ pub fn Sheet.runs(self) -> List<Run>? {
 // Some of a sheet's entries, such as those that describe a method.
 pub data Part { entries: List<(Field, Text)>, speed_unit: SpeedUnit? = none }
 
-// The count stays in its range, and starts again from 1 if it can't be read.
 pub fn Sheet.add_samples(edit self, change: Int) {
   // A count moves by just that change, and what was typed is never replaced by anything else.
   spec typed = (old self).text(:samples)
@@ -287,8 +286,11 @@ pub fn Sheet.add_samples(edit self, change: Int) {
     else => @text(:samples) == typed
   }
 
-  count = @whole(:samples).map(it => SampleCount.of(it + change) else it) else 1
-  @typed[:samples] = "{count}"
+  if @text(:samples).is_blank() and change > 0 {
+    @typed[:samples] = "1"
+  } else if @whole(:samples) is some(count) and SampleCount.of(count + change) is some(stepped) {
+    @typed[:samples] = "{stepped}"
+  }
 }
 
 pub spec fn GrainRow.entered_density(self) -> Measure? { Scale.grain_density.read(@density) }
