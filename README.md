@@ -19,26 +19,23 @@ Entries are saved in the browser, and **Copy for the lab book** gives the whole 
     stet prove
     stet release        # writes the site to site/dist
 
-## Questions for the owner
-
-1. **Does your rotor have buckets that hold several tubes?** The page knows only one ring of evenly
-   spaced holes. If four buckets of three are entered as 12 holes, its plan may not balance.
-2. **Do your tubes or adapters have a lower limit than the rotor?** The page asks only for the
-   rotor's, and for the density that it's rated for, which stays at 1.2 until someone changes it.
-3. **Should pine pollen be listed at 1.4 g/cm³?** It's then reported as settled in water, though
-   grains whose sacs hold air may float and be poured away. Only the page's footer says so, and the
-   lab book doesn't.
-4. **Is ten seconds long enough for Undo?** After that, what an example or a listed liquid replaced
-   is gone, and so is a removed grain. The offer could stay until it's dismissed.
-
 ## How it works things out
 
-The brief leaves these open, so they're choices that a laboratory should check.
+The brief leaves these open. The owner has decided some, and a laboratory should check them all.
 
-- **The speed** matches the method's force at the bottom of the tube. It's the safe setting on your
-  dial whose force is nearest, which may be a little above or below.
-- **The limit** is the rotor's top speed. For a liquid denser than the rotor is rated for, it's
-  multiplied by √(rated density ÷ liquid's density), as rotor manuals commonly advise.
+- **The speed** matches the method's force at the bottom of the tube. Of the settings on your dial
+  that are within both limits, it's the one whose force is nearest, which may be a little above or
+  below.
+- **The rotor's limit** is its top speed. For a liquid denser than the rotor is rated for, it's
+  multiplied by √(rated density ÷ liquid's density), as rotor manuals commonly advise. The rated
+  density starts at 1.2.
+- **The tubes' limit** is the fastest whole rpm whose force at your tube's bottom is within **Tubes
+  rated to**, whatever the liquid. That's a whole number from 100 to 100,000 × g, or blank for no
+  such limit. It starts blank, in older saves too, and examples leave it alone. The gauge hatches
+  what either limit rules out, and the lab book gives both.
+- **The speed is held back** when the lower limit can't reach the method's force. The readout and
+  the lab book then name that limit, or the rotor's if they're equal. A limit that can reach the
+  force may still rule out the dial's step above it, which isn't called holding back.
 - **The page opens with a made-up centrifuge.** Until someone types a top speed, the readout and
   the lab book warn that it's the example's.
 - **The time** is scaled so that the same grains cross the whole liquid, as with k-factors, and is
@@ -51,17 +48,21 @@ The brief leaves these open, so they're choices that a laboratory should check.
   in a swing-out rotor. It leaves out shape, clumping, trapped air, diffusion, and speeding up and
   braking. It overstates the speed of large, fast grains. A time to clear is rounded up. The listed
   grains and liquids have typical figures, and the example methods are illustrations.
+- **Pine pollen** is listed at 1.4 g/cm³, so it settles in water. After its grains, the lab book
+  warns that pollen that holds air may float and be poured away.
 - **The rotor** is one ring of 2 to 60 evenly spaced holes. Buckets that hold several tubes aren't
-  modeled. Up to 240 samples go in the fewest runs, and then with the fewest dummies.
+  modeled, so the page and the lab book say to use **Pairs only** for those, in matching places of
+  opposite buckets. Up to 240 samples go in the fewest runs, and then with the fewest dummies.
 - **A dummy** is water-filled, and drawn as "H₂O", for a liquid of up to 1.1 g/cm³. For a denser one
   it holds the same liquid, and is drawn as "Liq". While the density is mistaken it's just a dummy,
   drawn as "D". It's always to be filled on a balance.
 - **A number** may have a decimal point or a decimal comma. It's refused if it has two marks, or if
   it could be read two ways, as a viscosity of "1,412" or a diameter of "2,500" could. In a radius
   or a density, a comma is always a decimal mark.
-- **Undo** is offered for ten seconds after an example is loaded, or a listed liquid replaces your
-  own figures. It goes back to your own entries, however many of those you tried meanwhile, and
-  leaves whatever has been typed since.
+- **Undo** is offered after an example is loaded, or a listed liquid replaces your own figures. The
+  offer stays until it's used, dismissed or replaced by the next, or the page is closed or reloaded.
+  It goes back to your own entries, however many of those you tried meanwhile, and leaves whatever
+  has been typed since. A removed grain's Undo is offered for ten seconds.
 - **A mistaken entry** hides the answers that depend on it, so an old answer never stays in view.
   While the count of tubes is mistaken, neither of its buttons changes it, except that **One tube
   more** turns a blank into 1.
