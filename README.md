@@ -84,20 +84,24 @@ included, make up whole groups of two or more that are evenly spaced round the r
 hole (pattern.stet, loading.stet). That this puts their center on the axis is geometry which isn't
 proved. It's tested for every number of tubes in every size of rotor, and so is **Pairs only**.
 
-**The suggested speed never exceeds the rotor's limit.** It's proved that:
+**The suggested speed never exceeds the rotor's limit, and its force never exceeds the tubes'
+rating.** It's proved that:
 
 - the speed is above zero, and is within both the typed top speed and the lower limit for the typed
-  liquid and rated density. The limit that's given is the fastest whole rpm that is;
+  liquid and rated density. The rotor's limit that's given is the fastest whole rpm that is;
+- if a rating is typed for the tubes, the force at the typed radius is within it, and the tubes'
+  limit that's given is the fastest whole rpm at which it is. A mistaken rating gives no speed;
 - it's on the chosen dial, and no other safe setting is nearer to the typed method's force at the
   typed radius;
 - there's a speed whenever the method, your centrifuge and the liquid's density are filled in
   validly. That there's one when the method leaves out a radius is only tested;
 - the spin from which the force and the grains' fates are worked out turns at that speed, and the
-  lab book gives that speed and that limit (sheet.stet, spin.stet, speed.stet, report.stet).
+  lab book gives that speed and each limit (sheet.stet, spin.stet, speed.stet, report.stet).
 
 That the readout, the drawn tube and a phone's summary show that same speed is only tested. So are
-the figure for one g and the sizes of the dial's steps, which the claims share with the code, and
-the warning that the top speed is still the example's.
+the gauge, the words that say which limit held the speed back, the figure for one g and the sizes of
+the dial's steps, which the claims share with the code, and the warning that the top speed is still
+the example's.
 
 **Grains lighter than the liquid are never reported as settling.** It's proved that a grain's fate
 is to settle or sink just when its typed density is above the liquid's, and to float or rise just
@@ -131,9 +135,9 @@ Which way each button steps is only tested.
 
 ### How the rest is tested
 
-- **Reading what's typed.** Every speed and count is tried, and every density with each decimal
-  mark. The other measurements are sampled. It's proved that a number that's read is in its range,
-  but not that it's the one that was typed.
+- **Reading what's typed.** Every speed, count and rating for tubes is tried, and every density with
+  each decimal mark. The other measurements are sampled. It's proved that a number that's read is in
+  its range, but not that it's the one that was typed.
 - **The times, the percentages and the dots' positions** are compared with figures worked out
   separately, and with a step-by-step model.
 - **No dummy is wasted.** One run is checked against Sivek's theorem, and splits between runs

@@ -11,6 +11,7 @@ with test_tabs
 type Radius = Int where 5 <= it <= 500
 type Speed = Int where 10 <= it <= 100_000
 type TopSpeed = Int where 500 <= it <= 100_000
+type TubeRating = Int where 100 <= it <= 100_000
 type Minutes = Int where 1 <= it <= 600
 
 // Densities are in thousandths of a g/cm³.
@@ -28,6 +29,7 @@ data Setup {
   dial: Dial,
   top_speed: TopSpeed,
   rated: RatedDensity,
+  tubes: TubeRating?,
   liquid: LiquidDensity,
 }
 
@@ -61,6 +63,7 @@ fn Setup.sheet(self) -> Sheet {
     (:own_bottom, "{@ours.bottom}"),
     (:top_speed, "{@top_speed}"),
     (:rated_density, decimal(@rated)),
+    (:tube_rating, @tubes.map(rating => "{rating}") else ""),
     (:liquid_density, decimal(@liquid)),
   ])
 
@@ -75,11 +78,20 @@ fn Setup.pull(self) -> Int {
   }
 }
 
-fn Setup.limit(self) -> Int {
+fn Setup.rotor_limit(self) -> Int {
   var rpm: Int = @top_speed
   while rpm * rpm * @liquid > @top_speed * @top_speed * @rated { rpm -= 1 }
   rpm
 }
+
+fn Setup.tube_limit(self) -> Int? {
+  most = (try @tubes) * 894_259_247
+  var rpm = 0
+  while (rpm + 1) * (rpm + 1) * @ours.bottom * 1000 <= most { rpm += 1 }
+  rpm
+}
+
+fn Setup.limit(self) -> Int { min(@rotor_limit(), @tube_limit() else @top_speed) }
 
 // Tries every setting on the dial, and takes the slower of two that are equally near.
 fn Setup.best_speed(self) -> Int {
@@ -113,7 +125,7 @@ fn seconds_in(duration: Str) -> Int {
 
 test "the same safe speed and its time are shown everywhere" (setup: Setup) {
   tab = open_with(setup.sheet())
-  (rpm, limit) = (setup.best_speed(), setup.limit())
+  (rpm, limit, rotor_limit) = (setup.best_speed(), setup.limit(), setup.rotor_limit())
   (shown, time) = ("{rpm.with_commas()} rpm", tab.texts(css("#time"))[0])
   expect tab.texts(css("#speed, #own-tube .setting")) == [shown, shown]
 
@@ -130,15 +142,23 @@ test "the same safe speed and its time are shown everywhere" (setup: Setup) {
     if needed * needed * setup.ours.bottom * 1000 < setup.pull() { needed += 1 }
     reason = "would take {needed.with_commas()} rpm, and the limit is {limit.with_commas()} rpm"
     expect needed > limit and tab.has_text(css(".held-back"), reason)
+    owner = if limit == rotor_limit { "rotor's" } else { "tubes'" }
+    expect tab.texts(css(".held-back strong")) == ["Held to your {owner} limit."]
   }
 
-  expect tab.has_text(css(".readout"), "lowers its limit to {limit.with_commas()} rpm")
+  expect tab.has_text(css(".readout"), "lowers its limit to {rotor_limit.with_commas()} rpm")
     == (setup.liquid > setup.rated)
 
   lines = lab_book(tab)
   remark = if is_held_back { ", which held the speed back" } else { "" }
+  (on_rotor, on_tubes) = if limit == rotor_limit { (remark, "") } else { ("", remark) }
   expect lines[1].starts_with("Our spin: {shown} for {time}, ")
-  expect lines[2] == "Rotor's limit with this liquid: {limit.with_commas()} rpm{remark}"
+  expect lines[2] == "Rotor's limit with this liquid: {rotor_limit.with_commas()} rpm{on_rotor}"
+  if setup.tube_limit() is some(tube_limit) {
+    expect lines[3] == "Tubes' limit: {tube_limit.with_commas()} rpm{on_tubes}"
+  } else {
+    expect lines[3].starts_with("Liquid: ")
+  }
 
   tab.resize(390, 700)
   expect tab.texts(css(".glance")) == ["{shown} for {time}"]
@@ -190,7 +210,8 @@ test "only a grain that's denser than the liquid is shown going down" (
     outcome = outcomes[at]
     expect (outcome == "Settled" or outcome.ends_with("% settled")) == is_denser
     expect (outcome == "Floating" or outcome.ends_with("% afloat")) == is_lighter
-    expect lines[5 + at].starts_with("{row.name} (") and lines[5 + at].contains("): {outcome}. ")
+    line = lines[5 + Int(setup.tubes is not none) + at]
+    expect line.starts_with("{row.name} (") and line.contains("): {outcome}. ")
 
     layer = match outcome {
       "Settled" => "pellet"
@@ -350,6 +371,13 @@ const bare_save = """
     ["samples", "7"]
   ]}
   """
+
+test "a save from before tubes had a rating opens with none" {
+  tab = open_blank_tab()
+  tab.store(:local, "worksheet", bare_save.replace("3000", "2500"))
+  tab.visit("/")
+  expect tab.value("Tubes rated to") == "" and tab.texts(css("#speed")) == ["2,250 rpm"]
+}
 
 type Arrival = first_visit | unreadable_save | bare_save
 

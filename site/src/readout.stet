@@ -27,7 +27,7 @@ pub view Readout() {
   </section>
 }
 
-// The bar runs from rest to the rotor's top speed. What this liquid rules out is hatched.
+// The bar runs from rest to the rotor's top speed. What either limit rules out is hatched.
 view Gauge(moved: Transfer) {
   fn percent(rpm: Int) -> F64 { (100.0 * F64(rpm) / F64(moved.top_speed)).round_to(1) }
 
@@ -51,7 +51,7 @@ view Explanation(method: Spin, moved: Transfer) {
 
   if moved.is_held_back {
     <p class="note held-back" role="alert">
-      <strong>"Held to your rotor's limit. "</strong>
+      <strong>"Held to your {moved.limiter().owner} limit. "</strong>
       "The method's {pull} would take {match_rpm} rpm, and the limit is {limit} rpm. The time allows for the weaker pull."
     </p>
   } else {
@@ -60,9 +60,12 @@ view Explanation(method: Spin, moved: Transfer) {
     </p>
   }
   if bench.entries.has_assumed_radii() { <p class="note">{report.assumed_radii}</p> }
-  if moved.limit < moved.top_speed {
+  if moved.rotor_limit < moved.top_speed {
     <p class="note">
-      "This liquid is denser than your rotor is rated for, which lowers its limit to {limit} rpm."
+      "This liquid is denser than your rotor is rated for, which lowers its limit to {words.rpm(moved.rotor_limit)}."
     </p>
+  }
+  if moved.limiter() is :tubes and not moved.is_held_back {
+    <p class="note">"Your tubes' rating rules out anything over {limit} rpm."</p>
   }
 }

@@ -144,3 +144,75 @@ test "a method that gives a surface is asked for its bottom too" {
   expect figures(tab)[..2] == ["2,700 rpm", "5 min 4 s"]
   expect tab.attribute("Method radius to tube bottom", "placeholder") == "as yours"
 }
+
+fn limit_lines(tab: BrowserTab) -> List<Text> {
+  tab.click("Copy for the lab book")
+  (tab.copied() else "").lines().filter(line => line.contains("limit")).map(line => "{line}")
+}
+
+test "tubes that are weaker than the rotor hold the speed back" {
+  tab = open_tab("/")
+  tab.type("Tubes rated to", "1000")
+  expect figures(tab) == ["2,250 rpm", "6 min 45 s", "962 × g"]
+  expect tab.texts(css(".readout .note"))[1..] == [
+    "Held to your tubes' limit. The method's 1,409 × g would take 2,723 rpm, and the limit is 2,293 rpm. The time allows for the weaker pull.",
+    "This liquid is denser than your rotor is rated for, which lowers its limit to 3,496 rpm.",
+  ]
+  expect tab.attribute(css(".gauge .barred"), "style") == "width: 47.9%;"
+  expect limit_lines(tab) == [
+    "Rotor's limit with this liquid: 3,496 rpm",
+    "Tubes' limit: 2,293 rpm, which held the speed back",
+  ]
+
+  tab.reload()
+  expect tab.value("Tubes rated to") == "1000"
+  tab.click("Example methods")
+  tab.click("Wash in water")
+  expect tab.value("Tubes rated to") == "1000"
+  expect tab.texts(css(".readout .note")).last()
+    == "Your tubes' rating rules out anything over 2,293 rpm."
+  tab.click("Undo")
+  expect tab.value("Tubes rated to") == "1000"
+}
+
+test "strong tubes change nothing, and a mistaken rating hides the speed" {
+  tab = open_tab("/")
+  expect tab.value("Tubes rated to") == ""
+  notes = tab.texts(css(".readout .note"))
+  tab.type("Tubes rated to", "5000")
+  expect figures(tab) == ["2,700 rpm", "4 min 41 s", "1,386 × g"]
+  expect tab.texts(css(".readout .note")) == notes
+  expect tab.attribute(css(".gauge .barred"), "style") == "width: 20.5%;"
+  expect limit_lines(tab)
+    == ["Rotor's limit with this liquid: 3,496 rpm", "Tubes' limit: 5,128 rpm"]
+
+  tab.type("Tubes rated to", "99")
+  expect figures(tab).is_empty() and tab.attribute("Tubes rated to", "aria-invalid") == "true"
+  expect tab.is_visible("Enter a whole number from 100 to 100,000.")
+}
+
+test "rounding up to the dial never carries the force past the tubes' rating" {
+  tab = open_tab("/")
+  tab.type("Your radius to tube bottom", "165")
+  tab.type("Speed is set in steps of", "100 rpm")
+  expect figures(tab) == ["2,800 rpm", "4 min 8 s", "1,447 × g"]
+  tab.type("Tubes rated to", "1420")
+  expect figures(tab) == ["2,700 rpm", "4 min 27 s", "1,345 × g"]
+  expect tab.is_visible("Your tubes' rating rules out anything over 2,774 rpm.")
+  expect limit_lines(tab)[1] == "Tubes' limit: 2,774 rpm"
+}
+
+test "the rotor is named if the two limits are equal" {
+  tab = open_tab("/")
+  tab.type("Liquid", "Water")
+  tab.type("Tubes rated to", "1000")
+  tab.type("Top speed", "2293")
+  expect tab.has_text(css(".held-back"), "Held to your rotor's limit.")
+  expect limit_lines(tab) == [
+    "Rotor's limit with this liquid: 2,293 rpm, which held the speed back",
+    "Tubes' limit: 2,293 rpm",
+  ]
+
+  tab.type("Top speed", "2294")
+  expect tab.has_text(css(".held-back"), "Held to your tubes' limit.")
+}

@@ -5,7 +5,7 @@ import ./loading { Hole, Run }
 import ./scales { plain }
 import ./settling { Liquid }
 import ./sheet { GrainRow, Sheet }
-import ./spin { Spin, Transfer }
+import ./spin { Limiter, Spin, Transfer }
 import ./units { LiquidDensity }
 import ./words
 
@@ -78,13 +78,23 @@ fn record_lines(entries: Sheet) -> List<Text>? {
       and lines[1].starts_with("Our spin: {moved.rpm.with_commas()} rpm ")
   }
 
-  // The limit that's written down is the fastest speed that they allow.
+  // Each limit that's written down is the fastest speed that the rotor, or the tubes, allow.
   claim if result is some(lines) {
     entries.transfer() is some(moved)
-      and entries.allows(moved.limit)
-      and not entries.allows(moved.limit + 1)
+      and entries.rotor_allows(moved.rotor_limit)
+      and not entries.rotor_allows(moved.rotor_limit + 1)
       and lines.size > 2
-      and lines[2].starts_with("Rotor's limit with this liquid: {moved.limit.with_commas()} rpm")
+      and lines[2].starts_with(
+        "Rotor's limit with this liquid: {moved.rotor_limit.with_commas()} rpm"
+      )
+  }
+
+  claim if result is some(lines) and not entries.text(:tube_rating).is_blank() {
+    entries.transfer()?.tube_limit is some(fastest)
+      and entries.tubes_allow(fastest)
+      and not entries.tubes_allow(fastest + 1)
+      and lines.size > 3
+      and lines[3].starts_with("Tubes' limit: {fastest.with_commas()} rpm")
   }
 
   // Each grain has its line, for the typed liquid and the suggested spin.
@@ -96,15 +106,18 @@ fn record_lines(entries: Sheet) -> List<Text>? {
 
   (moved, liquid, runs) = (try entries.transfer(), try entries.liquid(), try entries.runs())
   method = try entries.method()
-  held_back = if moved.is_held_back { ", which held the speed back" } else { "" }
 
   var lines: List<Text> = [
     "Method: {words.method_rpm(method)} {spin_details(method)}",
     own_spin_line(moved),
-    "Rotor's limit with this liquid: {words.rpm(moved.limit)}{held_back}",
-    "Liquid: {plain(liquid.density)} g/cm³, {plain(liquid.viscosity)} mPa·s",
+    "Rotor's limit with this liquid: {words.rpm(moved.rotor_limit)}{remark(moved, :rotor)}",
   ]
 
+  if moved.tube_limit is some(limit) {
+    lines.push("Tubes' limit: {words.rpm(limit)}{remark(moved, :tubes)}")
+  }
+
+  lines.push("Liquid: {plain(liquid.density)} g/cm³, {plain(liquid.viscosity)} mPa·s")
   if examples.has_example_top_speed(entries) { lines.push(unchecked_top_speed) }
   if entries.has_assumed_radii() { lines.push(assumed_radii) }
   lines.push("")
@@ -114,6 +127,10 @@ fn record_lines(entries: Sheet) -> List<Text>? {
   lines.extend(run_lines(runs))
   lines.push(weighing_advice(runs, liquid.density))
   lines
+}
+
+fn remark(moved: Transfer, limiter: Limiter) -> Str {
+  if moved.is_held_back and moved.limiter() == limiter { ", which held the speed back" } else { "" }
 }
 
 fn run_lines(runs: [Run]) -> List<Text> {

@@ -5,6 +5,7 @@ import ./units { Measure }
 pub table Scale  | unit: Str | is_whole: Bool | low: Measure | high: Measure {
   speed          | ""        | true           | 10           | 100_000
   top_speed      | "rpm"     | true           | 500          | 100_000
+  tube_rating    | "× g"     | true           | 100          | 100_000
   time           | "min"     | false          | 0.05         | 600
   radius         | "mm"      | false          | 5            | 500
   holes          | ""        | true           | 2            | 60

@@ -51,6 +51,7 @@ test "every speed and count reads as it's typed, and only within its range" {
   (scale, low, high) = each(
     (Scale.speed, 10, 100_000),
     (Scale.top_speed, 500, 100_000),
+    (Scale.tube_rating, 100, 100_000),
     (Scale.holes, 2, 60),
     (Scale.samples, 1, 240),
   )

@@ -60,7 +60,8 @@ view OwnCentrifuge() {
     <Entry field={:own_surface} label="Radius to liquid surface"/>
     <Entry field={:top_speed} label="Top speed"/>
     <Entry field={:rated_density} label="Rated for liquids up to"/>
-    <label class="whole-row">
+    <Entry field={:tube_rating} label="Tubes rated to" placeholder="no limit"/>
+    <label class="dial">
       "Speed is set in steps of"
       <select
         aria-label="Speed is set in steps of"

@@ -10,7 +10,8 @@ import ./settling { Fate, Grain, Liquid }
 import ./speed { Dial, Force, Rating }
 import ./spin { Centrifuge, Column, Spin, Transfer }
 import ./units {
-  Density, LiquidDensity, Measure, Micrometers, Millimeters, RatedDensity, Rpm, TopSpeed, Viscosity,
+  Density, LiquidDensity, Measure, Micrometers, Millimeters, RatedDensity, Rpm, TopSpeed,
+  TubeRating, Viscosity,
 }
 
 pub table Field  | label: Str                        | scale: Scale {
@@ -22,6 +23,7 @@ pub table Field  | label: Str                        | scale: Scale {
   own_surface    | "Your radius to liquid surface"   | :radius
   top_speed      | "Top speed"                       | :top_speed
   rated_density  | "Rated for liquids up to"         | :rated_density
+  tube_rating    | "Tubes rated to"                  | :tube_rating
   liquid_density | "Liquid density"                  | :liquid_density
   viscosity      | "Viscosity"                       | :viscosity
   holes          | "Holes in the rotor"              | :holes
@@ -85,10 +87,10 @@ spec fn Sheet.has_entries(self, fields: [Field]) -> Bool {
 }
 
 // Published methods often leave out how full the tubes were, and one that gives a force may leave
-// out its rotor altogether.
+// out its rotor altogether. Tubes need have no rating of their own.
 pub fn Sheet.is_optional(self, field: Field) -> Bool {
   match field {
-    :method_surface => true
+    :method_surface | :tube_rating => true
     :method_bottom => @speed_unit is :gravity and @text(:method_surface).is_blank()
     else => false
   }
@@ -96,7 +98,9 @@ pub fn Sheet.is_optional(self, field: Field) -> Bool {
 
 fn Sheet.is_left_out(self, field: Field) -> Bool { @is_optional(field) and @text(field).is_blank() }
 
-pub fn Sheet.has_assumed_radii(self) -> Bool { Field.all.any(field => @is_left_out(field)) }
+pub fn Sheet.has_assumed_radii(self) -> Bool {
+  @is_left_out(:method_surface) or @is_left_out(:method_bottom)
+}
 
 // A radius that the method leaves out is taken from the technician's own rotor.
 fn Sheet.radius(self, field: Field) -> Measure? {
@@ -186,12 +190,32 @@ pub fn Sheet.method(self) -> Spin? {
 }
 
 fn Sheet.centrifuge(self) -> Centrifuge? {
+  claim if result is some(found) {
+    @entered(:own_surface) == found.column.surface
+      and @entered(:own_bottom) == found.column.bottom
+      and @entered_whole(:top_speed) == found.rating.top_speed
+      and @entered(:rated_density) == found.rating.density
+      and found.dial == @dial
+  }
+
+  claim if result is some(found) {
+    match found.tubes {
+      some(rating) => not @text(:tube_rating).is_blank() and @entered_whole(:tube_rating) == rating
+      none => @text(:tube_rating).is_blank()
+    }
+  }
+
   Centrifuge {
     column: try column_of(@radius(:own_surface), @radius(:own_bottom)),
     dial: @dial,
     rating: Rating {
       top_speed: try TopSpeed.of(try @whole(:top_speed)),
       density: try RatedDensity.of(try @number(:rated_density)),
+    },
+    tubes: if @is_left_out(:tube_rating) {
+      none
+    } else {
+      some(try TubeRating.of(try @whole(:tube_rating)))
     },
   }
 }
@@ -210,12 +234,22 @@ pub fn Sheet.liquid(self) -> Liquid? {
 }
 
 // Whether the rotor may turn this fast, by the typed top speed, rated density and liquid.
-pub spec fn Sheet.allows(self, rpm: Int) -> Bool {
+pub spec fn Sheet.rotor_allows(self, rpm: Int) -> Bool {
   top = @entered_whole(:top_speed) else return false
   rated = @entered(:rated_density) else return false
   liquid = @entered(:liquid_density) else return false
   rpm <= top and rpm * rpm * liquid.units <= top * top * rated.units
 }
+
+// Whether the force at the typed radius is within the tubes' typed rating, if they have one.
+pub spec fn Sheet.tubes_allow(self, rpm: Int) -> Bool {
+  if @text(:tube_rating).is_blank() { return true }
+  rating = @entered_whole(:tube_rating) else return false
+  bottom = @entered(:own_bottom) else return false
+  rpm * rpm * bottom.units <= rating * speed.gravity
+}
+
+pub spec fn Sheet.allows(self, rpm: Int) -> Bool { @rotor_allows(rpm) and @tubes_allow(rpm) }
 
 pub fn Sheet.transfer(self) -> Transfer? {
   claim if result is some(moved) { @whole(:top_speed) is some(top) and moved.rpm <= top }
@@ -223,6 +257,18 @@ pub fn Sheet.transfer(self) -> Transfer? {
   // The speed is safe, and the limit that's shown is the fastest that is.
   claim if result is some(moved) {
     @allows(moved.rpm) and @allows(moved.limit) and not @allows(moved.limit + 1)
+  }
+
+  // So is the rotor's own limit, by the rotor alone, and the tubes' by the tubes alone.
+  claim if result is some(moved) {
+    @rotor_allows(moved.rotor_limit) and not @rotor_allows(moved.rotor_limit + 1)
+  }
+
+  claim if result is some(moved) {
+    match moved.tube_limit {
+      some(fastest) => @tubes_allow(fastest) and not @tubes_allow(fastest + 1)
+      none => @text(:tube_rating).is_blank()
+    }
   }
 
   // It's for the typed rotor.
@@ -243,10 +289,23 @@ pub fn Sheet.transfer(self) -> Transfer? {
 
   // Valid entries always get an answer.
   spec has_limit = @has_entries([:top_speed, :rated_density, :liquid_density])
+    and (@text(:tube_rating).is_blank() or @has_entries([:tube_rating]))
   spec has_rotor = @has_radii(:own_surface, :own_bottom)
   claim (result is not none) == (@method() is not none and has_rotor and has_limit)
 
-  spin.transfer(try @method(), try @centrifuge(), try @liquid_density())
+  (given, own, liquid) = (try @method(), try @centrifuge(), try @liquid_density())
+  moved = spin.transfer(given, own, liquid)
+
+  // The typed ratings are the centrifuge's, so they allow just the speeds up to its limits.
+  prove every rpm: Size { @rotor_allows(rpm) == speed.is_safe(rpm, own.rating, liquid) }
+  prove every rpm: Size {
+    @tubes_allow(rpm) == speed.spares_tubes(rpm, own.tubes, own.column.bottom)
+  }
+
+  prove every rpm: Size { @rotor_allows(rpm) == (rpm <= moved.rotor_limit) }
+  prove every rpm: Size { @tubes_allow(rpm) == (rpm <= (moved.tube_limit else rpm)) }
+  prove every rpm: Size { @allows(rpm) == (rpm <= moved.limit) }
+  moved
 }
 
 pub fn Sheet.runs(self) -> List<Run>? {

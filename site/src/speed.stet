@@ -1,6 +1,6 @@
 // Chooses the speed at which one rotor pulls as hard as another. This is all whole numbers, so no
 // rounding error can carry a speed past a limit.
-import ./units { LiquidDensity, Millimeters, RatedDensity, Rpm, TopSpeed }
+import ./units { LiquidDensity, Millimeters, RatedDensity, Rpm, TopSpeed, TubeRating }
 
 // How hard a spin pulls at the bottom of a tube: the square of the rpm times the radius in µm.
 pub type Force = Int where 0 <= it <= 5_000_000_000_000_000
@@ -41,6 +41,7 @@ pub spec fn is_safe(rpm: Int, rating: Rating, liquid: LiquidDensity) -> Bool {
 // The fastest that a rotor may turn with this liquid in its tubes.
 pub fn speed_limit(rating: Rating, liquid: LiquidDensity) -> Rpm {
   claim is_safe(result, rating, liquid) and not is_safe(result + 1, rating, liquid)
+  claim every rpm: Size { is_safe(rpm, rating, liquid) == (rpm <= result) }
   claim result >= 250
 
   top = rating.top_speed
@@ -55,39 +56,43 @@ pub fn exact_speed(force: Force, radius: Millimeters) -> Size {
   (force / radius.units).isqrt()
 }
 
+// Tubes with no rating set no limit.
+pub spec fn spares_tubes(rpm: Int, tubes: TubeRating?, radius: Millimeters) -> Bool {
+  if tubes is some(rating) { load(rpm, radius.units) <= rating * gravity } else { true }
+}
+
+// The fastest that these tubes may turn, whatever is in them. It can be past any rotor's top speed.
+pub fn tube_limit(rating: TubeRating, radius: Millimeters) -> Size {
+  claim every rpm: Size { spares_tubes(rpm, rating, radius) == (rpm <= result) }
+  claim result >= 250
+
+  exact_speed(rating * gravity, radius)
+}
+
 pub spec fn miss(rpm: Int, radius: Millimeters, force: Force) -> Int {
   (load(rpm, radius.units) - force).abs()
 }
 
-// No safe setting on the dial pulls more nearly as hard as `force` than this speed does.
+// No setting on the dial within the limit pulls more nearly as hard as `force` than this speed
+// does.
 pub spec fn is_nearest(
   rpm: Int,
   force: Force,
   radius: Millimeters,
   dial: Dial,
-  rating: Rating,
-  liquid: LiquidDensity,
+  limit: Int,
 ) -> Bool {
-  every other in 1..=rating.top_speed {
-    if other % dial.step == 0 and is_safe(other, rating, liquid) {
-      miss(rpm, radius, force) <= miss(other, radius, force)
-    }
+  every other in 1..=limit {
+    if other % dial.step == 0 { miss(rpm, radius, force) <= miss(other, radius, force) }
   }
 }
 
-// Of the safe settings on the dial, the one whose pull is nearest to `force`.
-pub fn suggest(
-  force: Force,
-  radius: Millimeters,
-  dial: Dial,
-  rating: Rating,
-  liquid: LiquidDensity,
-) -> Rpm {
-  claim result <= rating.top_speed and is_safe(result, rating, liquid)
-  claim result > 0 and result % dial.step == 0
-  claim is_nearest(result, force, radius, dial, rating, liquid)
+// Of the settings on the dial that are within the limit, the one whose pull is nearest to `force`.
+pub fn suggest(force: Force, radius: Millimeters, dial: Dial, limit: Rpm) -> Rpm {
+  proved require limit >= dial.step
+  claim 0 < result <= limit and result % dial.step == 0
+  claim is_nearest(result, force, radius, dial, limit)
 
-  limit = speed_limit(rating, liquid)
   exact = exact_speed(force, radius)
   fastest = limit.round_down(dial.step)
   slower = exact.round_down(dial.step)

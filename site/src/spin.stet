@@ -1,6 +1,6 @@
 // A spin, and how to carry one from the method's centrifuge over to another.
 import ./speed { Dial, Force, Rating }
-import ./units { LiquidDensity, Millimeters, Rpm, TopSpeed, to_float }
+import ./units { LiquidDensity, Millimeters, Rpm, TopSpeed, TubeRating, to_float }
 
 const radians_a_second_per_rpm = 0.10471975511965977
 
@@ -9,7 +9,12 @@ pub data Column { surface: Millimeters, bottom: Millimeters } where surface < bo
 
 pub data Spin { column: Column, force: Force, seconds: Size } where force > 0 and seconds > 0
 
-pub data Centrifuge { column: Column, dial: Dial, rating: Rating }
+pub data Centrifuge { column: Column, dial: Dial, rating: Rating, tubes: TubeRating? }
+
+pub table Limiter | owner: Str {
+  rotor           | "rotor's"
+  tubes           | "tubes'"
+}
 
 // Only `transfer` makes one, so no other file can alter a speed on its way to the page.
 pub type Transfer {
@@ -17,15 +22,26 @@ pub type Transfer {
   pub readonly spin: Spin,
   // The speed that would match the method's force, if there were no dial and no limit.
   pub readonly matching_rpm: F64,
-  // The limit is under the top speed when the liquid is denser than the rotor is rated for.
+  // The rotor's limit is under its top speed when the liquid is denser than it's rated for.
   pub readonly top_speed: TopSpeed,
+  pub readonly rotor_limit: Rpm,
+  pub readonly tube_limit: Size?,
+  // The lower of those two limits.
   pub readonly limit: Rpm,
   pub readonly is_held_back: Bool,
 }
-  claim 0 < @rpm <= @limit <= @top_speed
+  claim 0 < @rpm <= @limit <= @rotor_limit <= @top_speed
+  claim @limit == min(@rotor_limit, @tube_limit else @rotor_limit)
 
   // The force, the time and the grains' fates all come from `spin`, so it has to turn at `rpm`.
   claim @spin.force == @rpm * @rpm * @spin.column.bottom.units
+
+// Whose limit is the lower. It's the rotor's if they're equal.
+pub fn Transfer.limiter(self) -> Limiter {
+  claim (result is :tubes) == (@tube_limit is some(tubes) and tubes < @rotor_limit)
+
+  if @limit < @rotor_limit { :tubes } else { :rotor }
+}
 
 pub fn Column.depth(self) -> F64 { to_float(@bottom) - to_float(@surface) }
 
@@ -48,19 +64,33 @@ fn Spin.clearing_power(self) -> F64 { @angular_speed().powi(2) / @column.path() 
 pub fn transfer(method: Spin, centrifuge: Centrifuge, liquid: LiquidDensity) -> Transfer {
   claim 0 < result.rpm <= result.limit <= centrifuge.rating.top_speed
   claim speed.is_safe(result.rpm, centrifuge.rating, liquid)
-  claim speed.is_safe(result.limit, centrifuge.rating, liquid)
-  claim not speed.is_safe(result.limit + 1, centrifuge.rating, liquid)
+  claim speed.spares_tubes(result.rpm, centrifuge.tubes, centrifuge.column.bottom)
+
+  // Each limit rules out just the speeds that its rating does.
+  claim every rpm: Size {
+    speed.is_safe(rpm, centrifuge.rating, liquid) == (rpm <= result.rotor_limit)
+  }
+
+  claim (result.tube_limit is none) == (centrifuge.tubes is none)
+  claim if result.tube_limit is some(fastest) {
+    every rpm: Size {
+      speed.spares_tubes(rpm, centrifuge.tubes, centrifuge.column.bottom) == (rpm <= fastest)
+    }
+  }
+
   claim result.rpm % centrifuge.dial.step == 0
   claim speed.is_nearest(
-    result.rpm, method.force, centrifuge.column.bottom, centrifuge.dial, centrifuge.rating, liquid,
+    result.rpm, method.force, centrifuge.column.bottom, centrifuge.dial, result.limit,
   )
   claim result.is_held_back
     == (result.limit * result.limit * centrifuge.column.bottom.units < method.force)
   claim result.spin.column == centrifuge.column and result.top_speed == centrifuge.rating.top_speed
 
   (column, rating) = (centrifuge.column, centrifuge.rating)
-  rpm = speed.suggest(method.force, column.bottom, centrifuge.dial, rating, liquid)
-  limit = speed.speed_limit(rating, liquid)
+  rotor_limit = speed.speed_limit(rating, liquid)
+  tube_limit = centrifuge.tubes.map(tubes => speed.tube_limit(tubes, column.bottom))
+  limit = Rpm(min(rotor_limit, tube_limit else rotor_limit))
+  rpm = speed.suggest(method.force, column.bottom, centrifuge.dial, limit)
 
   var spin = Spin { column, force: speed.force_at(rpm, column.bottom), seconds: method.seconds }
   stretch = method.clearing_power() / spin.clearing_power()
@@ -71,6 +101,8 @@ pub fn transfer(method: Spin, centrifuge: Centrifuge, liquid: LiquidDensity) -> 
     spin,
     matching_rpm: rpm_for(method.force, column.bottom),
     top_speed: rating.top_speed,
+    rotor_limit,
+    tube_limit,
     limit,
     is_held_back: speed.force_at(limit, column.bottom) < method.force,
   }

@@ -5,7 +5,7 @@ const method = Spin {
 }
 
 fn centrifuge(column: Column, top_speed: units.TopSpeed) -> Centrifuge {
-  Centrifuge { column, dial: :fifties, rating: Rating { top_speed, density: 1.2 } }
+  Centrifuge { column, dial: :fifties, rating: Rating { top_speed, density: 1.2 }, tubes: none }
 }
 
 test "the method's own centrifuge gets the method back" {
@@ -37,6 +37,7 @@ test "the most extreme entries still give a time" {
     column: Column { surface: 5, bottom: 500 },
     dial: :hundreds,
     rating: Rating { top_speed: 500, density: 1 },
+    tubes: none,
   }
 
   moved = transfer(fierce, feeble, 4)
@@ -54,6 +55,7 @@ test "the longest time that any entries can give fits its type" {
     column: Column { surface: 5, bottom: 500 },
     dial: :hundreds,
     rating: Rating { top_speed: 500, density: 1 },
+    tubes: none,
   }
 
   // 36,000 s × (100,000 ÷ 200)² × ln(100) ÷ ln(500 ÷ 499.999) is 2.07 × 10¹⁶ s.

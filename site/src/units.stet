@@ -18,4 +18,7 @@ pub type Viscosity = Measure where 0.1 <= it <= 2000
 pub type Rpm = Int where 0 <= it <= 100_000
 pub type TopSpeed = Int where 500 <= it <= 100_000
 
+// The most that a tube can stand, in × g.
+pub type TubeRating = Int where 100 <= it <= 100_000
+
 pub fn to_float(measure: Measure) -> F64 { F64(measure.units) / 1000.0 }
