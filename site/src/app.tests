@@ -20,6 +20,7 @@ test "the lab book's record has the settings, the grains and every run" {
     Chestnut pollen (12 µm, 1.4 g/cm³): Floating. Time to clear: 4.1 s.
     Quartz silt (20 µm, 2.65 g/cm³): Settled. Time to clear: under 1 s.
     Clay (1 µm, 2.6 g/cm³): 74% settled. Time to clear: 6 min 52 s.
+    These are estimates by Stokes' law. Pollen that holds air, as pine can, may float and be poured away.
 
     7 samples and 1 dummy of the same liquid, balanced in 2 runs.
     Run 1, in 4 holes
@@ -28,6 +29,7 @@ test "the lab book's record has the settings, the grains and every run" {
     Run 2, in 4 holes
       Pair: S5 in hole 1, S7 in hole 3
       Pair: S6 in hole 2, dummy in hole 4
+    This plan is for one ring of evenly spaced holes. If your buckets hold several tubes, use Pairs only, and put each pair in matching places of opposite buckets.
     This balances only if all the tubes in a run weigh the same. Fill each dummy on a balance, with the same liquid.
     """
 }

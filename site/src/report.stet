@@ -17,6 +17,12 @@ pub const assumed_radii =
 pub const unchecked_top_speed =
   "The top speed is still the example's. Enter your rotor's own before you spin."
 
+pub const one_ring_only =
+  "This plan is for one ring of evenly spaced holes. If your buckets hold several tubes, use Pairs only, and put each pair in matching places of opposite buckets."
+
+const trapped_air =
+  "These are estimates by Stokes' law. Pollen that holds air, as pine can, may float and be poured away."
+
 pub fn load_summary(runs: [Run], liquid: LiquidDensity?) -> Text {
   samples = runs.sum(run => run.sample_count()).with_noun("sample")
   filling = dummies.filling_for(liquid)
@@ -122,9 +128,11 @@ fn record_lines(entries: Sheet) -> List<Text>? {
   if entries.has_assumed_radii() { lines.push(assumed_radii) }
   lines.push("")
   for row in entries.grains { lines.push(grain_line(row, liquid, moved.spin)) }
+  lines.push(trapped_air)
   lines.push("")
   lines.push(load_summary(runs, liquid.density))
   lines.extend(run_lines(runs))
+  lines.push(one_ring_only)
   lines.push(weighing_advice(runs, liquid.density))
   lines
 }

@@ -19,6 +19,7 @@ pub view RotorPanel() {
         {report.load_summary(runs, bench.liquid_density)}
       </p>
       <Runs runs={runs} key={runs.size}/>
+      <p class="hint" id="buckets">{report.one_ring_only}</p>
       <p class="hint" id="weighing">{report.weighing_advice(runs, bench.liquid_density)}</p>
     } else {
       <Waiting answer="the arrangement" needs={sheet.rotor_fields}/>

@@ -165,3 +165,11 @@ test "the buttons leave a count that's too high as it was typed" {
   tab.click("One tube more")
   expect tab.value("Sample tubes") == "1"
 }
+
+test "the drawing is followed by what to do about buckets that hold several tubes" {
+  tab = open_tab("/")
+  tab.type("Sample tubes", each("7", "25"))
+  expect tab.texts(css(":has(.rotor) + #buckets")) == [
+    "This plan is for one ring of evenly spaced holes. If your buckets hold several tubes, use Pairs only, and put each pair in matching places of opposite buckets.",
+  ]
+}
