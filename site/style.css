@@ -68,12 +68,14 @@ footer { max-width: 62rem; margin: 1.5rem auto 0; text-align: center }
 @media (max-width: 46rem) {
   main { padding: 1rem 0.75rem 2rem }
   html { scroll-padding-bottom: 4.5rem }
+  /* An offer of Undo stays, so it mustn't cover the bar that shows the speed. */
+  .toasts { --toasts-inset: auto 0.75rem 4.5rem auto }
   h1 { font-size: 1.6rem }
   .toolbar button { padding-inline: 0.55rem; font-size: 0.87rem }
   .panel { padding-inline: 0.9rem }
 }
 
 @media print {
-  .toolbar { display: none }
+  .toolbar, .toast { display: none }
   .panel { break-inside: avoid }
 }

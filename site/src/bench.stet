@@ -44,7 +44,9 @@ action fill_in(part: Part, notice: Text) {
   earlier = copy @undoable
   fill = @store.change(it => undo.fill_in(edit it, part, earlier))
   @undoable = fill
-  is_undone = await toasts.show_with_button(notice, "Undo")
+
+  // A toast with no duration stays until it's used or dismissed, or this action starts again.
+  is_undone = await toasts.show_with_button(notice, "Undo", duration: 0s)
   @undoable = none
   if is_undone { @store.change(it => undo.take_back(edit it, fill)) }
 }

@@ -78,7 +78,7 @@ test "an example that was kept is what the next one's Undo goes back to" {
   tab = open_tab("/")
   tab.click("Example methods")
   tab.click("Wash in water")
-  wait(11s)
+  tab.click("Dismiss")
   tab.click("Example methods")
   tab.click("Short spin, to pour off clay")
   tab.click("Undo")
@@ -96,4 +96,47 @@ test "Undo brings back a measured liquid that the list replaced" {
   tab.type("Liquid", "Ethanol")
   tab.click("Undo")
   expect (tab.value("Liquid density"), tab.value("Viscosity")) == ("2.35", "6")
+}
+
+test "Undo is still offered five minutes after an example or a listed liquid" {
+  tab = open_tab("/")
+  tab.type("Method speed", "3200")
+  tab.click("Example methods")
+  tab.click("Wash in water")
+  wait(5m)
+  tab.click("Undo")
+  names = ["Method speed", "Method speed unit", "Method time", "Liquid"]
+  expect names.map(name => tab.value(name)) == ["3200", "rpm", "5", "light_tungstate"]
+  expect not tab.is_visible("Undo")
+
+  tab.type("Liquid density", "2.35")
+  tab.type("Liquid", "Water")
+  wait(5m)
+  tab.click("Undo")
+  expect tab.value("Liquid density") == "2.35"
+}
+
+test "an example's Undo outlasts other notices and a removed grain's, but not a reload" {
+  tab = open_tab("/")
+  tab.click("Example methods")
+  tab.click("Wash in water")
+  for _ in 0..4 { tab.click("Copy for the lab book") }
+  tab.click("Remove Clay")
+  tab.hover(css("h1"))
+  wait(9s)
+  expect tab.is_visible("Removed Clay.")
+  wait(2s)
+  expect tab.count(css(".toast")) == 1 and tab.is_visible("Loaded “Wash in water”.")
+  tab.reload()
+  expect tab.count(css(".toast")) == 0
+}
+
+test "on a phone, the offer of Undo doesn't cover the answer" {
+  tab = open_tab("/")
+  tab.resize(390, 700)
+  tab.click("Example methods")
+  tab.click("Wash in water")
+  wait(1s)
+  (offer, answer) = (tab.bounding_box(css(".toast")), tab.bounding_box(css(".glance")))
+  expect offer.y + offer.height <= answer.y
 }
