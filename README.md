@@ -91,8 +91,8 @@ rating.** It's proved that:
   liquid and rated density. The rotor's limit that's given is the fastest whole rpm that is;
 - if a rating is typed for the tubes, the force at the typed radius is within it, and the tubes'
   limit that's given is the fastest whole rpm at which it is. A mistaken rating gives no speed;
-- it's on the chosen dial, and no other safe setting is nearer to the typed method's force at the
-  typed radius;
+- the speed is on the chosen dial, and no other setting within both limits is nearer to the typed
+  method's force at the typed radius;
 - there's a speed whenever the method, your centrifuge and the liquid's density are filled in
   validly. That there's one when the method leaves out a radius is only tested;
 - the spin from which the force and the grains' fates are worked out turns at that speed, and the
@@ -142,10 +142,10 @@ Which way each button steps is only tested.
   separately, and with a step-by-step model.
 - **No dummy is wasted.** One run is checked against Sivek's theorem, and splits between runs
   against a full search, for every rotor and every number of samples.
-- **What the page draws and says.** page_rules.tests gives it generated entries, and checks the four
-  rules on the screen and in the lab book. Other page tests read back the figures, the lists and
-  both drawings, and try a mistake in each field, Undo, reloads, two tabs, narrow screens and
-  random use.
+- **What the page draws and says.** page_rules.tests gives it generated entries, and checks the
+  brief's four rules, the tubes' limit and what a dummy is called, on the screen and in the lab
+  book. Other page tests read back the figures, the lists and both drawings, and try a mistake in
+  each field, Undo, reloads, two tabs, narrow screens and random use.
 
 ## The code
 
