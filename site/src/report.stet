@@ -17,11 +17,9 @@ pub const assumed_radii =
 pub const unchecked_top_speed =
   "The top speed is still the example's. Enter your rotor's own before you spin."
 
-pub const one_ring_only =
-  "This plan is for one ring of evenly spaced holes. If your buckets hold several tubes, use Pairs only, and put each pair in matching places of opposite buckets."
+pub const one_ring_only = "This plan is for one ring of evenly spaced holes. If your buckets hold several tubes, use Pairs only, and put each pair in matching places of opposite buckets."
 
-const trapped_air =
-  "These are estimates by Stokes' law. Pollen that holds air, as pine can, may float and be poured away."
+const trapped_air = "These are estimates by Stokes' law. Pollen that holds air, as pine can, may float and be poured away."
 
 pub fn load_summary(runs: [Run], liquid: LiquidDensity?) -> Text {
   samples = runs.sum(run => run.sample_count()).with_noun("sample")
