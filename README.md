@@ -23,6 +23,21 @@ Entries are saved in the browser, and **Copy for the lab book** gives the whole 
 
 The brief leaves these open. The owner has decided some, and a laboratory should check them all.
 
+- **A method** has 1 to 20 steps. Each has its own name, speed and unit, time, liquid, repeats (1 to
+  10) and what it keeps. Everything else is shared, so an example that fills in the method's radii
+  can change every step's speed, and its notice then says so. Each browser tab has its own selected
+  step, which outlasts a reload.
+- **Total spinning** is each step's time × its repeats, summed, × the rotor's runs.
+- **What's left** of a grain is its share of the starting amount. Every spin starts evenly mixed.
+  The pellet has the share that settled in your spin, and the liquid has the rest. Shares multiply
+  unrounded, and are shown rounded down. "100%" means that nothing was lost and "none" that nothing
+  is left, so the slightest loss shows as 99%, and the slightest trace as "under 1%".
+- **A wanted grain** that ends below 95% gets a warning, which names the step that loses the largest
+  part of the starting amount, over all its repeats, or the earliest of those that tie. The listed
+  pollens and spores start as wanted.
+- **An older save** opens as one unnamed step, done once. It keeps the liquid if that's denser than
+  1.4 g/cm³, and otherwise the pellet, even if the density is mistaken. A grain in it is wanted if it
+  still has the name of a listed pollen or spore.
 - **The speed** matches the method's force at the bottom of the tube. Of the settings on your dial
   that are within both limits, it's the one whose force is nearest, which may be a little above or
   below.
@@ -62,10 +77,20 @@ The brief leaves these open. The owner has decided some, and a laboratory should
 - **Undo** is offered after an example is loaded, or a listed liquid replaces your own figures. The
   offer stays until it's used, dismissed or replaced by the next, or the page is closed or reloaded.
   It goes back to your own entries, however many of those you tried meanwhile, and leaves whatever
-  has been typed since. A removed grain's Undo is offered for ten seconds.
+  has been typed since. It belongs to the step that was filled, wherever that moves, and goes if
+  that's removed. Filling another step starts a fresh Undo. A removed grain's or step's Undo is
+  offered for ten seconds.
+- **"A whole preparation"** replaces every step. Its Undo restores the steps and the method's radii
+  as they were just before, along with any Undo that was then on offer. It's withdrawn for good once
+  either is changed, in any tab, even by loading another example into a step.
 - **A mistaken entry** hides the answers that depend on it, so an old answer never stays in view.
+  A step is marked in the list if an entry that its answers need is mistaken, even a shared one.
+  What's left is then hidden from that step on, along with the warnings about wanted grains, and the
+  lab book can't be copied.
   While the count of tubes is mistaken, neither of its buttons changes it, except that **One tube
   more** turns a blank into 1.
+- **The lab book** gives every step in order, with its dummies. Then come the total, what's left at
+  the end, the warnings and the rotor's plan. A warning that applies to every step is given once.
 
 ## The rules that it keeps
 
