@@ -1,17 +1,20 @@
-// The page's state: one worksheet, which is saved in the browser, and the answers that follow it.
+// The page's state: one method, which is saved in the browser, and the answers that follow it.
 import storage
 import widgets/toasts
 import ./examples { Example, KnownLiquid }
-import ./sheet { Field, GrainRow, Part, SpeedUnit }
+import ./preparation { Preparation }
+import ./sheet { Field, GrainRow, Part, Sheet, SpeedUnit }
 import ./speed { Dial }
 import ./undo { Fill }
 
-live store = storage.slot("worksheet", examples.first_sheet())
+live store = storage.slot("worksheet", Preparation(examples.first_sheet()))
 
 // What Undo would take back, for as long as it's offered.
 var undoable: Fill? = none
 
-pub live entries = @store.value
+pub live whole = @store.value
+pub live sheets = @whole.sheets()
+pub live entries = @sheets[0]
 pub live method = @entries.method()
 pub live transfer = @entries.transfer()
 pub live liquid = @entries.liquid()
@@ -19,17 +22,22 @@ pub live liquid_density = @entries.liquid_density()
 pub live listed_liquid = if @liquid is some(liquid) { examples.known_liquid(liquid) } else { none }
 pub live runs = @entries.runs()
 
-pub fn enter(field: Field, text: Str) { @store.change(it => it.enter(field, text)) }
+pub fn enter(field: Field, text: Str) { change_selected(it => it.enter(field, text)) }
 
-pub fn choose_speed_unit(unit: SpeedUnit) { @store.change(it => it.speed_unit = unit) }
+pub fn choose_speed_unit(unit: SpeedUnit) { change_selected(it => it.step.speed_unit = unit) }
 
-pub fn choose_dial(dial: Dial) { @store.change(it => it.dial = dial) }
+fn change_selected(make_change: pure fn(edit Sheet)) {
+  id = @entries.step.id
+  @store.change(it => it.change(id, make_change))
+}
+
+pub fn choose_dial(dial: Dial) { @store.change(it => it.shared.dial = dial) }
 
 // Trading one listed liquid for another loses nothing, so that needs no Undo.
 pub fn choose_liquid(known: KnownLiquid) {
   part = Part { entries: known.entries() }
   if @listed_liquid is not none and @undoable is none {
-    _ = @store.change(it => undo.fill_in(edit it, part, none))
+    change_selected(it => it.fill_part(part))
   } else {
     fill_in(part, "Filled in the figures for “{known.label}”.")
   }
@@ -41,27 +49,29 @@ pub fn load_example(example: Example) { fill_in(example.part(), "Loaded “{exam
 action fill_in(part: Part, notice: Text) {
   restart if running
 
-  earlier = copy @undoable
-  fill = @store.change(it => undo.fill_in(edit it, part, earlier))
+  (id, earlier) = (@entries.step.id, copy @undoable)
+  fill = @store.change(it => undo.fill_in(edit it, id, part, earlier)) else return
   @undoable = fill
 
   // A toast with no duration stays until it's used or dismissed, or this action starts again.
   is_undone = await toasts.show_with_button(notice, "Undo", duration: 0s)
   @undoable = none
-  if is_undone { @store.change(it => undo.take_back(edit it, fill)) }
+  if is_undone {
+    @store.change(it => it.change(id, entries => undo.take_back(edit entries, fill)))
+  }
 }
 
-pub fn allow_only_pairs(is_on: Bool) { @store.change(it => it.pairs_only = is_on) }
+pub fn allow_only_pairs(is_on: Bool) { @store.change(it => it.shared.pairs_only = is_on) }
 
-pub fn add_samples(change: Int) { @store.change(it => it.add_samples(change)) }
+pub fn add_samples(change: Int) { change_selected(it => it.add_samples(change)) }
 
 pub fn add_grain(row: GrainRow) -> Int? {
-  @store.change(it => it.insert_grain(it.grains.size, row))
+  @store.change(it => it.shared.insert_grain(it.shared.grains.size, row))
 }
 
 pub fn change_grain(changed: GrainRow) {
   @store.change(it => {
-    for edit row in it.grains {
+    for edit row in it.shared.grains {
       if row.id == changed.id { row = copy changed }
     }
   })
@@ -70,9 +80,9 @@ pub fn change_grain(changed: GrainRow) {
 pub action remove_grain(id: Int) {
   overlap if running
 
-  (position, row) = @store.change(it => it.remove_grain(id)) else return
+  (position, row) = @store.change(it => it.shared.remove_grain(id)) else return
   if not await toasts.show_with_button("Removed {row.title()}.", "Undo") { return }
-  if @store.change(it => it.insert_grain(position, row)) is none {
+  if @store.change(it => it.shared.insert_grain(position, row)) is none {
     toasts.show("The list is full, so {row.title()} can't go back.", kind: :warning)
   }
 }

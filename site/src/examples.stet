@@ -1,7 +1,7 @@
 // Grains, liquids and methods to start from. The figures are typical ones, at 20 °C.
 import ./scales
 import ./settling { Liquid }
-import ./sheet { Field, GrainRow, Part, Sheet }
+import ./sheet { Field, GrainRow, Part, Shared, Sheet, Step }
 import ./units { Measure }
 
 pub table KnownGrain | label: Str          | diameter: Str | density: Str {
@@ -73,16 +73,18 @@ pub fn first_sheet() -> Sheet {
     (:samples, "7"),
   ]
 
-  Sheet {
-    typed: Map.of(Example.float.part().entries + centrifuge, entry => entry),
-    grains: List.filled_by(first_grains.size, at => GrainRow {
-      ..first_grains[at].row(),
-      id: at + 1,
-    }),
+  grains =
+    List.filled_by(first_grains.size, at => GrainRow { ..first_grains[at].row(), id: at + 1 })
+  var entries = Sheet {
+    shared: Shared { typed: Map.of(centrifuge, entry => entry), grains },
+    step: Step { id: 1, typed: Map() },
   }
+
+  entries.fill_part(Example.float.part())
+  entries
 }
 
 // The first sheet's top speed is made up, so a speed that's within it may not be safe.
-pub fn has_example_top_speed(entries: Sheet) -> Bool {
+pub fn has_example_top_speed(entries: Shared) -> Bool {
   not entries.was_top_speed_typed and entries.text(:top_speed) == example_top_speed
 }

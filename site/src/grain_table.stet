@@ -21,7 +21,7 @@ const columns = [
 ]
 
 pub view GrainTable() {
-  live table = data_table.table(bench.entries.grains, row => "{row.id}", columns)
+  live table = data_table.table(bench.whole.shared.grains, row => "{row.id}", columns)
 
   <section class="panel" aria-labelledby="grains-title">
     <h2 id="grains-title">"The grains"</h2>
@@ -116,7 +116,7 @@ view Outcome(fate: Fate) {
 }
 
 view AddButtons() {
-  live rows = bench.entries.grains
+  live rows = bench.whole.shared.grains
   live is_full = @rows.size >= sheet.max_grains
 
   fn add_own() {

@@ -3,7 +3,8 @@
 import json
 import test_tabs { BrowserTab, css, open_blank_tab }
 import ./examples
-import ./sheet { Field, GrainRow, Sheet, SpeedUnit }
+import ./preparation { Preparation }
+import ./sheet { Field, GrainRow, Shared, Sheet, SpeedUnit }
 import ./speed { Dial }
 
 with test_tabs
@@ -41,9 +42,13 @@ fn sheet_with(entries: [(Field, Text)]) -> Sheet {
   changed
 }
 
+fn with_grains(entries: Sheet, grains: List<GrainRow>) -> Sheet {
+  Sheet { ..entries, shared: Shared { ..entries.shared, grains } }
+}
+
 fn open_with(entries: Sheet) -> BrowserTab {
   tab = open_blank_tab()
-  tab.store(:local, "worksheet", json.encode(entries))
+  tab.store(:local, "worksheet", json.encode(Preparation(entries)))
   tab.visit("/")
   tab
 }
@@ -54,7 +59,7 @@ fn lab_book(tab: BrowserTab) -> List<Text> {
 }
 
 fn Setup.sheet(self) -> Sheet {
-  typed = sheet_with([
+  var typed = sheet_with([
     (:method_speed, "{@speed}"),
     (:method_time, "{@minutes}"),
     (:method_surface, "{@theirs.surface}"),
@@ -67,7 +72,9 @@ fn Setup.sheet(self) -> Sheet {
     (:liquid_density, decimal(@liquid)),
   ])
 
-  Sheet { ..typed, speed_unit: @unit, dial: @dial }
+  typed.step.speed_unit = @unit
+  typed.shared.dial = @dial
+  typed
 }
 
 // The method's rpm² × its radius in µm.
@@ -198,7 +205,7 @@ test "only a grain that's denser than the liquid is shown going down" (
     density: decimal(densities[at]),
   })
 
-  tab = open_with(Sheet { ..setup.sheet(), grains: rows })
+  tab = open_with(with_grains(setup.sheet(), rows))
 
   (outcomes, lines) = (tab.texts(css(".outcome")), lab_book(tab))
   ends = rows.map(row => dot_heights(tab, row.id))
@@ -265,11 +272,9 @@ test "each sample is listed once and drawn where it's listed, and the drawing ba
   pairs_only: Bool,
   pick: u8,
 ) {
-  tab = open_with(Sheet {
-    ..sheet_with([(:holes, "{holes}"), (:samples, "{samples}")]),
-    pairs_only,
-    grains: [],
-  })
+  var entries = with_grains(sheet_with([(:holes, "{holes}"), (:samples, "{samples}")]), [])
+  entries.shared.pairs_only = pairs_only
+  tab = open_with(entries)
 
   runs = listed_runs(lab_book(tab))
   expect runs.size == samples.ceil_div(holes)
@@ -335,16 +340,14 @@ test "a dummy is called water just when the liquid is known to be no denser than
     else => ("Liq", "{dummies.with_noun("dummy", "dummies")} of the same liquid")
   }
 
-  tab = open_with(Sheet {
-    ..sheet_with([
-      (:liquid_density, text),
-      (:viscosity, if has_viscosity { "2" } else { "" }),
-      (:holes, "7"),
-      (:samples, "{samples}"),
-    ]),
-    grains: [],
-  })
+  entries = sheet_with([
+    (:liquid_density, text),
+    (:viscosity, if has_viscosity { "2" } else { "" }),
+    (:holes, "7"),
+    (:samples, "{samples}"),
+  ])
 
+  tab = open_with(with_grains(entries, []))
   if samples > 7 { tab.click("Run {samples.ceil_div(7)}") }
   [summary, advice] = tab.texts(css("#load-summary, #weighing")) else panic("there are two")
   expect summary.contains(" and {if dummies == 0 { "no dummies" } else { counted }}, balanced")

@@ -17,7 +17,7 @@ pub view Readout() {
         <div class="minor"><dt>"Force"</dt><dd id="force">{words.force(moved.spin.force)}</dd></div>
       </dl>
       <Gauge moved={moved}/>
-      if examples.has_example_top_speed(bench.entries) {
+      if examples.has_example_top_speed(bench.whole.shared) {
         <p class="note"><strong>{report.unchecked_top_speed}</strong></p>
       }
       <Explanation method={method} moved={moved}/>

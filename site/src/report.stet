@@ -105,7 +105,7 @@ fn record_lines(entries: Sheet) -> List<Text>? {
   claim if result is some(lines) {
     entries.transfer() is some(moved)
       and entries.liquid() is some(liquid)
-      and every row in entries.grains { lines.has(grain_line(row, liquid, moved.spin)) }
+      and every row in entries.shared.grains { lines.has(grain_line(row, liquid, moved.spin)) }
   }
 
   (moved, liquid, runs) = (try entries.transfer(), try entries.liquid(), try entries.runs())
@@ -122,10 +122,10 @@ fn record_lines(entries: Sheet) -> List<Text>? {
   }
 
   lines.push("Liquid: {plain(liquid.density)} g/cm³, {plain(liquid.viscosity)} mPa·s")
-  if examples.has_example_top_speed(entries) { lines.push(unchecked_top_speed) }
+  if examples.has_example_top_speed(entries.shared) { lines.push(unchecked_top_speed) }
   if entries.has_assumed_radii() { lines.push(assumed_radii) }
   lines.push("")
-  for row in entries.grains { lines.push(grain_line(row, liquid, moved.spin)) }
+  for row in entries.shared.grains { lines.push(grain_line(row, liquid, moved.spin)) }
   lines.push(trapped_air)
   lines.push("")
   lines.push(load_summary(runs, liquid.density))

@@ -44,7 +44,7 @@ view Counts() {
       <input
         type="checkbox"
         disabled={not @has_opposite_holes}
-        checked={bench.entries.pairs_only and @has_opposite_holes}
+        checked={bench.whole.shared.pairs_only and @has_opposite_holes}
         on.change={bench.allow_only_pairs(checked)}
       />
       "Pairs only"

@@ -34,7 +34,7 @@ view Method() {
     <Entry field={:method_speed} label="Speed">
       <select
         aria-label="Method speed unit"
-        value={bench.entries.speed_unit}
+        value={bench.entries.step.speed_unit}
         on.change={bench.choose_speed_unit(value)}
       >
         for unit in SpeedUnit.all { <option value={unit.name}>{unit.label}</option> }
@@ -65,7 +65,7 @@ view OwnCentrifuge() {
       "Speed is set in steps of"
       <select
         aria-label="Speed is set in steps of"
-        value={bench.entries.dial}
+        value={bench.whole.shared.dial}
         on.change={bench.choose_dial(value)}
       >
         for dial in Dial.all { <option value={dial.name}>"{dial.step} rpm"</option> }

@@ -1,7 +1,7 @@
-// The worksheet holds what has been typed, valid or not. Each answer is worked out from just the
-// entries that it needs, so a mistake hides the answers that depend on it and leaves the others.
+// A worksheet holds what has been typed for one step, valid or not. Each answer is worked out from
+// just the entries that it needs, so a mistake hides the answers that depend on it and leaves the
+// others.
 import fields { Fields }
-import json { Json }
 import ./balance { Rotor }
 import ./loading { Run, SampleCount }
 import ./pattern { HoleCount }
@@ -30,6 +30,11 @@ pub table Field  | label: Str                        | scale: Scale {
   samples        | "Sample tubes"                    | :samples
 }
 
+// Every step has its own entry for these fields, and shares the others.
+pub fn Field.is_per_step(self) -> Bool {
+  self is :method_speed | :method_time | :liquid_density | :viscosity
+}
+
 // The fields that each answer depends on.
 pub const speed_fields = Field.all.filter(field => field is not :viscosity | :holes | :samples)
 pub const settling_fields = speed_fields + [Field.viscosity]
@@ -48,9 +53,9 @@ pub GrainRow is Fields
 // Each kind of grain has a color of its own, and this is how many there are.
 pub const max_grains = 10
 
-pub data Sheet {
+// The entries that are the same for every step.
+pub data Shared {
   typed: Map<Field, Text>,
-  speed_unit: SpeedUnit = :rpm,
   dial: Dial = :fifties,
   pairs_only: Bool = false,
   grains: List<GrainRow> = [],
@@ -58,13 +63,24 @@ pub data Sheet {
   was_top_speed_typed: Bool = false,
 }
 
-pub Sheet is Json
+pub data Step { key id: Int, typed: Map<Field, Text>, speed_unit: SpeedUnit = :rpm }
 
-pub fn Sheet.text(self, field: Field) -> Text { @typed.get(field) else "" }
+// Nothing here belongs to another step, so no answer can depend on one.
+pub data Sheet { shared: Shared, step: Step }
+
+pub fn Sheet.text(self, field: Field) -> Text {
+  if field.is_per_step() { @step.typed.get(field) else "" } else { @shared.text(field) }
+}
+
+pub fn Shared.text(self, field: Field) -> Text { @typed.get(field) else "" }
+
+pub fn Sheet.fill(edit self, field: Field, text: Str) {
+  if field.is_per_step() { @step.typed[field] = text } else { @shared.typed[field] = text }
+}
 
 pub fn Sheet.enter(edit self, field: Field, text: Str) {
-  @typed[field] = text
-  if field is :top_speed { @was_top_speed_typed = true }
+  @fill(field, text)
+  if field is :top_speed { @shared.was_top_speed_typed = true }
 }
 
 fn Sheet.number(self, field: Field) -> Measure? { field.scale.read(@text(field)) }
@@ -73,9 +89,7 @@ pub fn Sheet.whole(self, field: Field) -> Int? { (try @number(field)).units / 10
 
 // The number that's typed in a field. Claims use this and not `number`, `whole` or `radius`, so
 // that a slip in one of those can't change what a claim means.
-pub spec fn Sheet.entered(self, field: Field) -> Measure? {
-  field.scale.read(@typed.get(field) else "")
-}
+pub spec fn Sheet.entered(self, field: Field) -> Measure? { field.scale.read(@text(field)) }
 
 pub spec fn Sheet.entered_whole(self, field: Field) -> Int? {
   number = @entered(field) else return none
@@ -91,7 +105,7 @@ spec fn Sheet.has_entries(self, fields: [Field]) -> Bool {
 pub fn Sheet.is_optional(self, field: Field) -> Bool {
   match field {
     :method_surface | :tube_rating => true
-    :method_bottom => @speed_unit is :gravity and @text(:method_surface).is_blank()
+    :method_bottom => @step.speed_unit is :gravity and @text(:method_surface).is_blank()
     else => false
   }
 }
@@ -121,7 +135,7 @@ fn column_of(surface_radius: Measure?, bottom_radius: Measure?) -> Column? {
 pub fn Sheet.problem(self, field: Field) -> Text? {
   if not @is_left_out(field) and field.scale.problem(@text(field)) is some(problem) {
     // A speed in rpm needs the bottom anyway, so there it wouldn't help to clear the surface.
-    if field is :method_bottom and @speed_unit is :gravity and @text(field).is_blank() {
+    if field is :method_bottom and @step.speed_unit is :gravity and @text(field).is_blank() {
       return "Enter this too, or clear the surface."
     }
 
@@ -153,7 +167,7 @@ spec fn Sheet.has_radii(self, surface_field: Field, bottom_field: Field) -> Bool
 
 pub fn Sheet.method(self) -> Spin? {
   claim if result is some(found) {
-    @entered_whole(:method_speed) is some(figure) and match @speed_unit {
+    @entered_whole(:method_speed) is some(figure) and match @step.speed_unit {
       :rpm =>
         @entered(:method_bottom) is some(bottom) and found.force == figure * figure * bottom.units
       :gravity => found.force == figure * speed.gravity
@@ -179,7 +193,7 @@ pub fn Sheet.method(self) -> Spin? {
 
   column = try column_of(@radius(:method_surface), @radius(:method_bottom))
   given = try @whole(:method_speed)
-  force = match @speed_unit {
+  force = match @step.speed_unit {
     :rpm => speed.force_at(try Rpm.of(given), column.bottom)
     :gravity => try Force.of(given * speed.gravity)
   }
@@ -195,7 +209,7 @@ fn Sheet.centrifuge(self) -> Centrifuge? {
       and @entered(:own_bottom) == found.column.bottom
       and @entered_whole(:top_speed) == found.rating.top_speed
       and @entered(:rated_density) == found.rating.density
-      and found.dial == @dial
+      and found.dial == @shared.dial
   }
 
   claim if result is some(found) {
@@ -207,7 +221,7 @@ fn Sheet.centrifuge(self) -> Centrifuge? {
 
   Centrifuge {
     column: try column_of(@radius(:own_surface), @radius(:own_bottom)),
-    dial: @dial,
+    dial: @shared.dial,
     rating: Rating {
       top_speed: try TopSpeed.of(try @whole(:top_speed)),
       density: try RatedDensity.of(try @number(:rated_density)),
@@ -280,11 +294,13 @@ pub fn Sheet.transfer(self) -> Transfer? {
   // It's on the dial, and no safe setting there is nearer to the method's force.
   claim if result is some(moved) {
     radius = moved.spin.column.bottom
-    moved.rpm % @dial.step == 0 and @method() is some(method) and every other in 1..=100_000 {
-      if other % @dial.step == 0 and @allows(other) {
-        speed.miss(moved.rpm, radius, method.force) <= speed.miss(other, radius, method.force)
+    moved.rpm % @shared.dial.step == 0
+      and @method() is some(method)
+      and every other in 1..=100_000 {
+        if other % @shared.dial.step == 0 and @allows(other) {
+          speed.miss(moved.rpm, radius, method.force) <= speed.miss(other, radius, method.force)
+        }
       }
-    }
   }
 
   // Valid entries always get an answer.
@@ -329,12 +345,17 @@ pub fn Sheet.runs(self) -> List<Run>? {
       and (runs.size - 1) * holes < samples
   }
 
-  rotor = Rotor { holes: try HoleCount.of(try @whole(:holes)), pairs_only: @pairs_only }
+  rotor = Rotor { holes: try HoleCount.of(try @whole(:holes)), pairs_only: @shared.pairs_only }
   loading.plan(rotor, try SampleCount.of(try @whole(:samples)))
 }
 
 // Some of a sheet's entries, such as those that describe a method.
 pub data Part { entries: List<(Field, Text)>, speed_unit: SpeedUnit? = none }
+
+pub fn Sheet.fill_part(edit self, part: Part) {
+  for (field, text) in part.entries { @fill(field, text) }
+  if part.speed_unit is some(unit) { @step.speed_unit = unit }
+}
 
 pub fn Sheet.add_samples(edit self, change: Int) {
   // A count moves by just that change, and what was typed is never replaced by anything else.
@@ -346,9 +367,9 @@ pub fn Sheet.add_samples(edit self, change: Int) {
   }
 
   if @text(:samples).is_blank() and change > 0 {
-    @typed[:samples] = "1"
+    @shared.typed[:samples] = "1"
   } else if @whole(:samples) is some(count) and SampleCount.of(count + change) is some(stepped) {
-    @typed[:samples] = "{stepped}"
+    @shared.typed[:samples] = "{stepped}"
   }
 }
 
@@ -382,7 +403,7 @@ pub fn GrainRow.title(self) -> Text {
 
 // Puts a row at a position, or last if the list is shorter than that. The row keeps its id if
 // that's free. Returns the id that it gets, or none if the list is full.
-pub fn Sheet.insert_grain(edit self, position: Size, row: GrainRow) -> Int? {
+pub fn Shared.insert_grain(edit self, position: Size, row: GrainRow) -> Int? {
   // Edits find their row by its id, so a shared one would give a grain another's density.
   claim if result is some(given) {
     every other in old @grains { other.id != given }
@@ -400,7 +421,7 @@ pub fn Sheet.insert_grain(edit self, position: Size, row: GrainRow) -> Int? {
 }
 
 // Returns the row and where it was. Another tab may have removed it already.
-pub fn Sheet.remove_grain(edit self, id: Int) -> (Size, GrainRow)? {
+pub fn Shared.remove_grain(edit self, id: Int) -> (Size, GrainRow)? {
   position = try @grains.find_where(row => row.id == id)
   (position, @grains.remove(position))
 }

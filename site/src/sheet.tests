@@ -2,7 +2,7 @@ import ./examples
 
 fn sheet_with(changes: [(Field, Str)]) -> Sheet {
   var changed = examples.first_sheet()
-  for (field, text) in changes { changed.typed[field] = text }
+  for (field, text) in changes { changed.fill(field, text) }
   changed
 }
 
@@ -25,7 +25,7 @@ test "the limit follows the typed liquid and rated density, to the ends of their
   )
   var given =
     sheet_with([(:method_speed, "9000"), (:liquid_density, liquid), (:rated_density, rated)])
-  given.dial = :ones
+  given.shared.dial = :ones
   expect given.transfer().map(moved => (moved.rpm, moved.limit)) == some((limit, limit))
 }
 
@@ -33,7 +33,7 @@ test "a force needs no radius from the method" {
   // 1500 × g at 170 mm is 2809 rpm, and 300 s × (2809 ÷ 2800)² is 301.9 s.
   var given = sheet_with([(:method_speed, "1500"), (:method_bottom, ""), (:method_surface, "")])
   expect given.problem(:method_bottom) == "Enter a number from 5 to 500."
-  given.speed_unit = :gravity
+  given.step.speed_unit = :gravity
   expect setting(given) == some((2800, 302))
 }
 
@@ -60,15 +60,15 @@ test "an answer is missing just when some field says why" (
   unit: SpeedUnit,
 ) {
   var given = sheet_with([])
-  given.speed_unit = unit
+  given.step.speed_unit = unit
   for (field, entry) in edits {
-    given.typed[field] = match entry {
+    given.fill(field, match entry {
       :blank => ""
       :nonsense => "?"
       :lowest => scales.plain(field.scale.low)
       :highest => scales.plain(field.scale.high)
       :number(number) => "{number}"
-    }
+    })
   }
 
   is_answered =
@@ -92,7 +92,7 @@ test "a surface with no bottom is refused, and only a force can do without both"
   var given = sheet_with([(:method_surface, each("65", "200")), (:method_bottom, each("", " "))])
   expect given.method() is none and given.problem(:method_bottom) == "Enter a number from 5 to 500."
 
-  given.speed_unit = :gravity
+  given.step.speed_unit = :gravity
   expect given.method() is none and given.problem(:method_surface) is none
   expect given.problem(:method_bottom) == "Enter this too, or clear the surface."
 

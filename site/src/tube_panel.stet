@@ -54,7 +54,7 @@ pub view TubePanel() {
         method={method}
         own={moved}
         liquid={liquid}
-        rows={bench.entries.grains}
+        rows={bench.whole.shared.grains}
         elapsed={elapsed}
       />
       <Layers liquid={liquid} run={moved.spin}/>
@@ -96,7 +96,7 @@ view Layers(liquid: Liquid, run: Spin) {
   <h3>"When your spin ends"</h3>
   <dl>
     for layer in Layer.all {
-      rows = outcomes.rows_in(layer, bench.entries.grains, liquid, run)
+      rows = outcomes.rows_in(layer, bench.whole.shared.grains, liquid, run)
 
       <dt>{layer.label}</dt>
       <dd id="layer-{layer.name}">

@@ -1,21 +1,23 @@
 // Fills in ready-made figures, and takes them back without losing anything that was typed.
+import ./preparation { Preparation }
 import ./sheet { Field, Part, Sheet, SpeedUnit }
 
 // A sheet without the ready-made figures, and with them.
 pub data Fill { before: Sheet, after: Sheet }
 
 // If an `earlier` fill can still be undone, this one takes its place and goes back just as far.
-pub fn fill_in(edit entries: Sheet, part: Part, earlier: Fill?) -> Fill {
+pub fn fill_in(edit whole: Preparation, id: Int, part: Part, earlier: Fill?) -> Fill? {
+  var entries = try whole.sheet(id)
   var before = copy entries
   if earlier is some(fill) { take_back(edit before, fill) }
 
-  for (field, text) in part.entries { entries.typed[field] = text }
-  if part.speed_unit is some(unit) { entries.speed_unit = unit }
+  entries.fill_part(part)
+  whole.put(entries)
   Fill { before, after: entries }
 }
 
 spec fn speed_of(entries: Sheet) -> (Text, SpeedUnit) {
-  (entries.text(:method_speed), entries.speed_unit)
+  (entries.text(:method_speed), entries.step.speed_unit)
 }
 
 pub fn take_back(edit entries: Sheet, fill: Fill) {
@@ -32,11 +34,11 @@ pub fn take_back(edit entries: Sheet, fill: Fill) {
   claim speed_of(entries)
     == if speed_now == speed_of(fill.after) { speed_of(fill.before) } else { speed_now }
 
-  is_speed_untouched = entries.speed_unit == fill.after.speed_unit
+  is_speed_untouched = entries.step.speed_unit == fill.after.step.speed_unit
     and entries.text(:method_speed) == fill.after.text(:method_speed)
   if is_speed_untouched {
-    entries.typed[:method_speed] = fill.before.text(:method_speed)
-    entries.speed_unit = fill.before.speed_unit
+    entries.fill(:method_speed, fill.before.text(:method_speed))
+    entries.step.speed_unit = fill.before.step.speed_unit
   }
 
   for at, field in Field.all {
@@ -53,7 +55,7 @@ pub fn take_back(edit entries: Sheet, fill: Fill) {
     }
 
     if field is not :method_speed and entries.text(field) == fill.after.text(field) {
-      entries.typed[field] = fill.before.text(field)
+      entries.fill(field, fill.before.text(field))
     }
   }
 }

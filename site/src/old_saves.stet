@@ -1,0 +1,31 @@
+// What the page saved while a method was a single spin.
+import json { Json }
+import ./sheet { Field, GrainRow, Shared, Sheet, SpeedUnit, Step }
+import ./speed { Dial }
+
+pub data SheetV1 {
+  typed: Map<Field, Text>,
+  speed_unit: SpeedUnit = :rpm,
+  dial: Dial = :fifties,
+  pairs_only: Bool = false,
+  grains: List<GrainRow> = [],
+  was_top_speed_typed: Bool = false,
+}
+
+pub SheetV1 is Json
+
+pub fn SheetV1.sheet(self) -> Sheet {
+  var entries = Sheet {
+    shared: Shared {
+      typed: Map(),
+      dial: @dial,
+      pairs_only: @pairs_only,
+      grains: @grains,
+      was_top_speed_typed: @was_top_speed_typed,
+    },
+    step: Step { id: 1, typed: Map(), speed_unit: @speed_unit },
+  }
+
+  for field, text in @typed { entries.fill(field, text) }
+  entries
+}

@@ -1,0 +1,47 @@
+import test_tabs { BrowserTab, css, open_blank_tab }
+
+with test_tabs
+
+// The last release wrote this, with "Wash in water" loaded and Lycopodium spores added.
+const wash_save = """
+  \{"typed": [
+    ["method_speed", "2500"], ["method_time", "3"], ["method_bottom", "140"],
+    ["method_surface", "65"], ["liquid_density", "0.998"], ["viscosity", "1"],
+    ["own_bottom", "170"], ["own_surface", "95"], ["top_speed", "4400"], ["rated_density", "1.2"],
+    ["holes", "12"], ["samples", "7"]
+  ], "speed_unit": "rpm", "dial": "fifties", "pairs_only": false, "grains": [
+    \{"id": 1, "name": "Pine pollen", "diameter": "70", "density": "1.4"},
+    \{"id": 2, "name": "Grass pollen", "diameter": "30", "density": "1.4"},
+    \{"id": 3, "name": "Chestnut pollen", "diameter": "12", "density": "1.4"},
+    \{"id": 4, "name": "Quartz silt", "diameter": "20", "density": "2.65"},
+    \{"id": 5, "name": "Clay", "diameter": "1", "density": "2.6"},
+    \{"id": 6, "name": "Lycopodium spores", "diameter": "32", "density": "1.4"}
+  ], "was_top_speed_typed": false}
+  """
+
+fn open_save(text: Str) -> BrowserTab {
+  tab = open_blank_tab()
+  tab.store(:local, "worksheet", text)
+  tab.visit("/")
+  tab
+}
+
+test "a save of a single spin opens with every entry as it was" {
+  tab = open_save(wash_save)
+  expect Field.all.map(field => tab.value(field.label))
+    == ["2500", "3", "140", "65", "170", "95", "4400", "1.2", "", "0.998", "1", "12", "7"]
+  expect tab.texts(css("#speed, #time")) == ["2,250 rpm", "2 min 49 s"]
+  expect tab.value("Name of grain 6") == "Lycopodium spores"
+  expect (tab.value("Diameter of Clay"), tab.value("Density of Clay")) == ("1", "2.6")
+}
+
+test "its choices are kept too, and are still there once it has been saved again" {
+  tab = open_save(
+    wash_save.replace("rpm", "gravity").replace("fifties", "tens").replace("false", "true")
+  )
+  tab.type("Sample tubes", "9")
+  tab.reload()
+  names = ["Method speed", "Method speed unit", "Speed is set in steps of", "Sample tubes"]
+  expect names.map(name => tab.value(name)) == ["2500", "gravity", "tens", "9"]
+  expect tab.is_checked("Pairs only") and not tab.has_text(css(".readout"), "still the example's")
+}
