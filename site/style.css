@@ -56,7 +56,7 @@ footer { max-width: 62rem; margin: 1.5rem auto 0; text-align: center }
 }
 
 /* On a tall screen the entries stay beside whichever answer is being read. */
-@media screen and (min-width: 75.01rem) and (min-height: 50rem) {
+@media screen and (min-width: 75.01rem) and (min-height: 64rem) {
   .setup { position: sticky; top: 1rem }
 }
 

@@ -83,6 +83,7 @@ test "a mistake in any field hides just the answers that depend on it, and each 
   hidden: List<Text> = match field {
     :holes | :samples => ["the arrangement"]
     :viscosity => ["the tubes"]
+    :repeats => []
     else => ["the speed", "the tubes"]
   }
 

@@ -3,6 +3,7 @@ import storage
 import widgets/toasts
 import ./examples { Example, KnownLiquid }
 import ./preparation { Preparation }
+import ./settling { Keep }
 import ./sheet { Field, GrainRow, Part, Sheet, SpeedUnit }
 import ./speed { Dial }
 import ./undo { Fill }
@@ -25,6 +26,10 @@ pub live runs = @entries.runs()
 pub fn enter(field: Field, text: Str) { change_selected(it => it.enter(field, text)) }
 
 pub fn choose_speed_unit(unit: SpeedUnit) { change_selected(it => it.step.speed_unit = unit) }
+
+pub fn name_step(name: Str) { change_selected(it => it.step.name = name) }
+
+pub fn choose_keep(keep: Keep) { change_selected(it => it.step.keep = keep) }
 
 fn change_selected(make_change: pure fn(edit Sheet)) {
   id = @entries.step.id

@@ -11,6 +11,7 @@ const filled_fields = [
   :method_surface,
   :liquid_density,
   :viscosity,
+  :repeats,
 ]
 
 const unit_label = "Method speed unit"

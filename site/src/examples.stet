@@ -1,6 +1,6 @@
 // Grains, liquids and methods to start from. The figures are typical ones, at 20 °C.
 import ./scales
-import ./settling { Liquid }
+import ./settling { Keep, Liquid }
 import ./sheet { Field, GrainRow, Part, Shared, Sheet, Step }
 import ./units { Measure }
 
@@ -43,10 +43,10 @@ pub fn known_liquid(liquid: Liquid) -> KnownLiquid? {
 }
 
 // These are illustrations, and not published methods.
-pub table Example | label: Str                      | rpm: Str | minutes: Str | liquid: KnownLiquid {
-  float           | "Float pollen off the minerals" | "3000"   | "5"          | :light_tungstate
-  wash            | "Wash in water"                 | "2500"   | "3"          | :water
-  short_spin      | "Short spin, to pour off clay"  | "750"    | "1"          | :water
+pub table Example | label: Str                      | rpm: Str | minutes: Str | liquid: KnownLiquid | keep: Keep {
+  float           | "Float pollen off the minerals" | "3000"   | "5"          | :light_tungstate    | :liquid
+  wash            | "Wash in water"                 | "2500"   | "3"          | :water              | :pellet
+  short_spin      | "Short spin, to pour off clay"  | "750"    | "1"          | :water              | :pellet
 }
 
 pub fn Example.part(self) -> Part {
@@ -55,9 +55,10 @@ pub fn Example.part(self) -> Part {
     (:method_time, @minutes),
     (:method_bottom, "140"),
     (:method_surface, "65"),
+    (:repeats, "1"),
   ]
 
-  Part { entries: method + @liquid.entries(), speed_unit: :rpm }
+  Part { entries: method + @liquid.entries(), speed_unit: :rpm, name: @label, keep: @keep }
 }
 
 const example_top_speed = "4400"
@@ -80,7 +81,7 @@ pub fn first_sheet() -> Sheet {
     step: Step { id: 1, typed: Map() },
   }
 
-  entries.fill_part(Example.float.part())
+  entries.fill_part(Part { ..Example.float.part(), name: none })
   entries
 }
 

@@ -27,5 +27,9 @@ pub fn SheetV1.sheet(self) -> Sheet {
   }
 
   for field, text in @typed { entries.fill(field, text) }
+  entries.fill(:repeats, "1")
+
+  // Pollen floats on a liquid that's denser than 1.4.
+  if entries.liquid_density() is some(density) and density > 1.4 { entries.step.keep = :liquid }
   entries
 }

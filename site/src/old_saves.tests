@@ -29,7 +29,8 @@ fn open_save(text: Str) -> BrowserTab {
 test "a save of a single spin opens with every entry as it was" {
   tab = open_save(wash_save)
   expect Field.all.map(field => tab.value(field.label))
-    == ["2500", "3", "140", "65", "170", "95", "4400", "1.2", "", "0.998", "1", "12", "7"]
+    == ["2500", "3", "140", "65", "170", "95", "4400", "1.2", "", "0.998", "1", "12", "7", "1"]
+  expect (tab.value("Step name"), tab.value("Keep")) == ("", "pellet")
   expect tab.texts(css("#speed, #time")) == ["2,250 rpm", "2 min 49 s"]
   expect tab.value("Name of grain 6") == "Lycopodium spores"
   expect (tab.value("Diameter of Clay"), tab.value("Density of Clay")) == ("1", "2.6")
@@ -44,4 +45,9 @@ test "its choices are kept too, and are still there once it has been saved again
   names = ["Method speed", "Method speed unit", "Speed is set in steps of", "Sample tubes"]
   expect names.map(name => tab.value(name)) == ["2500", "gravity", "tens", "9"]
   expect tab.is_checked("Pairs only") and not tab.has_text(css(".readout"), "still the example's")
+}
+
+test "it keeps the liquid just if that's denser than 1.4" {
+  (density, keep) = each(("1.4", "pellet"), ("1,401", "liquid"), ("", "pellet"), ("19", "pellet"))
+  expect open_save(wash_save.replace("0.998", density)).value("Keep") == keep
 }

@@ -72,7 +72,10 @@ pub fn lab_record(entries: Sheet) -> Text? {
 
 fn record_lines(entries: Sheet) -> List<Text>? {
   claim (result is none)
-    == (entries.transfer() is none or entries.liquid() is none or entries.runs() is none)
+    == (entries.transfer() is none
+      or entries.liquid() is none
+      or entries.runs() is none
+      or entries.repeats() is none)
 
   // The speed that's written down is the suggested one, and the typed limits allow it.
   claim if result is some(lines) {
@@ -110,6 +113,7 @@ fn record_lines(entries: Sheet) -> List<Text>? {
 
   (moved, liquid, runs) = (try entries.transfer(), try entries.liquid(), try entries.runs())
   method = try entries.method()
+  _ = try entries.repeats()
 
   var lines: List<Text> = [
     "Method: {words.method_rpm(method)} {spin_details(method)}",

@@ -7,6 +7,7 @@ pub table Scale  | unit: Str | is_whole: Bool | low: Measure | high: Measure {
   top_speed      | "rpm"     | true           | 500          | 100_000
   tube_rating    | "× g"     | true           | 100          | 100_000
   time           | "min"     | false          | 0.05         | 600
+  repeats        | ""        | true           | 1            | 10
   radius         | "mm"      | false          | 5            | 500
   holes          | ""        | true           | 2            | 60
   samples        | ""        | true           | 1            | 240

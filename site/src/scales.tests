@@ -54,6 +54,7 @@ test "every speed and count reads as it's typed, and only within its range" {
     (Scale.tube_rating, 100, 100_000),
     (Scale.holes, 2, 60),
     (Scale.samples, 1, 240),
+    (Scale.repeats, 1, 10),
   )
   for number in 0..=high + 100 {
     expected = if low <= number <= high { some(Measure.units(1000 * number)) } else { none }

@@ -6,6 +6,12 @@ import ./units { Density, LiquidDensity, Micrometers, Viscosity, to_float }
 pub data Liquid { density: LiquidDensity, viscosity: Viscosity }
 pub data Grain { diameter: Micrometers, density: Density }
 
+// What's kept after a spin. The liquid comes with whatever floats on it.
+pub table Keep | label: Str {
+  pellet       | "the pellet"
+  liquid       | "the liquid"
+}
+
 // The percent is how many of the grains have arrived, at the bottom or at the surface.
 pub type Fate = settled | sinking(percent: Int) | suspended | rising(percent: Int) | floating
 

@@ -2,14 +2,13 @@
 
 section { display: grid; grid-template-columns: 1fr 1fr; gap: 0.6rem 0.75rem; align-items: start; padding-top: 0.7rem; border-top: 2px solid var(--foreground) }
 h2, .hint, .whole-row { grid-column: 1 / -1 }
-.dial { gap: 0.2rem; font-size: 0.85rem; font-weight: 500 }
-.dial select, select.whole-row { background-color: var(--panel); font-size: 1rem; font-weight: 400 }
+.choice { gap: 0.2rem; font-size: 0.85rem; font-weight: 500 }
+.choice :is(input, select), select.whole-row { background-color: var(--panel); font-size: 1rem; font-weight: 400 }
 
 .glance { display: none }
 
 @media (min-width: 46.01rem) and (max-width: 64rem) {
   .setup { grid-template-columns: 1fr 1fr }
-  .own { grid-row: span 2 }
 }
 
 /* The bar sticks to the foot of the screen, and ends its travel hidden under the readout. */

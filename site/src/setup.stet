@@ -1,7 +1,8 @@
-// The entries that describe the method, the technician's centrifuge and the liquid.
+// The entries that describe the selected step, its liquid and the two centrifuges.
 import ./bench
 import ./entry { Entry }
 import ./examples { KnownLiquid }
+import ./settling { Keep }
 import ./sheet { SpeedUnit }
 import ./speed { Dial }
 import ./words
@@ -9,8 +10,9 @@ import ./words
 pub view Setup() {
   <div class="setup">
     <Method/>
-    <OwnCentrifuge/>
     <Liquid/>
+    <MethodRotor/>
+    <OwnCentrifuge/>
     <Glance/>
   </div>
 }
@@ -27,10 +29,20 @@ view Glance() {
 }
 
 view Method() {
-  live is_rotor_optional = bench.entries.is_optional(:method_bottom)
-
   <section aria-labelledby="method-title">
     <h2 id="method-title">"The method says"</h2>
+    <label class="choice whole-row">
+      "Name"
+      <input
+        id="step-name"
+        aria-label="Step name"
+        placeholder="optional"
+        autocomplete="off"
+        maxlength="40"
+        value={bench.entries.step.name}
+        on.input={bench.name_step(value)}
+      />
+    </label>
     <Entry field={:method_speed} label="Speed">
       <select
         aria-label="Method speed unit"
@@ -41,6 +53,26 @@ view Method() {
       </select>
     </Entry>
     <Entry field={:method_time} label="Time"/>
+    <Entry field={:repeats} label="Repeats"/>
+    <label class="choice">
+      "Keep"
+      <select
+        aria-label="Keep"
+        value={bench.entries.step.keep}
+        on.change={bench.choose_keep(value)}
+      >
+        for keep in Keep.all { <option value={keep.name}>{keep.label}</option> }
+      </select>
+    </label>
+    <p class="hint">"Keeping the liquid keeps whatever floats on it."</p>
+  </section>
+}
+
+view MethodRotor() {
+  live is_rotor_optional = bench.entries.is_optional(:method_bottom)
+
+  <section aria-labelledby="method-rotor-title">
+    <h2 id="method-rotor-title">"The method's rotor"</h2>
     <Entry
       field={:method_bottom}
       label="Radius to tube bottom"
@@ -48,20 +80,20 @@ view Method() {
     />
     <Entry field={:method_surface} label="Radius to liquid surface" placeholder="not given"/>
     <p class="hint">
-      "Measure from the axis, with the buckets swung out. With no surface given, the liquid is taken to be as deep as yours."
+      "Every step uses these. Measure from the axis, with the buckets swung out. With no surface given, the liquid is taken to be as deep as yours."
     </p>
   </section>
 }
 
 view OwnCentrifuge() {
-  <section class="own" aria-labelledby="own-title">
+  <section aria-labelledby="own-title">
     <h2 id="own-title">"Your centrifuge"</h2>
     <Entry field={:own_bottom} label="Radius to tube bottom"/>
     <Entry field={:own_surface} label="Radius to liquid surface"/>
     <Entry field={:top_speed} label="Top speed"/>
     <Entry field={:rated_density} label="Rated for liquids up to"/>
     <Entry field={:tube_rating} label="Tubes rated to" placeholder="no limit"/>
-    <label class="dial">
+    <label class="choice">
       "Speed is set in steps of"
       <select
         aria-label="Speed is set in steps of"

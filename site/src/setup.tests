@@ -1,4 +1,4 @@
-import test_tabs { css, open_tab, wait }
+import test_tabs { BrowserTab, css, open_tab, wait }
 
 with test_tabs
 
@@ -139,4 +139,44 @@ test "on a phone, the offer of Undo doesn't cover the answer" {
   wait(1s)
   (offer, answer) = (tab.bounding_box(css(".toast")), tab.bounding_box(css(".glance")))
   expect offer.y + offer.height <= answer.y
+}
+
+fn step_choices(tab: BrowserTab) -> List<Text> {
+  ["Step name", "Repeats", "Keep"].map(name => tab.value(name))
+}
+
+test "a step's name, repeats and what it keeps are saved" {
+  tab = open_tab("/")
+  expect step_choices(tab) == ["", "1", "liquid"]
+  tab.type("Step name", "Acetolysis")
+  tab.type("Repeats", "11")
+  expect tab.texts(css("#problem-repeats")) == ["Enter a whole number from 1 to 10."]
+  tab.type("Repeats", "10")
+  tab.type("Keep", "the pellet")
+  tab.reload()
+  expect step_choices(tab) == ["Acetolysis", "10", "pellet"]
+}
+
+test "an example names its step, is done once and says what to keep, until it's undone" {
+  tab = open_tab("/")
+  tab.type("Step name", "Mine")
+  tab.type("Repeats", "3")
+  for (example, keep) in [
+    ("Wash in water", "pellet"),
+    ("Float pollen off the minerals", "liquid"),
+    ("Short spin, to pour off clay", "pellet"),
+  ] {
+    tab.click("Example methods")
+    tab.click(example)
+    expect step_choices(tab) == [example, "1", keep]
+  }
+
+  tab.click("Undo")
+  expect step_choices(tab) == ["Mine", "3", "liquid"]
+
+  tab.click("Example methods")
+  tab.click("Wash in water")
+  tab.type("Step name", "Rinse")
+  tab.click("Undo")
+  expect step_choices(tab) == ["Rinse", "3", "liquid"]
 }

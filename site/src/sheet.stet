@@ -6,11 +6,11 @@ import ./balance { Rotor }
 import ./loading { Run, SampleCount }
 import ./pattern { HoleCount }
 import ./scales { Scale }
-import ./settling { Fate, Grain, Liquid }
+import ./settling { Fate, Grain, Keep, Liquid }
 import ./speed { Dial, Force, Rating }
 import ./spin { Centrifuge, Column, Spin, Transfer }
 import ./units {
-  Density, LiquidDensity, Measure, Micrometers, Millimeters, RatedDensity, Rpm, TopSpeed,
+  Density, LiquidDensity, Measure, Micrometers, Millimeters, RatedDensity, Repeats, Rpm, TopSpeed,
   TubeRating, Viscosity,
 }
 
@@ -28,15 +28,18 @@ pub table Field  | label: Str                        | scale: Scale {
   viscosity      | "Viscosity"                       | :viscosity
   holes          | "Holes in the rotor"              | :holes
   samples        | "Sample tubes"                    | :samples
+  repeats        | "Repeats"                         | :repeats
 }
 
 // Every step has its own entry for these fields, and shares the others.
 pub fn Field.is_per_step(self) -> Bool {
-  self is :method_speed | :method_time | :liquid_density | :viscosity
+  self is :method_speed | :method_time | :liquid_density | :viscosity | :repeats
 }
 
 // The fields that each answer depends on.
-pub const speed_fields = Field.all.filter(field => field is not :viscosity | :holes | :samples)
+pub const speed_fields =
+  Field.all.filter(field => field is not :viscosity | :holes | :samples | :repeats)
+
 pub const settling_fields = speed_fields + [Field.viscosity]
 pub const rotor_fields = [Field.holes, Field.samples]
 
@@ -63,7 +66,13 @@ pub data Shared {
   was_top_speed_typed: Bool = false,
 }
 
-pub data Step { key id: Int, typed: Map<Field, Text>, speed_unit: SpeedUnit = :rpm }
+pub data Step {
+  key id: Int,
+  name: Text = "",
+  typed: Map<Field, Text>,
+  speed_unit: SpeedUnit = :rpm,
+  keep: Keep = :pellet,
+}
 
 // Nothing here belongs to another step, so no answer can depend on one.
 pub data Sheet { shared: Shared, step: Step }
@@ -247,6 +256,12 @@ pub fn Sheet.liquid(self) -> Liquid? {
   Liquid { density: try @liquid_density(), viscosity: try Viscosity.of(try @number(:viscosity)) }
 }
 
+pub fn Sheet.repeats(self) -> Repeats? {
+  claim result == @entered_whole(:repeats)
+
+  Repeats.of(try @whole(:repeats))
+}
+
 // Whether the rotor may turn this fast, by the typed top speed, rated density and liquid.
 pub spec fn Sheet.rotor_allows(self, rpm: Int) -> Bool {
   top = @entered_whole(:top_speed) else return false
@@ -350,11 +365,18 @@ pub fn Sheet.runs(self) -> List<Run>? {
 }
 
 // Some of a sheet's entries, such as those that describe a method.
-pub data Part { entries: List<(Field, Text)>, speed_unit: SpeedUnit? = none }
+pub data Part {
+  entries: List<(Field, Text)>,
+  speed_unit: SpeedUnit? = none,
+  name: Text? = none,
+  keep: Keep? = none,
+}
 
 pub fn Sheet.fill_part(edit self, part: Part) {
   for (field, text) in part.entries { @fill(field, text) }
   if part.speed_unit is some(unit) { @step.speed_unit = unit }
+  if part.name is some(name) { @step.name = name }
+  if part.keep is some(keep) { @step.keep = keep }
 }
 
 pub fn Sheet.add_samples(edit self, change: Int) {

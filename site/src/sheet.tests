@@ -71,8 +71,10 @@ test "an answer is missing just when some field says why" (
     })
   }
 
-  is_answered =
-    given.transfer() is not none and given.runs() is not none and given.liquid() is not none
+  is_answered = given.transfer() is not none
+    and given.runs() is not none
+    and given.liquid() is not none
+    and given.repeats() is not none
   expect is_answered == Field.all.all(field => given.problem(field) is none)
 }
 

@@ -34,6 +34,13 @@ pub fn take_back(edit entries: Sheet, fill: Fill) {
   claim speed_of(entries)
     == if speed_now == speed_of(fill.after) { speed_of(fill.before) } else { speed_now }
 
+  // And so do the step's name and what it keeps.
+  spec was = old entries.step
+  claim entries.step.name
+    == if was.name == fill.after.step.name { fill.before.step.name } else { was.name }
+  claim entries.step.keep
+    == if was.keep == fill.after.step.keep { fill.before.step.keep } else { was.keep }
+
   is_speed_untouched = entries.step.speed_unit == fill.after.step.speed_unit
     and entries.text(:method_speed) == fill.after.text(:method_speed)
   if is_speed_untouched {
@@ -44,13 +51,13 @@ pub fn take_back(edit entries: Sheet, fill: Fill) {
   for at, field in Field.all {
     // Only the fields that have been passed have gone back.
     invariant every other: Field {
-      was = (old entries).text(other)
+      typed = (old entries).text(other)
       other is :method_speed
         or entries.text(other)
-          == if Int(other) < at and was == fill.after.text(other) {
+          == if Int(other) < at and typed == fill.after.text(other) {
             fill.before.text(other)
           } else {
-            was
+            typed
           }
     }
 
@@ -58,4 +65,7 @@ pub fn take_back(edit entries: Sheet, fill: Fill) {
       entries.fill(field, fill.before.text(field))
     }
   }
+
+  if entries.step.name == fill.after.step.name { entries.step.name = fill.before.step.name }
+  if entries.step.keep == fill.after.step.keep { entries.step.keep = fill.before.step.keep }
 }

@@ -21,4 +21,7 @@ pub type TopSpeed = Int where 500 <= it <= 100_000
 // The most that a tube can stand, in × g.
 pub type TubeRating = Int where 100 <= it <= 100_000
 
+// How many times a step is done.
+pub type Repeats = Int where 1 <= it <= 10
+
 pub fn to_float(measure: Measure) -> F64 { F64(measure.units) / 1000.0 }
