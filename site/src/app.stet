@@ -9,6 +9,7 @@ import ./readout { Readout }
 import ./report
 import ./rotor_panel { RotorPanel }
 import ./setup { Setup }
+import ./step_list { StepList }
 import ./tube_panel { TubePanel }
 
 view Page() {
@@ -21,6 +22,7 @@ view Page() {
       <Toolbar/>
     </header>
     <div class="workspace">
+      <StepList/>
       <Setup/>
       <Readout/>
       <TubePanel/>

@@ -66,7 +66,8 @@ test "the page fits a phone, a tablet and a laptop, even with many runs" {
     expect not tab.overflows_horizontally(css("html"))
 
     // The table scrolls by itself, so it could hide its last column without widening the page.
-    (button, panel) = (tab.bounding_box("Remove Clay"), tab.bounding_box(css(".panel:has(table)")))
+    (button, panel) =
+      (tab.bounding_box("Remove Clay"), tab.bounding_box(css(".panel:has(.outcome)")))
     expect button.x + button.width <= panel.x + panel.width
   }
 }

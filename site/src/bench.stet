@@ -10,18 +10,29 @@ import ./undo { Fill }
 
 live store = storage.slot("worksheet", Preparation(examples.first_sheet()))
 
+// The selected step's id. Each tab has its own, so that one never changes the other's readout.
+live selection = storage.slot("selected_step", 0, area: :session)
+
 // What Undo would take back, for as long as it's offered.
 var undoable: Fill? = none
 
 pub live whole = @store.value
 pub live sheets = @whole.sheets()
-pub live entries = @sheets[0]
+pub live selected_at = @whole.position(@selection.value) else 0
+pub live entries = @sheets[@selected_at]
 pub live method = @entries.method()
 pub live transfer = @entries.transfer()
 pub live liquid = @entries.liquid()
 pub live liquid_density = @entries.liquid_density()
 pub live listed_liquid = if @liquid is some(liquid) { examples.known_liquid(liquid) } else { none }
 pub live runs = @entries.runs()
+
+pub fn select(id: Int) { @selection.set(id) }
+
+pub fn add_step() {
+  id = @entries.step.id
+  if @store.change(it => it.add_copy(id)) is some(added) { select(added) }
+}
 
 pub fn enter(field: Field, text: Str) { change_selected(it => it.enter(field, text)) }
 

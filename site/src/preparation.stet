@@ -59,3 +59,30 @@ pub fn Preparation.change(edit self, id: Int, make_change: fn(edit Sheet)) {
   make_change(edit changed)
   @put(changed)
 }
+
+// Puts a copy of a step after it, and returns the copy's id.
+pub fn Preparation.add_copy(edit self, id: Int) -> Int? {
+  claim identical(@shared, old @shared)
+  claim match (result, (old self).position(id)) {
+    (some(added), some(at)) =>
+      @steps == old @steps[..at + 1] + [Step { ..old @steps[at], id: added }] + old @steps[at + 1..]
+    (some(_), none) => false
+    (none, found) => identical(self, old self) and (found is none or @steps.size == max_steps)
+  }
+
+  position = try @position(id)
+  if @steps.size == max_steps { return none }
+  @last_id += 1
+  @steps.insert(position + 1, Step { ..@steps[position], id: @last_id })
+  @last_id
+}
+
+// In seconds. The longest spins that can be entered add up to more than an Int holds.
+pub fn Preparation.total_spinning(self) -> i128? {
+  var one_run: i128 = 0
+  for entries in @sheets() {
+    one_run += i128((try entries.transfer()).spin.seconds) * try entries.repeats()
+  }
+
+  one_run * (try @sheets()[0].runs()).size
+}

@@ -1,5 +1,8 @@
 .readout { position: relative; --glow: var(--display-digits); --dim: #a9c7c3; display: grid; gap: 0.5rem; padding: 1.1rem 1.5rem 1.2rem; border-radius: 0.9rem; background: var(--display); color: #eef6f4 }
 
+header { display: flex; flex-wrap: wrap; gap: 0 1.5rem; align-items: baseline; justify-content: space-between }
+header p { font-weight: 600; overflow-wrap: anywhere }
+
 dl { display: flex; flex-wrap: wrap; gap: 0.4rem 3rem; align-items: end }
 dt { color: var(--dim); font-size: 0.75rem; letter-spacing: 0.08em; text-transform: uppercase }
 dd { margin: 0; color: var(--glow); font-size: clamp(1.9rem, 3.6vw, 3.1rem); font-weight: 600; font-variant-numeric: tabular-nums; line-height: 1.1; letter-spacing: -0.02em }

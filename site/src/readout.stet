@@ -9,7 +9,12 @@ import ./words
 
 pub view Readout() {
   <section class="readout" aria-labelledby="readout-title">
-    <h2 id="readout-title">"Set your centrifuge to"</h2>
+    <header>
+      <h2 id="readout-title">"Set your centrifuge to"</h2>
+      if bench.sheets.size > 1 {
+        <p id="selected-step">{bench.entries.step.title(bench.selected_at + 1)}</p>
+      }
+    </header>
     if bench.method is some(method) and bench.transfer is some(moved) {
       <dl aria-live="polite">
         <div><dt>"Speed"</dt><dd id="speed">{words.rpm(moved.rpm)}</dd></div>

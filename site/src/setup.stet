@@ -20,6 +20,7 @@ pub view Setup() {
 // On a phone the readout is below the entries, so this keeps its figures in sight meanwhile.
 view Glance() {
   <p class="glance" aria-hidden="true">
+    if bench.sheets.size > 1 { "Step {bench.selected_at + 1}: " }
     if bench.transfer is some(moved) {
       "{words.rpm(moved.rpm)} for {words.duration(moved.spin.seconds)}"
     } else {
@@ -30,7 +31,9 @@ view Glance() {
 
 view Method() {
   <section aria-labelledby="method-title">
-    <h2 id="method-title">"The method says"</h2>
+    <h2 id="method-title">
+      if bench.sheets.size > 1 { "Step {bench.selected_at + 1} says" } else { "The method says" }
+    </h2>
     <label class="choice whole-row">
       "Name"
       <input

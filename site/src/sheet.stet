@@ -41,6 +41,7 @@ pub const speed_fields =
   Field.all.filter(field => field is not :viscosity | :holes | :samples | :repeats)
 
 pub const settling_fields = speed_fields + [Field.viscosity]
+pub const step_fields = settling_fields + [Field.repeats]
 pub const rotor_fields = [Field.holes, Field.samples]
 
 pub table SpeedUnit | label: Str {
@@ -72,6 +73,10 @@ pub data Step {
   typed: Map<Field, Text>,
   speed_unit: SpeedUnit = :rpm,
   keep: Keep = :pellet,
+}
+
+pub fn Step.title(self, number: Int) -> Text {
+  if @name.is_blank() { "Step {number}" } else { "Step {number}: {@name.trim()}" }
 }
 
 // Nothing here belongs to another step, so no answer can depend on one.
@@ -156,6 +161,11 @@ pub fn Sheet.problem(self, field: Field) -> Text? {
     :own_surface => @surface_problem(field, :own_bottom)
     else => none
   }
+}
+
+// The mistakes that hide any of this step's own answers.
+pub fn Sheet.mistakes(self) -> List<Field> {
+  step_fields.filter(field => @problem(field) is not none)
 }
 
 fn Sheet.surface_problem(self, field: Field, bottom_field: Field) -> Text? {

@@ -5,11 +5,12 @@ import ./sheet { Field, Part, Sheet, SpeedUnit }
 // A sheet without the ready-made figures, and with them.
 pub data Fill { before: Sheet, after: Sheet }
 
-// If an `earlier` fill can still be undone, this one takes its place and goes back just as far.
+// If an `earlier` fill of this step can still be undone, this one takes its place and goes back
+// just as far.
 pub fn fill_in(edit whole: Preparation, id: Int, part: Part, earlier: Fill?) -> Fill? {
   var entries = try whole.sheet(id)
   var before = copy entries
-  if earlier is some(fill) { take_back(edit before, fill) }
+  if earlier is some(fill) and fill.after.step.id == id { take_back(edit before, fill) }
 
   entries.fill_part(part)
   whole.put(entries)

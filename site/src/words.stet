@@ -20,10 +20,19 @@ pub fn force(pull: Force) -> Text {
 }
 
 // A time to set, which is exact.
-pub fn duration(seconds: Int) -> Text {
-  parts = [(seconds / 3600, "h"), (seconds / 60 % 60, "min"), (seconds % 60, "s")]
+pub fn duration(seconds: i128) -> Text {
+  (hours, rest) = (Int(seconds / 3600), Int(seconds % 3600))
+  parts = [(hours, "h"), (rest / 60, "min"), (rest % 60, "s")]
   shown = parts.filter(part => part.0 > 0).map(((count, unit)) => "{count.with_commas()} {unit}")
   if shown.is_empty() { "0 s" } else { shown.join(" ") }
+}
+
+pub fn times(count: Int) -> Text {
+  match count {
+    1 => "once"
+    2 => "twice"
+    else => "{count} times"
+  }
 }
 
 // A time that's running.

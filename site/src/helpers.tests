@@ -1,0 +1,32 @@
+import test_tabs { BrowserTab, css }
+
+pub fn load(tab: BrowserTab, example: Str) {
+  tab.click("Example methods")
+  tab.click(css("[role=menuitem]", text: example))
+}
+
+pub fn select(tab: BrowserTab, step: Int) {
+  tab.click(css(".steps tr:nth-child({step}) .row-link"))
+}
+
+pub fn selected(tab: BrowserTab) -> List<Text> { tab.texts(css("[aria-current] .step-number")) }
+
+// A step's line in the list, from its name to its time.
+pub fn line(tab: BrowserTab, step: Int) -> List<Text> {
+  parts = ".step-name, .step-liquid, .step-repeats, .step-keep, .step-speed, .step-time"
+  tab.texts(css(".steps tr:nth-child({step}) :is({parts})"))
+}
+
+pub fn settings(tab: BrowserTab) -> List<Text> {
+  tab.texts(css(".step-speed, .step-time")).chunks(2).map(pair => pair.join(" for "))
+}
+
+// What each step is marked with.
+pub fn marks(tab: BrowserTab) -> List<Text> {
+  List.filled_by(
+    tab.count(css(".step-number")),
+    at => tab.texts(css(".steps tr:nth-child({at + 1}) :is(.mistakes, .held)")).join(". "),
+  )
+}
+
+pub fn total(tab: BrowserTab) -> Text? { tab.texts(css("#total")).first() }
