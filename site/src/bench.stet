@@ -29,9 +29,36 @@ pub live runs = @entries.runs()
 
 pub fn select(id: Int) { @selection.set(id) }
 
+// The first step stands in for one that's gone or was never selected. Selecting it keeps the
+// entries on that step when it's moved, in this tab or another.
+task select_stand_in {
+  run while @selection.value != @entries.step.id
+
+  select(@entries.step.id)
+}
+
 pub fn add_step() {
   id = @entries.step.id
   if @store.change(it => it.add_copy(id)) is some(added) { select(added) }
+}
+
+pub fn move_step(id: Int, change: Int) { @store.change(it => it.move(id, change)) }
+
+pub action remove_step(id: Int) {
+  overlap if running
+
+  was_selected = id == @entries.step.id
+  (position, step) = @store.change(it => it.remove(id)) else return
+  if was_selected {
+    select(@whole.steps[min(position, @whole.steps.size - 1)].id)
+  }
+
+  title = step.title(position + 1)
+  if not await toasts.show_with_button("Removed “{title}”.", "Undo") { return }
+  match @store.change(it => it.insert(position, step)) {
+    some(restored) => if was_selected { select(restored) }
+    none => toasts.show("The method is full, so “{title}” can't go back.", kind: :warning)
+  }
 }
 
 pub fn enter(field: Field, text: Str) { change_selected(it => it.enter(field, text)) }
@@ -75,6 +102,14 @@ action fill_in(part: Part, notice: Text) {
   if is_undone {
     @store.change(it => it.change(id, entries => undo.take_back(edit entries, fill)))
   }
+}
+
+// Another tab can remove the step too.
+task withdraw_undo {
+  run while @undoable is some(fill) and @whole.position(fill.after.step.id) is none
+
+  fill_in.stop()
+  @undoable = none
 }
 
 pub fn allow_only_pairs(is_on: Bool) { @store.change(it => it.shared.pairs_only = is_on) }

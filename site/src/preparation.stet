@@ -9,6 +9,7 @@ pub const max_steps = 20
 pub type Preparation { pub shared: Shared, pub readonly steps: List<Step>, last_id: Int }
   claim 1 <= @steps.size <= max_steps
   claim every step in @steps { step.id <= @last_id }
+  // allow(slow-guard): the first claim refuses a save with more than 20 steps.
   claim every later in 0..@steps.size {
     every earlier in 0..later { @steps[earlier].id != @steps[later].id }
   }
@@ -60,21 +61,54 @@ pub fn Preparation.change(edit self, id: Int, make_change: fn(edit Sheet)) {
   @put(changed)
 }
 
-// Puts a copy of a step after it, and returns the copy's id.
-pub fn Preparation.add_copy(edit self, id: Int) -> Int? {
+// Swaps a step with the one before it if `change` is -1, or the one after it if that's 1.
+pub fn Preparation.move(edit self, id: Int, change: Int) {
+  claim identical(@shared, old @shared) and @steps.size == old @steps.size
+  claim match (old self).position(id) {
+    some(from) if 0 <= from + change < @steps.size => every at in 0..@steps.size {
+      source = if at == from { from + change } else if at == from + change { from } else { at }
+      identical(@steps[at], (old @steps)[source])
+    }
+    else => identical(self, old self)
+  }
+
+  position = @position(id) else return
+  if 0 <= position + change < @steps.size { @steps.swap(position, position + change) }
+}
+
+// Returns the step and where it was. The only step can't be removed.
+pub fn Preparation.remove(edit self, id: Int) -> (Size, Step)? {
   claim identical(@shared, old @shared)
-  claim match (result, (old self).position(id)) {
-    (some(added), some(at)) =>
-      @steps == old @steps[..at + 1] + [Step { ..old @steps[at], id: added }] + old @steps[at + 1..]
-    (some(_), none) => false
-    (none, found) => identical(self, old self) and (found is none or @steps.size == max_steps)
+  claim match result {
+    some((at, step)) => step.id == id and old @steps == @steps[..at] + [step] + @steps[at..]
+    none => identical(self, old self) and (@steps.size == 1 or @position(id) is none)
   }
 
   position = try @position(id)
+  if @steps.size == 1 { return none }
+  (position, @steps.remove(position))
+}
+
+// Puts a step at a position, or last if the list is shorter than that. It gets a new id, which is
+// returned unless the list is full.
+pub fn Preparation.insert(edit self, position: Size, step: Step) -> Int? {
+  spec at = min(position, old @steps.size)
+  claim identical(@shared, old @shared)
+  claim match result {
+    some(id) => @steps == old @steps[..at] + [Step { ..step, id }] + old @steps[at..]
+    none => identical(self, old self) and @steps.size == max_steps
+  }
+
   if @steps.size == max_steps { return none }
   @last_id += 1
-  @steps.insert(position + 1, Step { ..@steps[position], id: @last_id })
+  @steps.insert(min(position, @steps.size), Step { ..step, id: @last_id })
   @last_id
+}
+
+// Puts a copy of a step after it, and returns the copy's id.
+pub fn Preparation.add_copy(edit self, id: Int) -> Int? {
+  position = try @position(id)
+  @insert(position + 1, @steps[position])
 }
 
 // In seconds. The longest spins that can be entered add up to more than an Int holds.

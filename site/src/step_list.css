@@ -7,5 +7,6 @@
 .step-speed, .step-time { font-weight: 600; font-variant-numeric: tabular-nums }
 .mistakes, .held { display: block; color: var(--problem); font-weight: 600; white-space: normal }
 .mistakes { margin-inline-start: 2.15rem }
+.buttons { position: relative; display: flex; justify-content: end }
 
 .below, .add { display: flex; flex-wrap: wrap; gap: 0.4rem 0.8rem; align-items: center; justify-content: space-between }

@@ -56,6 +56,7 @@ const columns = [
   data_table.column("keep", "Keep", sortable: false),
   data_table.column("speed", "Your speed", sortable: false),
   data_table.column("time", "Your time", sortable: false),
+  data_table.actions_column("Move or remove"),
 ]
 
 pub view StepList() {
@@ -92,12 +93,14 @@ view Cell(line: Line, field: Str) {
       <span class="step-speed">{line.speed else "–"}</span>
       if line.held_by is some(owner) { <small class="held">"Held to your {owner} limit"</small> }
     }
-    else => <span class="step-time">{line.time else "–"}</span>
+    "time" => <span class="step-time">{line.time else "–"}</span>
+    else => <Buttons id={line.id} number={line.number}/>
   }
 }
 
 view Title(line: Line) {
   <button
+    id="step-{line.id}"
     class="plain row-link"
     aria-label="Select {if line.name.is_empty() { "step {line.number}" } else { "step {line.number}: {line.name}" }}"
     aria-current={if line.id == bench.entries.step.id { "step" } else { none }}
@@ -111,6 +114,43 @@ view Title(line: Line) {
   if not line.mistakes.is_empty() {
     <small class="mistakes">"Check: {line.mistakes.join(", ")}"</small>
   }
+}
+
+view Buttons(id: Int, number: Int) {
+  live count = bench.whole.steps.size
+
+  fn move(change: Int) {
+    // At either end the button is disabled, and would drop the focus.
+    if number + change == 1 or number + change == @count { Window.focus("step-{id}") }
+    bench.move_step(id, change)
+  }
+
+  <div class="buttons">
+    <button
+      class="ghost icon small"
+      aria-label="Move step {number} up"
+      disabled={number == 1}
+      on.click={move(-1)}
+    >
+      <Icon name={icons.chevron_up}/>
+    </button>
+    <button
+      class="ghost icon small"
+      aria-label="Move step {number} down"
+      disabled={number == @count}
+      on.click={move(1)}
+    >
+      <Icon name={icons.chevron_down}/>
+    </button>
+    <button
+      class="ghost icon small"
+      aria-label="Remove step {number}"
+      disabled={@count == 1}
+      on.click={bench.remove_step(id)}
+    >
+      <Icon name={icons.x}/>
+    </button>
+  </div>
 }
 
 view Total() {

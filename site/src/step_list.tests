@@ -1,4 +1,4 @@
-import test_tabs { css, open_tab }
+import test_tabs { css, open_tab, wait }
 import ./helpers { line, load, marks, select, selected, settings, total }
 
 with test_tabs
@@ -8,6 +8,7 @@ test "the first page has one step, which is also the total" {
   expect line(tab, 1)
     == ["Unnamed", "Sodium polytungstate, 1.9", "once", "the liquid", "2,700 rpm", "4 min 41 s"]
   expect (marks(tab), selected(tab), total(tab)) == ([""], ["1"], "4 min 41 s")
+  expect ["Remove step 1", "Move step 1 up", "Move step 1 down"].all(name => tab.is_disabled(name))
 }
 
 test "an added step is a copy of the selected one, and follows it" {
@@ -63,6 +64,11 @@ test "a blank bottom marks only the steps that need it" {
   expect tab.attribute("Method radius to tube bottom", "aria-invalid") == "false"
   select(tab, 1)
   expect tab.attribute("Method radius to tube bottom", "aria-invalid") == "true"
+
+  tab.click("Remove step 1")
+  expect (selected(tab), total(tab)) == (["1"], "5 min 4 s")
+  tab.click("Undo")
+  expect marks(tab) == ["Check: Method radius to tube bottom", ""] and selected(tab) == ["1"]
 }
 
 test "a method holds twenty steps, and the longest that can be entered still add up" {
@@ -89,6 +95,12 @@ test "a method holds twenty steps, and the longest that can be entered still add
   // 10 h × (100,000 ÷ 350)² × ln(100) ÷ ln(500 ÷ 499.999) × 10 × 20 × 120 is 4.51118 × 10¹⁶ h.
   [hours, ..] = (total(tab) else "").replace(",", "").split(' ').list() else panic("no total")
   expect hours.size == 17 and hours.starts_with("45111")
+
+  tab.click("Remove step 20")
+  tab.click("Add a step")
+  tab.click("Undo")
+  expect tab.is_visible("The method is full, so “Step 20” can't go back.")
+  expect settings(tab).size == 20
 }
 
 test "filling another step starts a fresh Undo" {
@@ -107,4 +119,53 @@ test "filling another step starts a fresh Undo" {
   expect line(tab, 1)[..2] == ["Unnamed", "Sodium polytungstate, 1.9"]
   expect settings(tab) == ["2,700 rpm for 4 min 41 s", "2,250 rpm for 2 min 49 s"]
   expect not tab.is_visible("Undo")
+}
+
+test "an example's Undo follows its step when that moves" {
+  tab = open_tab("/")
+  tab.click("Add a step")
+  load(tab, "Wash in water")
+  expect total(tab) == "7 min 30 s"
+  tab.click("Move step 2 up")
+  expect settings(tab) == ["2,250 rpm for 2 min 49 s", "2,700 rpm for 4 min 41 s"]
+  expect selected(tab) == ["1"] and tab.is_focused("Select step 1: Wash in water")
+
+  select(tab, 2)
+  tab.click("Undo")
+  expect line(tab, 1)
+    == ["Unnamed", "Sodium polytungstate, 1.9", "once", "the liquid", "2,700 rpm", "4 min 41 s"]
+  expect total(tab) == "9 min 22 s"
+}
+
+test "an example's Undo goes for good when its step is removed, in either tab" {
+  (tab, other) = (open_tab("/"), open_tab("/"))
+  tab.click("Add a step")
+  load(tab, "Wash in water")
+  remover = if each(true, false) { tab } else { other }
+  expect tab.is_visible("Loaded “Wash in water”.")
+  remover.click("Remove step 2")
+  expect not tab.is_visible("Loaded “Wash in water”.") and selected(tab) == ["1"]
+  remover.click("Undo")
+  expect line(tab, 2)[0] == "Wash in water" and tab.count(css(".toast")) == 0
+}
+
+test "a step stays selected while others move or go, and a removal's Undo lasts ten seconds" {
+  (tab, other) = (open_tab("/"), open_tab("/"))
+  for name in ["A", "B"] {
+    tab.type("Step name", name)
+    tab.click("Add a step")
+  }
+
+  tab.type("Step name", "C")
+  tab.click("Move step 1 down")
+  expect tab.texts(css(".step-name")) == ["B", "A", "C"]
+  expect (tab.value("Step name"), other.value("Step name")) == ("C", "A")
+
+  tab.click("Remove step 1")
+  expect (tab.value("Step name"), other.value("Step name")) == ("C", "A")
+  tab.hover(css("h1"))
+  wait(9s)
+  expect tab.is_visible("Removed “Step 1: B”.")
+  wait(2s)
+  expect tab.count(css(".toast")) == 0 and tab.texts(css(".step-name")) == ["A", "C"]
 }
