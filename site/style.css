@@ -56,8 +56,8 @@ footer { max-width: 62rem; margin: 1.5rem auto 0; text-align: center }
 }
 
 /* On a tall screen the entries stay beside whichever answer is being read. */
-@media screen and (min-width: 75.01rem) and (min-height: 64rem) {
-  .setup { position: sticky; top: 1rem }
+@media screen and (min-width: 75.01rem) and (min-height: 50rem) {
+  .workspace > .setup { position: sticky; top: 1rem; max-height: calc(100vh - 2rem); overflow-y: auto; margin-inline: -0.25rem 0; padding-inline: 0.25rem 0.5rem; scrollbar-width: thin }
 }
 
 @media (max-width: 75rem) {

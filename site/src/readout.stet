@@ -22,14 +22,21 @@ pub view Readout() {
         <div class="minor"><dt>"Force"</dt><dd id="force">{words.force(moved.spin.force)}</dd></div>
       </dl>
       <Gauge moved={moved}/>
-      if examples.has_example_top_speed(bench.whole.shared) {
-        <p class="note"><strong>{report.unchecked_top_speed}</strong></p>
-      }
+      <TopSpeedWarning/>
       <Explanation method={method} moved={moved}/>
     } else {
       <Waiting answer="the speed" needs={sheet.speed_fields}/>
+
+      // The list may still give another step's speed.
+      if bench.sheets.any(entries => entries.transfer() is not none) { <TopSpeedWarning/> }
     }
   </section>
+}
+
+view TopSpeedWarning() {
+  if examples.has_example_top_speed(bench.whole.shared) {
+    <p class="note"><strong>{report.unchecked_top_speed}</strong></p>
+  }
 }
 
 // The bar runs from rest to the rotor's top speed. What either limit rules out is hatched.

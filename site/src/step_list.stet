@@ -66,7 +66,7 @@ pub view StepList() {
 
   <section class="panel steps" aria-labelledby="steps-title">
     <h2 id="steps-title">"The steps"</h2>
-    <data_table.Table table={@table} label="Steps">
+    <data_table.Table table={@table} label="Steps" cards={false}>
       view cell(line, field) { <Cell line={line} field={field}/> }
     </data_table.Table>
     <div class="below">
@@ -89,10 +89,7 @@ view Cell(line: Line, field: Str) {
     "liquid" => <span class="step-liquid">{line.liquid else "–"}</span>
     "repeats" => <span class="step-repeats">{line.repeats else "–"}</span>
     "keep" => <span class="step-keep">{line.keep}</span>
-    "speed" => {
-      <span class="step-speed">{line.speed else "–"}</span>
-      if line.held_by is some(owner) { <small class="held">"Held to your {owner} limit"</small> }
-    }
+    "speed" => <span class="step-speed">{line.speed else "–"}</span>
     "time" => <span class="step-time">{line.time else "–"}</span>
     else => <Buttons id={line.id} number={line.number}/>
   }
@@ -114,6 +111,7 @@ view Title(line: Line) {
   if not line.mistakes.is_empty() {
     <small class="mistakes">"Check: {line.mistakes.join(", ")}"</small>
   }
+  if line.held_by is some(owner) { <small class="held">"Held to your {owner} limit"</small> }
 }
 
 view Buttons(id: Int, number: Int) {

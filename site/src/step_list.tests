@@ -169,3 +169,32 @@ test "a step stays selected while others move or go, and a removal's Undo lasts 
   wait(2s)
   expect tab.count(css(".toast")) == 0 and tab.texts(css(".step-name")) == ["A", "C"]
 }
+
+test "the example's top speed is warned of for as long as any step has a speed" {
+  tab = open_tab("/")
+  tab.click("Add a step")
+  tab.type("Method time", "")
+  expect tab.has_text(css(".readout"), "The top speed is still the example's.")
+}
+
+test "the list fits a phone, a tablet, a laptop and a printout, with nothing covered" {
+  set_time_limit(120s)
+  tab = open_tab("/")
+  tab.type("Step name", "Hydrofluoric-acid-digestion-of-silicates")
+  tab.type("Top speed", "3000")
+  tab.click("Add a step")
+  tab.type("Method time", "600")
+  tab.type("Viscosity", "?")
+  parts = ".row-link, .mistakes, .held, td > span, .buttons button"
+  for (width, is_printing) in [(340, false), (750, false), (1210, false), (700, true)] {
+    tab.resize(width, 800)
+    tab.set_printing(is_printing)
+    panel = tab.bounding_box(css(".steps"))
+    boxes = tab.bounding_boxes(css(".steps :is({parts})"))
+    expect boxes.size == if is_printing { 15 } else { 21 }
+    for at, box in boxes {
+      expect panel.x <= box.x and box.x + box.width <= panel.x + panel.width
+      expect boxes[..at].all(other => not other.overlaps(box))
+    }
+  }
+}
