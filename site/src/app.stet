@@ -40,14 +40,14 @@ action copy_record(record: Text) {
   skip if running
 
   if await Clipboard.write(record) {
-    toasts.show("Copied the settings, the grains and every run.", kind: :success)
+    toasts.show("Copied every step, the grains and every run.", kind: :success)
   } else {
     toasts.show("This browser wouldn't copy it.", kind: :error)
   }
 }
 
 view Toolbar() {
-  live record = report.lab_record(bench.entries)
+  live record = report.lab_record(bench.whole)
 
   <div class="row toolbar">
     <menus.Menu>

@@ -25,7 +25,7 @@ pub live transfer = @entries.transfer()
 pub live liquid = @entries.liquid()
 pub live liquid_density = @entries.liquid_density()
 pub live listed_liquid = if @liquid is some(liquid) { examples.known_liquid(liquid) } else { none }
-pub live runs = @entries.runs()
+pub live runs = @whole.runs()
 
 pub fn select(id: Int) { @selection.set(id) }
 

@@ -52,7 +52,7 @@ test "each of the five fates has its own words, arrow, color and layer" {
   ]
 
   tab.click("Copy for the lab book")
-  expect (tab.copied() else "").lines()[6..8] == [
+  expect (tab.copied() else "").lines()[7..9] == [
     "Pine pollen (70 µm, 1.9 g/cm³): Stays suspended. Time to clear: never.",
     "Grass pollen (0.5 µm, 1.4 g/cm³): 9% afloat. Time to clear: 38 min 27 s.",
   ]

@@ -30,3 +30,8 @@ pub fn marks(tab: BrowserTab) -> List<Text> {
 }
 
 pub fn total(tab: BrowserTab) -> Text? { tab.texts(css("#total")).first() }
+
+pub fn lab_book(tab: BrowserTab) -> List<Text> {
+  tab.click("Copy for the lab book")
+  (tab.copied() else panic("nothing was copied")).lines().map(line => "{line}")
+}

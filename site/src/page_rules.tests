@@ -3,6 +3,7 @@
 import json
 import test_tabs { BrowserTab, css, open_blank_tab }
 import ./examples
+import ./helpers { lab_book }
 import ./preparation { Preparation }
 import ./sheet { Field, GrainRow, Shared, Sheet, SpeedUnit }
 import ./speed { Dial }
@@ -51,11 +52,6 @@ fn open_with(entries: Sheet) -> BrowserTab {
   tab.store(:local, "worksheet", json.encode(Preparation(entries)))
   tab.visit("/")
   tab
-}
-
-fn lab_book(tab: BrowserTab) -> List<Text> {
-  tab.click("Copy for the lab book")
-  (tab.copied() else panic("nothing was copied")).lines().map(line => "{line}")
 }
 
 fn Setup.sheet(self) -> Sheet {
@@ -159,12 +155,12 @@ test "the same safe speed and its time are shown everywhere" (setup: Setup) {
   lines = lab_book(tab)
   remark = if is_held_back { ", which held the speed back" } else { "" }
   (on_rotor, on_tubes) = if limit == rotor_limit { (remark, "") } else { ("", remark) }
-  expect lines[1].starts_with("Our spin: {shown} for {time}, ")
-  expect lines[2] == "Rotor's limit with this liquid: {rotor_limit.with_commas()} rpm{on_rotor}"
+  expect lines[3].starts_with("Our spin: {shown} for {time}, ")
+  expect lines[4] == "Rotor's limit with this liquid: {rotor_limit.with_commas()} rpm{on_rotor}"
   if setup.tube_limit() is some(tube_limit) {
-    expect lines[3] == "Tubes' limit: {tube_limit.with_commas()} rpm{on_tubes}"
+    expect lines[5] == "Tubes' limit: {tube_limit.with_commas()} rpm{on_tubes}"
   } else {
-    expect lines[3].starts_with("Liquid: ")
+    expect lines[5].starts_with("Liquid: ")
   }
 
   tab.resize(390, 700)
@@ -217,7 +213,7 @@ test "only a grain that's denser than the liquid is shown going down" (
     outcome = outcomes[at]
     expect (outcome == "Settled" or outcome.ends_with("% settled")) == is_denser
     expect (outcome == "Floating" or outcome.ends_with("% afloat")) == is_lighter
-    line = lines[5 + Int(setup.tubes is not none) + at]
+    line = lines[7 + Int(setup.tubes is not none) + at]
     expect line.starts_with("{row.name} (") and line.contains("): {outcome}. ")
 
     layer = match outcome {
@@ -357,7 +353,10 @@ test "a dummy is called water just when the liquid is known to be no denser than
   var said = tab.texts(css(".panel:has(.rotor)"))
   if density is not none and has_viscosity {
     lines = lab_book(tab)
-    expect lines.has(summary) and lines.has(advice)
+    rule = "This balances only if all the tubes in a run weigh the same."
+    filling = if dummies == 0 { "none needed" } else { "{counted}.{advice.replace(rule, "")}" }
+    expect lines.has(rule) and lines.has("Dummies: {filling}")
+    expect lines.has(summary.replace(counted, dummies.with_noun("dummy", "dummies")))
     said.extend(lines)
   }
 

@@ -1,5 +1,6 @@
 // A whole method: its steps in order, and the entries that they share. This is what's saved.
 import json { Json }
+import ./loading { Run }
 import ./old_saves { SheetV1 }
 import ./sheet { Shared, Sheet, Step }
 
@@ -111,6 +112,9 @@ pub fn Preparation.add_copy(edit self, id: Int) -> Int? {
   @insert(position + 1, @steps[position])
 }
 
+// The holes and the samples are shared, so every step is loaded in the same way.
+pub fn Preparation.runs(self) -> List<Run>? { Sheet { shared: @shared, step: @steps[0] }.runs() }
+
 // In seconds. The longest spins that can be entered add up to more than an Int holds.
 pub fn Preparation.total_spinning(self) -> i128? {
   var one_run: i128 = 0
@@ -118,5 +122,5 @@ pub fn Preparation.total_spinning(self) -> i128? {
     one_run += i128((try entries.transfer()).spin.seconds) * try entries.repeats()
   }
 
-  one_run * (try @sheets()[0].runs()).size
+  one_run * (try @runs()).size
 }

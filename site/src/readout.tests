@@ -91,7 +91,7 @@ test "a rotor that's far too slow is given its limit, wherever the speed is show
 
   // 300 s × 3² × ln(170 ÷ 95) ÷ ln(140 ÷ 65) is 2047.8 s.
   tab.click("Copy for the lab book")
-  expect (tab.copied() else "").lines()[1..3] == [
+  expect (tab.copied() else "").lines()[3..5] == [
     "Our spin: 1,000 rpm for 34 min 8 s, 190 × g, liquid 95 to 170 mm from the axis",
     "Rotor's limit with this liquid: 1,000 rpm, which held the speed back",
   ]

@@ -2,6 +2,7 @@
 import ./dummies
 import ./examples
 import ./loading { Hole, Run }
+import ./preparation { Preparation }
 import ./scales { plain }
 import ./settling { Liquid }
 import ./sheet { GrainRow, Sheet }
@@ -19,17 +20,21 @@ pub const unchecked_top_speed =
 
 pub const one_ring_only = "This plan is for one ring of evenly spaced holes. If your buckets hold several tubes, use Pairs only, and put each pair in matching places of opposite buckets."
 
+const equal_weights = "This balances only if all the tubes in a run weigh the same."
+
 const trapped_air = "These are estimates by Stokes' law. Pollen that holds air, as pine can, may float and be poured away."
 
 pub fn load_summary(runs: [Run], liquid: LiquidDensity?) -> Text {
   samples = runs.sum(run => run.sample_count()).with_noun("sample")
+  "{samples} and {dummies_in(runs, liquid)}, balanced in {runs.size.with_noun("run")}."
+}
+
+fn dummies_in(runs: [Run], liquid: LiquidDensity?) -> Text {
   filling = dummies.filling_for(liquid)
-  added = match runs.sum(run => run.dummy_count()) {
+  match runs.sum(run => run.dummy_count()) {
     0 => "no dummies"
     count => count.with_noun(filling.singular, filling.plural)
   }
-
-  "{samples} and {added}, balanced in {runs.size.with_noun("run")}."
 }
 
 pub fn group_name(holes: [Int]) -> Text {
@@ -51,10 +56,20 @@ fn tube_name(hole: Hole) -> Text {
 pub fn weighing_advice(runs: [Run], liquid: LiquidDensity?) -> Text {
   claim if liquid is some(density) and density > 1.1 { not result.contains("water") }
 
-  rule = "This balances only if all the tubes in a run weigh the same."
-  if runs.all(run => run.dummy_count() == 0) { return rule }
+  if has_dummies(runs) { "{equal_weights} {filling_advice(liquid)}" } else { equal_weights }
+}
 
-  weigh = "{rule} Fill each dummy on a balance"
+fn has_dummies(runs: [Run]) -> Bool { runs.any(run => run.dummy_count() > 0) }
+
+fn dummy_line(runs: [Run], liquid: LiquidDensity) -> Text {
+  if not has_dummies(runs) { return "Dummies: none needed" }
+  "Dummies: {dummies_in(runs, liquid)}. {filling_advice(liquid)}"
+}
+
+fn filling_advice(liquid: LiquidDensity?) -> Text {
+  claim if liquid is some(density) and density > 1.1 { not result.contains("water") }
+
+  weigh = "Fill each dummy on a balance"
   density = liquid else return "{weigh}."
   if dummies.filling_for(density) is :same_liquid { return "{weigh}, with the same liquid." }
 
@@ -64,25 +79,52 @@ pub fn weighing_advice(runs: [Run], liquid: LiquidDensity?) -> Text {
 }
 
 // Everything on the page as plain text, or none while an answer is missing.
-pub fn lab_record(entries: Sheet) -> Text? {
-  claim result == record_lines(entries).map(lines => lines.join("\n"))
+pub fn lab_record(whole: Preparation) -> Text? {
+  claim result == paragraphs(whole).map(all => all.map(lines => lines.join("\n")).join("\n\n"))
 
-  (try record_lines(entries)).join("\n")
+  (try paragraphs(whole)).map(lines => lines.join("\n")).join("\n\n")
 }
 
-fn record_lines(entries: Sheet) -> List<Text>? {
-  claim (result is none)
-    == (entries.transfer() is none
-      or entries.liquid() is none
-      or entries.runs() is none
-      or entries.repeats() is none)
+fn paragraphs(whole: Preparation) -> List<List<Text>>? {
+  spec steps = whole.sheets()
+  claim (result is not none)
+    == (whole.runs() is not none and every entries in steps { is_complete(entries) })
+
+  // It begins with every step, in order.
+  claim if result is some(found) {
+    whole.runs() is some(runs)
+      and found.size > steps.size
+      and every at, entries in steps { step_lines(at + 1, entries, runs) == some(found[at]) }
+  }
+
+  (sheets, runs) = (whole.sheets(), try whole.runs())
+  var all = List<List<Text>>()
+  for at, entries in sheets { all.push(try step_lines(at + 1, entries, runs)) }
+
+  total = try whole.total_spinning()
+  all.push(["Total spinning: {words.duration(total)}{over_runs(runs)}"])
+  all.push(warnings(whole))
+  all.push(plan_lines(runs))
+  all
+}
+
+pub fn over_runs(runs: [Run]) -> Text {
+  if runs.size > 1 { ", for {runs.size} runs" } else { "" }
+}
+
+spec fn is_complete(entries: Sheet) -> Bool {
+  entries.transfer() is not none and entries.liquid() is not none and entries.repeats() is not none
+}
+
+fn step_lines(number: Int, entries: Sheet, runs: [Run]) -> List<Text>? {
+  claim (result is not none) == is_complete(entries)
 
   // The speed that's written down is the suggested one, and the typed limits allow it.
   claim if result is some(lines) {
     entries.transfer() is some(moved)
       and entries.allows(moved.rpm)
-      and lines.size > 1
-      and lines[1].starts_with("Our spin: {moved.rpm.with_commas()} rpm ")
+      and lines.size > 3
+      and lines[3].starts_with("Our spin: {moved.rpm.with_commas()} rpm ")
   }
 
   // Each limit that's written down is the fastest speed that the rotor, or the tubes, allow.
@@ -90,8 +132,8 @@ fn record_lines(entries: Sheet) -> List<Text>? {
     entries.transfer() is some(moved)
       and entries.rotor_allows(moved.rotor_limit)
       and not entries.rotor_allows(moved.rotor_limit + 1)
-      and lines.size > 2
-      and lines[2].starts_with(
+      and lines.size > 4
+      and lines[4].starts_with(
         "Rotor's limit with this liquid: {moved.rotor_limit.with_commas()} rpm"
       )
   }
@@ -100,8 +142,8 @@ fn record_lines(entries: Sheet) -> List<Text>? {
     entries.transfer()?.tube_limit is some(fastest)
       and entries.tubes_allow(fastest)
       and not entries.tubes_allow(fastest + 1)
-      and lines.size > 3
-      and lines[3].starts_with("Tubes' limit: {fastest.with_commas()} rpm")
+      and lines.size > 5
+      and lines[5].starts_with("Tubes' limit: {fastest.with_commas()} rpm")
   }
 
   // Each grain has its line, for the typed liquid and the suggested spin.
@@ -111,11 +153,12 @@ fn record_lines(entries: Sheet) -> List<Text>? {
       and every row in entries.shared.grains { lines.has(grain_line(row, liquid, moved.spin)) }
   }
 
-  (moved, liquid, runs) = (try entries.transfer(), try entries.liquid(), try entries.runs())
+  (moved, liquid, repeats) = (try entries.transfer(), try entries.liquid(), try entries.repeats())
   method = try entries.method()
-  _ = try entries.repeats()
 
   var lines: List<Text> = [
+    entries.step.title(number),
+    "Done {words.times(repeats)}, keeping {entries.step.keep.label}",
     "Method: {words.method_rpm(method)} {spin_details(method)}",
     own_spin_line(moved),
     "Rotor's limit with this liquid: {words.rpm(moved.rotor_limit)}{remark(moved, :rotor)}",
@@ -126,16 +169,16 @@ fn record_lines(entries: Sheet) -> List<Text>? {
   }
 
   lines.push("Liquid: {plain(liquid.density)} g/cm³, {plain(liquid.viscosity)} mPa·s")
-  if examples.has_example_top_speed(entries.shared) { lines.push(unchecked_top_speed) }
-  if entries.has_assumed_radii() { lines.push(assumed_radii) }
-  lines.push("")
+  lines.push(dummy_line(runs, liquid.density))
   for row in entries.shared.grains { lines.push(grain_line(row, liquid, moved.spin)) }
+  lines
+}
+
+fn warnings(whole: Preparation) -> List<Text> {
+  var lines = List<Text>()
+  if examples.has_example_top_speed(whole.shared) { lines.push(unchecked_top_speed) }
+  if whole.sheets().any(entries => entries.has_assumed_radii()) { lines.push(assumed_radii) }
   lines.push(trapped_air)
-  lines.push("")
-  lines.push(load_summary(runs, liquid.density))
-  lines.extend(run_lines(runs))
-  lines.push(one_ring_only)
-  lines.push(weighing_advice(runs, liquid.density))
   lines
 }
 
@@ -143,8 +186,9 @@ fn remark(moved: Transfer, limiter: Limiter) -> Str {
   if moved.is_held_back and moved.limiter() == limiter { ", which held the speed back" } else { "" }
 }
 
-fn run_lines(runs: [Run]) -> List<Text> {
-  var lines = List<Text>()
+// What a dummy holds differs from step to step, so it isn't said here.
+fn plan_lines(runs: [Run]) -> List<Text> {
+  var lines: List<Text> = [load_summary(runs, none)]
   for at, run in runs {
     lines.push("Run {at + 1}, in {run.holes.size} holes")
     for _, holes in run.groups() {
@@ -152,6 +196,8 @@ fn run_lines(runs: [Run]) -> List<Text> {
     }
   }
 
+  lines.push(one_ring_only)
+  lines.push(equal_weights)
   lines
 }
 

@@ -5,6 +5,7 @@ import extra/data_table
 import ./bench
 import ./examples
 import ./preparation
+import ./report
 import ./scales { plain }
 import ./sheet { Sheet }
 import ./words
@@ -158,7 +159,7 @@ view Total() {
     if @total is some(seconds) and bench.runs is some(runs) {
       "Total spinning: "
       <strong id="total">{words.duration(seconds)}</strong>
-      if runs.size > 1 { ", for {runs.size} runs" }
+      {report.over_runs(runs)}
     } else {
       <span class="muted">"To see the total spinning, check the marked entries."</span>
     }
