@@ -44,9 +44,9 @@ footer { max-width: 62rem; margin: 1.5rem auto 0; text-align: center }
 .swatch { display: inline-block; flex: none; width: 0.7rem; height: 0.7rem; border-radius: 50%; background: var(--grain); print-color-adjust: exact }
 
 /* The entries run down the side, so that the answers stay in view as they change. */
-.workspace { display: grid; grid-template-columns: 21.5rem minmax(0, 1fr) minmax(0, 1fr); grid-template-rows: auto auto auto 1fr; gap: 1rem; align-items: start }
+.workspace { display: grid; grid-template-columns: 21.5rem minmax(0, 1fr) minmax(0, 1fr); grid-template-rows: repeat(4, auto) 1fr; gap: 1rem; align-items: start }
 .workspace > * { grid-column: 2 / -1 }
-.workspace > .setup { grid-column: 1; grid-row: 1 / 5; margin-inline-end: 0.5rem }
+.workspace > .setup { grid-column: 1; grid-row: 1 / 6; margin-inline-end: 0.5rem }
 
 .panel { --background: var(--panel); display: grid; gap: 0.7rem; align-content: start; align-self: stretch; min-width: 0; padding: 1rem 1.25rem 1.2rem; border: 1px solid var(--border); border-radius: 0.9rem; background: var(--panel) }
 .panel > * { min-width: 0 }

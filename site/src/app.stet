@@ -5,6 +5,7 @@ import widgets/toasts
 import ./bench
 import ./examples { Example }
 import ./grain_table { GrainTable }
+import ./leftover_table { LeftoverTable }
 import ./readout { Readout }
 import ./report
 import ./rotor_panel { RotorPanel }
@@ -28,6 +29,7 @@ view Page() {
       <TubePanel/>
       <RotorPanel/>
       <GrainTable/>
+      <LeftoverTable/>
     </div>
     <footer class="hint">
       "Times are estimates by Stokes' law, for separate spheres in a swing-out rotor at full speed. Real grains are usually slower, and pollen that holds air may float whatever its wall's density. Your rotor's manual has the last word on limits and loading."

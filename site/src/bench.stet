@@ -2,6 +2,7 @@
 import storage
 import widgets/toasts
 import ./examples { Example, KnownLiquid }
+import ./leftovers
 import ./preparation { Preparation }
 import ./settling { Keep }
 import ./sheet { Field, GrainRow, Part, Sheet, SpeedUnit }
@@ -26,6 +27,7 @@ pub live liquid = @entries.liquid()
 pub live liquid_density = @entries.liquid_density()
 pub live listed_liquid = if @liquid is some(liquid) { examples.known_liquid(liquid) } else { none }
 pub live runs = @whole.runs()
+pub live trails = leftovers.trails(@whole)
 
 pub fn select(id: Int) { @selection.set(id) }
 

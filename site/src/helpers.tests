@@ -35,3 +35,6 @@ pub fn lab_book(tab: BrowserTab) -> List<Text> {
   tab.click("Copy for the lab book")
   (tab.copied() else panic("nothing was copied")).lines().map(line => "{line}")
 }
+
+// What's left of a grain after each step. The first page's grains are 1 to 5.
+pub fn left_of(tab: BrowserTab, grain: Int) -> List<Text> { tab.texts(css(".left-of-{grain}")) }

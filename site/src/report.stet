@@ -88,7 +88,7 @@ pub fn lab_record(whole: Preparation) -> Text? {
 fn paragraphs(whole: Preparation) -> List<List<Text>>? {
   spec steps = whole.sheets()
   claim (result is not none)
-    == (whole.runs() is not none and every entries in steps { is_complete(entries) })
+    == (whole.runs() is not none and every entries in steps { entries.is_complete() })
 
   // It begins with every step, in order.
   claim if result is some(found) {
@@ -112,12 +112,8 @@ pub fn over_runs(runs: [Run]) -> Text {
   if runs.size > 1 { ", for {runs.size} runs" } else { "" }
 }
 
-spec fn is_complete(entries: Sheet) -> Bool {
-  entries.transfer() is not none and entries.liquid() is not none and entries.repeats() is not none
-}
-
 fn step_lines(number: Int, entries: Sheet, runs: [Run]) -> List<Text>? {
-  claim (result is not none) == is_complete(entries)
+  claim (result is not none) == entries.is_complete()
 
   // The speed that's written down is the suggested one, and the typed limits allow it.
   claim if result is some(lines) {

@@ -69,7 +69,7 @@ pub fn depth_after(grain: Grain, liquid: Liquid, spin: Spin, start: F64, seconds
 }
 
 // Running the spin backward from the end of the tube finds where the last grain to arrive began.
-fn share_arrived(grain: Grain, liquid: Liquid, spin: Spin) -> F64 {
+pub fn share_arrived(grain: Grain, liquid: Liquid, spin: Spin) -> F64 {
   backward = -F64(spin.seconds)
   if grain.density > liquid.density {
     1.0 - depth_after(grain, liquid, spin, 1.0, backward)

@@ -349,6 +349,11 @@ pub fn Sheet.transfer(self) -> Transfer? {
   moved
 }
 
+// Whether the step has all of its own answers.
+pub spec fn Sheet.is_complete(self) -> Bool {
+  @transfer() is not none and @liquid() is not none and @repeats() is not none
+}
+
 pub fn Sheet.runs(self) -> List<Run>? {
   claim (result is not none) == @has_entries([:holes, :samples])
 

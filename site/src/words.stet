@@ -1,5 +1,6 @@
 // How numbers are put into words.
 import ./settling { Fate }
+import ./shares { Share }
 import ./speed { Force }
 import ./spin { Spin }
 
@@ -79,6 +80,17 @@ pub fn outcome(fate: Fate) -> Text {
     :floating => "Floating"
   }
 }
+
+pub fn share(left: Share) -> Text {
+  claim (result == "none") == (left is :nothing)
+  claim (result == "100%") == (left is :everything)
+
+  if left is :nothing { return "none" }
+  if left.percent() == 0 { "under 1%" } else { "{left.percent()}%" }
+}
+
+expect [Share.nothing, :part(0.0), :part(0.0099), :part(0.01), :part(0.9499), :part(1.0)].map(share)
+  == ["none", "under 1%", "under 1%", "1%", "94%", "99%"]
 
 expect [0.6, 3.79, 545.9, 5400.0, 300_000.0, 1e12].map(estimate)
   == ["under 1 s", "3.8 s", "9 min 6 s", "1.5 h", "4 days", "over a year"]
