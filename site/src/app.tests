@@ -25,6 +25,13 @@ test "the lab book's record has the settings, the grains and every run" {
 
     Total spinning: 9 min 22 s, for 2 runs
 
+    Left at the end
+    Pine pollen: not filled in
+    Grass pollen: 100%
+    Chestnut pollen: 100%
+    Quartz silt: none
+    Clay: 25%
+
     The top speed is still the example's. Enter your rotor's own before you spin.
     These are estimates by Stokes' law. Pollen that holds air, as pine can, may float and be poured away.
 
@@ -137,5 +144,10 @@ test "a mistake in any field hides just the answers that depend on it, and each 
 
   expect tab.count(css(".waiting li")) == hidden.size
   expect tab.count(css(".outcome")) == if hidden.has("the tubes") { 0 } else { 5 }
+  expect tab.is_visible(css("#total")) == (field is :viscosity)
+  expect tab.texts(css(".share")).count(share => share != "–")
+    == if field is :holes | :samples { 5 } else { 0 }
+  expect tab.texts(css(".mistakes"))
+    == if field is :holes | :samples { [] } else { ["Check: {field.label}"] }
   expect tab.is_disabled("Copy for the lab book")
 }

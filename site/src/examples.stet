@@ -4,21 +4,21 @@ import ./settling { Keep, Liquid }
 import ./sheet { Field, GrainRow, Part, Shared, Sheet, Step }
 import ./units { Measure }
 
-pub table KnownGrain | label: Str          | diameter: Str | density: Str {
-  pine               | "Pine pollen"       | "70"          | "1.4"
-  grass              | "Grass pollen"      | "30"          | "1.4"
-  chestnut           | "Chestnut pollen"   | "12"          | "1.4"
-  lycopodium         | "Lycopodium spores" | "32"          | "1.4"
-  charcoal           | "Microcharcoal"     | "15"          | "1.5"
-  phytoliths         | "Phytoliths"        | "20"          | "2.1"
-  silt               | "Quartz silt"       | "20"          | "2.65"
-  clay               | "Clay"              | "1"           | "2.6"
-  pyrite             | "Pyrite"            | "10"          | "5"
+pub table KnownGrain | label: Str          | diameter: Str | density: Str | is_wanted: Bool {
+  pine               | "Pine pollen"       | "70"          | "1.4"        | true
+  grass              | "Grass pollen"      | "30"          | "1.4"        | true
+  chestnut           | "Chestnut pollen"   | "12"          | "1.4"        | true
+  lycopodium         | "Lycopodium spores" | "32"          | "1.4"        | true
+  charcoal           | "Microcharcoal"     | "15"          | "1.5"        | false
+  phytoliths         | "Phytoliths"        | "20"          | "2.1"        | false
+  silt               | "Quartz silt"       | "20"          | "2.65"       | false
+  clay               | "Clay"              | "1"           | "2.6"        | false
+  pyrite             | "Pyrite"            | "10"          | "5"          | false
 }
 
 // The row gets its id when it's added to a sheet.
 pub fn KnownGrain.row(self) -> GrainRow {
-  GrainRow { id: 0, name: @label, diameter: @diameter, density: @density }
+  GrainRow { id: 0, name: @label, diameter: @diameter, density: @density, is_wanted: @is_wanted }
 }
 
 pub table KnownLiquid | label: Str                  | density: Measure | viscosity: Measure {

@@ -1,6 +1,6 @@
 .name { display: flex; gap: 0.5rem; align-items: center }
 .name input { width: 100%; min-width: 8.5rem; font-weight: 600 }
-.amount { display: grid; width: 5.2rem; white-space: normal }
+.amount { display: grid; width: 4.6rem; white-space: normal }
 .amount input { width: 100%; min-width: 0 }
 
 .outcome { --tone: var(--muted-foreground); display: inline-flex; gap: 0.35rem; align-items: center; padding: 0.15rem 0.6rem; border: 1px dashed var(--tone); border-radius: 1rem; color: var(--tone); font-weight: 600; white-space: nowrap }
@@ -12,6 +12,6 @@
 .add { display: flex; flex-wrap: wrap; gap: 0.25rem 0.4rem; align-items: center }
 
 @media (min-width: 48.01rem) {
-  .panel :global(:is(td, th):not(:first-child)) { padding-inline: 0.4rem }
+  .panel :global(:is(td, th):not(:first-child)) { padding-inline: 0.25rem }
   .panel :global(th) { white-space: normal }
 }

@@ -14,6 +14,7 @@ const columns = [
   data_table.column("name", "Grain", sortable: false),
   data_table.column("diameter", "Diameter (µm)", sortable: false),
   data_table.column("density", "Density (g/cm³)", sortable: false),
+  data_table.column("is_wanted", "Wanted", sortable: false),
   data_table.column("outcome", "After your spin", sortable: false, has_data: false),
   data_table.column("time", "Time to clear", sortable: false, has_data: false),
   data_table.column("smallest", "Clears down to", sortable: false, has_data: false),
@@ -59,6 +60,12 @@ view Cell(row: GrainRow, field: Str) {
       scale={:grain_density}
       text={row.density}
       on.enter={bench.change_grain(GrainRow { ..row, density: value })}
+    />
+    "is_wanted" => <input
+      type="checkbox"
+      aria-label="Wanted: {row.title()}"
+      checked={row.is_wanted}
+      on.change={bench.change_grain(GrainRow { ..row, is_wanted: checked })}
     />
     "outcome" | "time" | "smallest" => <Answer row={row} field={field}/>
     else => <button

@@ -38,3 +38,5 @@ pub fn lab_book(tab: BrowserTab) -> List<Text> {
 
 // What's left of a grain after each step. The first page's grains are 1 to 5.
 pub fn left_of(tab: BrowserTab, grain: Int) -> List<Text> { tab.texts(css(".left-of-{grain}")) }
+
+pub fn warnings(tab: BrowserTab) -> List<Text> { tab.texts(css(".losses li")) }

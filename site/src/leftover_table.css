@@ -2,6 +2,12 @@
 .after strong { flex: none; min-width: 1.2rem; color: var(--pair) }
 .after span { min-width: 7rem; overflow-wrap: anywhere }
 .share { font-variant-numeric: tabular-nums; white-space: nowrap }
+.costliest { color: var(--problem); font-weight: 700 }
+
+.losses { display: grid; grid-template-columns: auto minmax(0, 1fr); gap: 0.6rem; padding: 0.7rem 0.9rem; border: 2px solid var(--problem); border-radius: 0.6rem; background: color-mix(in srgb, var(--problem) 8%, transparent); color: var(--problem); font-weight: 600 }
+.losses :global(svg) { margin-top: 0.2rem }
+.losses ul { display: grid; gap: 0.25rem; padding: 0; list-style: none; overflow-wrap: anywhere }
+.losses li { margin: 0 }
 
 .leftovers :global(th) { white-space: normal }
 .leftovers :global(:is(td, th):not(:first-child)) { padding-inline: 0.4rem }

@@ -1,7 +1,9 @@
-// What's left of each kind of grain after every step.
+// What's left of each kind of grain after every step, and the warnings about wanted ones.
 import fields { Fields }
+import icons { Icon }
 import extra/data_table
 import ./bench
+import ./report
 import ./words
 
 data Line { at: Int, name: Text }
@@ -39,10 +41,38 @@ pub view LeftoverTable() {
 view Cell(line: Line, field: Str) {
   if bench.trails.first_where(trail => "{trail.row.id}" == field) is some(trail) {
     left = trail.left.get(line.at)
-    <span class="share left-of-{trail.row.id}" class.muted={left is none | some(:nothing)}>
+    is_costliest = trail.loss(bench.whole.steps.size) is some(loss) and loss.costliest == line.at
+    <span
+      class="share left-of-{trail.row.id}"
+      class.muted={left is none | some(:nothing)}
+      class.costliest={is_costliest}
+    >
       {left.map(words.share) else "–"}
     </span>
   } else {
     <span class="after"><strong>"{line.at + 1}"</strong><span>{line.name}</span></span>
+  }
+}
+
+pub view LossWarnings() {
+  live steps = bench.whole.steps
+  live warnings = bench.trails.filter_map(trail => report.loss_warning(trail, @steps))
+
+  // With no word of these, no warning would pass for good news.
+  live unknown =
+    bench.trails.filter(trail => trail.row.is_wanted and trail.end(@steps.size) is none)
+
+  if not @warnings.is_empty() {
+    <div class="losses" role="alert">
+      <Icon name={icons.triangle_alert}/>
+      <ul>
+        for at, warning in @warnings key at { <li>{warning}</li> }
+      </ul>
+    </div>
+  }
+  if not @unknown.is_empty() {
+    <p class="hint" id="unchecked">
+      "Not checked for losses until the marked entries are mended: {@unknown.map(trail => trail.row.title()).join(", ")}."
+    </p>
   }
 }

@@ -6,6 +6,9 @@ import ./sheet { GrainRow, Sheet }
 // What's left after each step, up to the first that has a mistake. A mistaken grain has no shares.
 pub data Trail { row: GrainRow, left: List<Share> }
 
+// A wanted grain that ends too low, and the position of the step that loses the most of it.
+pub data Loss { left: Share, costliest: Size }
+
 fn stage_of(entries: Sheet) -> Stage? {
   claim (result is not none) == entries.is_complete()
   claim if result is some(stage) {
@@ -78,4 +81,24 @@ spec fn is_lighter(row: GrainRow, entries: Sheet) -> Bool {
   row.entered_density() is some(grain)
     and entries.entered(:liquid_density) is some(liquid)
     and grain < liquid
+}
+
+// Nothing is known about the end while any step has a mistake.
+pub fn Trail.end(self, step_count: Int) -> Share? {
+  if @left.size == step_count { @left.last() } else { none }
+}
+
+pub fn Trail.loss(self, step_count: Int) -> Loss? {
+  claim (result is not none)
+    == (@row.is_wanted
+      and @left.size == step_count
+      and @left.last() is some(last)
+      and last.percent() < 95)
+  claim if result is some(found) {
+    @left.last() == found.left and found.costliest == shares.costliest(@left)
+  }
+
+  left = try @end(step_count)
+  if not @row.is_wanted or left.percent() >= 95 { return none }
+  Loss { left, costliest: shares.costliest(@left) }
 }

@@ -34,6 +34,11 @@ test "a save of a single spin opens with every entry as it was" {
   expect tab.texts(css("#speed, #time")) == ["2,250 rpm", "2 min 49 s"]
   expect tab.value("Name of grain 6") == "Lycopodium spores"
   expect (tab.value("Diameter of Clay"), tab.value("Density of Clay")) == ("1", "2.6")
+
+  expect tab.texts(css(".step-repeats, .step-keep")) == ["once", "the pellet"]
+  names = List.filled_by(6, at => tab.value("Name of grain {at + 1}"))
+  expect names.map(name => tab.is_checked("Wanted: {name}"))
+    == [true, true, true, false, false, true]
 }
 
 test "its choices are kept too, and are still there once it has been saved again" {

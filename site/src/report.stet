@@ -1,11 +1,12 @@
 // The answers in sentences, for the page and for a lab book.
 import ./dummies
 import ./examples
+import ./leftovers { Trail }
 import ./loading { Hole, Run }
 import ./preparation { Preparation }
 import ./scales { plain }
 import ./settling { Liquid }
-import ./sheet { GrainRow, Sheet }
+import ./sheet { GrainRow, Sheet, Step }
 import ./spin { Limiter, Spin, Transfer }
 import ./units { LiquidDensity }
 import ./words
@@ -78,6 +79,13 @@ fn filling_advice(liquid: LiquidDensity?) -> Text {
   "{weigh}: 10 mL of this liquid weighs as much as {water} mL of water."
 }
 
+pub fn loss_warning(trail: Trail, steps: [Step]) -> Text? {
+  loss = try trail.loss(steps.size)
+  name = steps[loss.costliest].name.trim()
+  step = "step {loss.costliest + 1}{if name.is_empty() { "" } else { " ({name})" }}"
+  "{trail.row.title()} is wanted, but {words.share(loss.left)} is left at the end. The largest loss is in {step}."
+}
+
 // Everything on the page as plain text, or none while an answer is missing.
 pub fn lab_record(whole: Preparation) -> Text? {
   claim result == paragraphs(whole).map(all => all.map(lines => lines.join("\n")).join("\n\n"))
@@ -103,7 +111,9 @@ fn paragraphs(whole: Preparation) -> List<List<Text>>? {
 
   total = try whole.total_spinning()
   all.push(["Total spinning: {words.duration(total)}{over_runs(runs)}"])
-  all.push(warnings(whole))
+  trails = leftovers.trails(whole)
+  if not trails.is_empty() { all.push(end_lines(trails, sheets.size)) }
+  all.push(warnings(whole, trails))
   all.push(plan_lines(runs))
   all
 }
@@ -170,8 +180,17 @@ fn step_lines(number: Int, entries: Sheet, runs: [Run]) -> List<Text>? {
   lines
 }
 
-fn warnings(whole: Preparation) -> List<Text> {
-  var lines = List<Text>()
+fn end_lines(trails: [Trail], step_count: Int) -> List<Text> {
+  var lines: List<Text> = ["Left at the end"]
+  for trail in trails {
+    lines.push("{trail.row.title()}: {trail.end(step_count).map(words.share) else "not filled in"}")
+  }
+
+  lines
+}
+
+fn warnings(whole: Preparation, trails: [Trail]) -> List<Text> {
+  var lines = trails.filter_map(trail => loss_warning(trail, whole.steps))
   if examples.has_example_top_speed(whole.shared) { lines.push(unchecked_top_speed) }
   if whole.sheets().any(entries => entries.has_assumed_radii()) { lines.push(assumed_radii) }
   lines.push(trapped_air)

@@ -112,3 +112,27 @@ pub fn left_after(grain: Grain, stages: [Stage]) -> List<Share> {
 
   all
 }
+
+spec fn lost_in(left: [Share], at: Int) -> F64 {
+  (if at == 0 { 1.0 } else { left[at - 1].amount() }) - left[at].amount()
+}
+
+// The stage that loses the largest part of the starting amount, or the earliest of those that tie.
+pub fn costliest(left: [Share]) -> Size {
+  require not left.is_empty()
+  claim result < left.size and every at in 0..left.size {
+    if at < result {
+      lost_in(left, at) < lost_in(left, result)
+    } else {
+      lost_in(left, at) <= lost_in(left, result)
+    }
+  }
+
+  var worst: Size = 0, most = 1.0 - left[0].amount()
+  for at in 1..left.size {
+    lost = left[at - 1].amount() - left[at].amount()
+    if lost > most { (worst, most) = (at, lost) }
+  }
+
+  worst
+}

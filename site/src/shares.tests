@@ -55,3 +55,7 @@ test "the shares multiply, unrounded, over repeats and steps" (size: Small, visi
     expect share.amount().is_near(expected, 1e-7)
   }
 }
+
+// Of two steps that each lose half, the earlier is named.
+expect costliest([Share.everything, :part(0.5), :nothing]) == 1
+expect costliest([Share.part(0.75), :part(0.5), :nothing]) == 2

@@ -50,7 +50,13 @@ pub table SpeedUnit | label: Str {
 }
 
 // The id also picks the grain's color.
-pub data GrainRow { key id: Int, name: Text, diameter: Text, density: Text }
+pub data GrainRow {
+  key id: Int,
+  name: Text,
+  diameter: Text,
+  density: Text,
+  is_wanted: Bool = false,
+}
 
 pub GrainRow is Fields
 

@@ -4,6 +4,7 @@ import icons { Icon }
 import extra/data_table
 import ./bench
 import ./examples
+import ./leftover_table { LossWarnings }
 import ./preparation
 import ./report
 import ./scales { plain }
@@ -67,6 +68,7 @@ pub view StepList() {
 
   <section class="panel steps" aria-labelledby="steps-title">
     <h2 id="steps-title">"The steps"</h2>
+    <LossWarnings/>
     <data_table.Table table={@table} label="Steps" cards={false}>
       view cell(line, field) { <Cell line={line} field={field}/> }
     </data_table.Table>
