@@ -57,6 +57,9 @@ view Toolbar() {
       for example in Example.all {
         <menus.MenuItem on.click={bench.load_example(example)}>{example.label}</menus.MenuItem>
       }
+      <menus.MenuItem on.click={bench.load_preparation()}>
+        {examples.preparation_label}
+      </menus.MenuItem>
     </menus.Menu>
     <button disabled={@record is none} on.click={if @record is some(text) { copy_record(text) }}>
       <Icon name={icons.clipboard_copy}/>

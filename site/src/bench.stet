@@ -7,15 +7,22 @@ import ./preparation { Preparation }
 import ./settling { Keep }
 import ./sheet { Field, GrainRow, Part, Sheet, SpeedUnit }
 import ./speed { Dial }
-import ./undo { Fill }
+import ./undo { Fill, Swap }
 
 live store = storage.slot("worksheet", Preparation(examples.first_sheet()))
 
 // The selected step's id. Each tab has its own, so that one never changes the other's readout.
 live selection = storage.slot("selected_step", 0, area: :session)
 
+data StepOffer { notice: Text, fill: Fill }
+
+// Taking back a whole method brings back the selection and the offer that there were before it.
+data MethodOffer { swap: Swap, selected: Int, earlier: StepOffer? }
+
+type Offer = step(StepOffer) | method(MethodOffer)
+
 // What Undo would take back, for as long as it's offered.
-var undoable: Fill? = none
+var undoable: Offer? = none
 
 pub live whole = @store.value
 pub live sheets = @whole.sheets()
@@ -91,26 +98,71 @@ pub fn choose_liquid(known: KnownLiquid) {
 // An example leaves the technician's own centrifuge, tubes and grains as they are.
 pub fn load_example(example: Example) { fill_in(example.part(), "Loaded “{example.label}”.") }
 
-action fill_in(part: Part, notice: Text) {
-  restart if running
-
-  (id, earlier) = (@entries.step.id, copy @undoable)
+fn fill_in(part: Part, notice: Text) {
+  id = @entries.step.id
+  earlier = if @undoable is some(:step(offer)) { some(copy offer.fill) } else { none }
   fill = @store.change(it => undo.fill_in(edit it, id, part, earlier)) else return
-  @undoable = fill
 
-  // A toast with no duration stays until it's used or dismissed, or this action starts again.
+  has_new_radii = fill.before.shared.method_radii() != fill.after.shared.method_radii()
+  remark = if has_new_radii and @sheets.size > 1 {
+    " The method's radii have changed, for every step."
+  } else {
+    ""
+  }
+
+  @undoable = Offer.step(StepOffer { notice: "{notice}{remark}", fill })
+}
+
+pub fn load_preparation() {
+  (standing, selected, earlier): (Swap?, Int, StepOffer?) = match copy @undoable {
+    some(:method(offer)) => (some(offer.swap), offer.selected, offer.earlier)
+    some(:step(offer)) => (none, @entries.step.id, some(offer))
+    none => (none, @entries.step.id, none)
+  }
+
+  swap = @store.change(
+    it => undo.swap_in(edit it, examples.preparation_steps(), examples.method_radii, standing)
+  )
+  select(swap.after.steps[0].id)
+  @undoable = Offer.method(MethodOffer { swap, selected, earlier })
+}
+
+task offer_undo {
+  restart on @undoable
+
+  offer = copy @undoable else return
+  notice = match offer {
+    :step(filled) => filled.notice
+    :method(_) => "Loaded “{examples.preparation_label}”."
+  }
+
+  // A toast with no duration stays until it's used or dismissed, or this task starts again.
   is_undone = await toasts.show_with_button(notice, "Undo", duration: 0s)
   @undoable = none
-  if is_undone {
-    @store.change(it => it.change(id, entries => undo.take_back(edit entries, fill)))
+  if is_undone { take_back(offer) }
+}
+
+fn take_back(offer: Offer) {
+  match offer {
+    :step(StepOffer { fill, .. }) => @store.change(
+      it => it.change(fill.after.step.id, entries => undo.take_back(edit entries, fill))
+    )
+    :method(MethodOffer { swap, selected, earlier }) => {
+      @store.change(it => undo.swap_back(edit it, swap))
+      select(selected)
+      @undoable = earlier.map(filled => Offer.step(filled))
+    }
   }
 }
 
-// Another tab can remove the step too.
+// This watches the entries, since another tab can change them too.
 task withdraw_undo {
-  run while @undoable is some(fill) and @whole.position(fill.after.step.id) is none
+  run while match @undoable {
+    some(:step(offer)) => @whole.position(offer.fill.after.step.id) is none
+    some(:method(offer)) => not offer.swap.stands(@whole)
+    none => false
+  }
 
-  fill_in.stop()
   @undoable = none
 }
 

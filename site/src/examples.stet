@@ -49,16 +49,33 @@ pub table Example | label: Str                      | rpm: Str | minutes: Str | 
   short_spin      | "Short spin, to pour off clay"  | "750"    | "1"          | :water              | :pellet
 }
 
+// To the tube's bottom, and to the liquid's surface.
+pub const method_radii: (Text, Text) = ("140", "65")
+
 pub fn Example.part(self) -> Part {
   method: List<(Field, Text)> = [
     (:method_speed, @rpm),
     (:method_time, @minutes),
-    (:method_bottom, "140"),
-    (:method_surface, "65"),
+    (:method_bottom, method_radii.0),
+    (:method_surface, method_radii.1),
     (:repeats, "1"),
   ]
 
   Part { entries: method + @liquid.entries(), speed_unit: :rpm, name: @label, keep: @keep }
+}
+
+pub const preparation_label = "A whole preparation"
+
+// The steps get their ids when they're put in a method.
+pub fn preparation_steps() -> List<Step> {
+  [(Example.wash, "2"), (:short_spin, "3"), (:float, "1"), (:wash, "2")].map(
+    ((example, repeats)) => {
+      var entries = first_sheet()
+      entries.fill_part(example.part())
+      entries.fill(:repeats, repeats)
+      entries.step
+    }
+  )
 }
 
 const example_top_speed = "4400"

@@ -112,6 +112,19 @@ pub fn Preparation.add_copy(edit self, id: Int) -> Int? {
   @insert(position + 1, @steps[position])
 }
 
+// The steps get new ids, so nothing that was meant for an old step reaches one of them.
+pub fn Preparation.replace_steps(edit self, fresh: [Step]) {
+  require 1 <= fresh.size <= max_steps
+
+  @steps = List.filled_by(fresh.size, at => Step { ..fresh[at], id: @last_id + at + 1 })
+  @last_id += fresh.size
+}
+
+pub fn Preparation.restore_steps(edit self, earlier: Preparation) {
+  @steps = earlier.steps
+  @last_id = max(@last_id, earlier.last_id)
+}
+
 // The holes and the samples are shared, so every step is loaded in the same way.
 pub fn Preparation.runs(self) -> List<Run>? { Sheet { shared: @shared, step: @steps[0] }.runs() }
 

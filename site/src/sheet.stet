@@ -94,6 +94,13 @@ pub fn Sheet.text(self, field: Field) -> Text {
 
 pub fn Shared.text(self, field: Field) -> Text { @typed.get(field) else "" }
 
+pub fn Shared.method_radii(self) -> (Text, Text) { (@text(:method_bottom), @text(:method_surface)) }
+
+pub fn Shared.fill_method_radii(edit self, radii: (Text, Text)) {
+  @typed[:method_bottom] = radii.0
+  @typed[:method_surface] = radii.1
+}
+
 pub fn Sheet.fill(edit self, field: Field, text: Str) {
   if field.is_per_step() { @step.typed[field] = text } else { @shared.typed[field] = text }
 }

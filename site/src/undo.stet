@@ -1,6 +1,6 @@
 // Fills in ready-made figures, and takes them back without losing anything that was typed.
 import ./preparation { Preparation }
-import ./sheet { Field, Part, Sheet, SpeedUnit }
+import ./sheet { Field, Part, Shared, Sheet, SpeedUnit, Step }
 
 // A sheet without the ready-made figures, and with them.
 pub data Fill { before: Sheet, after: Sheet }
@@ -69,4 +69,48 @@ pub fn take_back(edit entries: Sheet, fill: Fill) {
 
   if entries.step.name == fill.after.step.name { entries.step.name = fill.before.step.name }
   if entries.step.keep == fill.after.step.keep { entries.step.keep = fill.before.step.keep }
+}
+
+// A method before all its steps and its radii were replaced, and just after.
+pub data Swap { before: Preparation, after: Preparation }
+
+// A swap can be taken back until a step or one of the method's radii has been changed.
+pub fn Swap.stands(self, whole: Preparation) -> Bool {
+  whole.steps == @after.steps and whole.shared.method_radii() == @after.shared.method_radii()
+}
+
+// If an `earlier` swap still stands, this one takes its place and goes back just as far.
+pub fn swap_in(
+  edit whole: Preparation,
+  steps: [Step],
+  radii: (Text, Text),
+  earlier: Swap?,
+) -> Swap {
+  var before = copy whole
+  if earlier is some(swap) { swap_back(edit before, swap) }
+
+  whole.replace_steps(steps)
+  whole.shared.fill_method_radii(radii)
+  Swap { before, after: whole }
+}
+
+pub fn swap_back(edit whole: Preparation, swap: Swap) {
+  // It never overwrites a change, whichever tab that came from.
+  claim if swap.stands(old whole) {
+    identical(whole.steps, swap.before.steps)
+      and whole.shared.method_radii() == swap.before.shared.method_radii()
+  } else {
+    identical(whole, old whole)
+  }
+
+  // The other shared entries stay as they are.
+  claim identical(whole.shared, Shared { ..old whole.shared, typed: whole.shared.typed })
+  claim every field: Field {
+    field is :method_bottom | :method_surface
+      or whole.shared.text(field) == (old whole).shared.text(field)
+  }
+
+  if not swap.stands(whole) { return }
+  whole.restore_steps(swap.before)
+  whole.shared.fill_method_radii(swap.before.shared.method_radii())
 }

@@ -1,0 +1,138 @@
+import test_tabs { BrowserTab, css, open_tab }
+import ./helpers {
+  lab_book, left_of, line, load, marks, select, selected, settings, total, warnings,
+}
+
+with test_tabs
+
+const wash_setting = "2,250 rpm for 2 min 49 s"
+const float_setting = "2,700 rpm for 4 min 41 s"
+const offer_notice = "Loaded “A whole preparation”."
+
+fn open_preparation() -> BrowserTab {
+  tab = open_tab("/")
+  load(tab, "A whole preparation")
+  tab
+}
+
+test "a whole preparation keeps all the pollen, and outlasts a reload" {
+  tab = open_preparation()
+  for _ in 0..2 {
+    expect settings(tab) == [wash_setting, "700 rpm for 53 s", float_setting, wash_setting]
+    expect tab.texts(css(".step-repeats")) == ["twice", "3 times", "once", "twice"]
+    expect (selected(tab), total(tab), warnings(tab)) == (["1"], "18 min 36 s", [])
+    for pollen in 1..=3 {
+      expect left_of(tab, pollen) == ["100%", "100%", "100%", "100%"]
+    }
+
+    expect left_of(tab, 4) == ["100%", "100%", "none", "none"]
+    expect left_of(tab, 5) == ["100%", "under 1%", "under 1%", "under 1%"]
+    tab.reload()
+  }
+
+  tab.type("Sample tubes", "13")
+  expect total(tab) == "37 min 12 s"
+}
+
+test "a short spin that's too slow pours the chestnut away" {
+  tab = open_preparation()
+  select(tab, 2)
+  expect tab.is_visible(offer_notice)
+  tab.type("Method speed", "500")
+  expect settings(tab) == [wash_setting, "450 rpm for 57 s", float_setting, wash_setting]
+  expect not tab.is_visible("Undo") and left_of(tab, 3)[3] == "43%"
+  expect warnings(tab) == [
+    "Chestnut pollen is wanted, but 43% is left at the end. The largest loss is in step 2 (Short spin, to pour off clay).",
+  ]
+
+  tab.type("Repeats", "1")
+  expect (left_of(tab, 3)[3], left_of(tab, 5)[1], total(tab)) == ("75%", "2%", "16 min 54 s")
+}
+
+test "each step has its own liquid's limit and dummy" {
+  tab = open_preparation()
+  tab.type("Top speed", "3000")
+  tab.type("Method speed", "3200")
+  tab.type("Sample tubes", "11")
+  expect [settings(tab)[0], settings(tab)[2]]
+    == ["2,900 rpm for 2 min 47 s", "2,350 rpm for 6 min 11 s"]
+  expect marks(tab) == ["", "", "Held to your rotor's limit", ""]
+  expect tab.texts(css(".tube-label.dummy")) == ["H₂O"]
+
+  lines = lab_book(tab)
+  select(tab, 3)
+  expect tab.texts(css(".tube-label.dummy")) == ["Liq"] and lab_book(tab) == lines
+  expect tab.has_text(css(".held-back"), "the limit is 2,384 rpm")
+
+  rests = lines.filter_map(
+    it => it.strip_prefix("Rotor's limit with this liquid: ").map(rest => "{rest}")
+  )
+  expect rests == ["3,000 rpm", "3,000 rpm", "2,384 rpm, which held the speed back", "3,000 rpm"]
+  expect lines.filter(it => it.starts_with("Dummies: ")).map(it => it.contains("water"))
+    == [true, true, false, true]
+  expect lines.count(it => it.contains("dummy in hole 12")) == 1
+}
+
+test "a mistake in one step hides only what depends on it" {
+  tab = open_preparation()
+  select(tab, 3)
+  tab.type("Method time", "")
+  select(tab, 1)
+  expect settings(tab) == [wash_setting, "700 rpm for 53 s", "– for –", wash_setting]
+  expect marks(tab) == ["", "", "Check: Method time", ""]
+  expect left_of(tab, 1) == ["100%", "100%", "–", "–"]
+  expect total(tab) is none and tab.is_disabled("Copy for the lab book")
+
+  select(tab, 3)
+  tab.type("Method time", "5")
+  tab.type("Repeats", "11")
+  expect settings(tab)[2] == float_setting and marks(tab) == ["", "", "Check: Repeats", ""]
+  expect left_of(tab, 1) == ["100%", "100%", "–", "–"]
+  expect total(tab) is none and tab.is_disabled("Copy for the lab book")
+}
+
+test "its Undo restores the steps, the radii and the offer before it, even after a second load" {
+  tab = open_tab("/")
+  tab.type("Method speed", "1234")
+  tab.click("Add a step")
+  load(tab, "Wash in water")
+  tab.type("Method radius to tube bottom", "200")
+  mine = (line(tab, 1), line(tab, 2))
+
+  for _ in 0..2 { load(tab, "A whole preparation") }
+  expect tab.value("Method radius to tube bottom") == "140"
+  tab.type("Top speed", "5000")
+  tab.click("Undo")
+  expect (line(tab, 1), line(tab, 2)) == mine and settings(tab).size == 2 and selected(tab) == ["2"]
+  expect (tab.value("Method radius to tube bottom"), tab.value("Top speed")) == ("200", "5000")
+
+  tab.click("Undo")
+  expect tab.value("Method speed") == "1234" and not tab.is_visible("Undo")
+}
+
+test "its Undo is withdrawn for good once a step or a radius changes, in either tab" {
+  set_time_limit(120s)
+  tab = open_preparation()
+  other = open_tab("/")
+  expect tab.is_visible(offer_notice)
+  match each(0..5) {
+    0 => for text in ["66", "65"] { other.type("Method radius to liquid surface", text) }
+    1 => for button in ["Move step 1 down", "Move step 2 up"] { tab.click(button) }
+    2 => other.type("Step name", "Rinse")
+    3 => tab.click("Add a step")
+    else => load(tab, "Wash in water")
+  }
+
+  expect not tab.is_visible(offer_notice)
+}
+
+test "an example says so if it changes the radii that other steps use" {
+  tab = open_tab("/")
+  tab.type("Method radius to tube bottom", "200")
+  tab.click("Add a step")
+  before = settings(tab)
+  load(tab, "Wash in water")
+  expect tab.is_visible("Loaded “Wash in water”. The method's radii have changed, for every step.")
+  tab.click("Undo")
+  expect settings(tab) == before
+}
