@@ -117,6 +117,21 @@ test "the page fits a phone, a tablet and a laptop, even with many runs" {
   }
 }
 
+test "a printout has every column, even with ten grains" {
+  set_time_limit(120s)
+  tab = open_tab("/")
+  load(tab, "A whole preparation")
+  for name in ["Lycopodium spores", "Microcharcoal", "Phytoliths", "Pyrite", "a grain"] {
+    tab.click("Add {name}")
+  }
+
+  tab.resize(700, 1000)
+  tab.set_printing(true)
+  panel = tab.bounding_box(css(".leftovers"))
+  tables = tab.bounding_boxes(css("table"))
+  expect tables.size == 3 and tables.all(box => box.x + box.width <= panel.x + panel.width)
+}
+
 test "random use doesn't break the page" {
   set_time_limit(120s)
   tab = open_tab("/")

@@ -15,3 +15,8 @@
   .panel :global(:is(td, th):not(:first-child)) { padding-inline: 0.25rem }
   .panel :global(th) { white-space: normal }
 }
+
+@media print {
+  .panel :global(tr > :last-child), .add { display: none }
+  .panel :global(:is(td, th)) { padding-inline: 0.2rem; font-size: 0.85rem }
+}

@@ -21,6 +21,6 @@
 
 /* Paper can't scroll sideways. */
 @media print {
-  .leftovers :global(table) { width: 100%; table-layout: fixed }
-  .leftovers :global(th) { overflow-wrap: anywhere }
+  .leftovers :global(th) { max-width: 5.2rem; overflow-wrap: break-word; font-size: 0.7rem }
+  .share { white-space: normal }
 }
