@@ -5,7 +5,7 @@ import ./examples { Example, KnownLiquid }
 import ./leftovers
 import ./preparation { Preparation }
 import ./settling { Keep }
-import ./sheet { Field, GrainRow, Part, Sheet, SpeedUnit }
+import ./sheet { Field, GrainRow, Part, Sheet, SpeedUnit, Step }
 import ./speed { Dial }
 import ./undo { Fill, Swap }
 
@@ -70,15 +70,23 @@ pub action remove_step(id: Int) {
   }
 }
 
-pub fn enter(field: Field, text: Str) { change_selected(it => it.enter(field, text)) }
+pub fn enter(field: Field, text: Str) {
+  id = @entries.step.id
+  @store.change(it => it.enter(id, field, text))
+}
 
-pub fn choose_speed_unit(unit: SpeedUnit) { change_selected(it => it.step.speed_unit = unit) }
+pub fn choose_speed_unit(unit: SpeedUnit) { change_step(it => it.speed_unit = unit) }
 
-pub fn name_step(name: Str) { change_selected(it => it.step.name = name) }
+pub fn name_step(name: Str) { change_step(it => it.name = name) }
 
-pub fn choose_keep(keep: Keep) { change_selected(it => it.step.keep = keep) }
+pub fn choose_keep(keep: Keep) { change_step(it => it.keep = keep) }
 
-fn change_selected(make_change: pure fn(edit Sheet)) {
+fn change_step(make_change: pure fn(edit Step)) {
+  id = @entries.step.id
+  @store.change(it => it.change_step(id, make_change))
+}
+
+fn change_sheet(make_change: pure fn(edit Sheet)) {
   id = @entries.step.id
   @store.change(it => it.change(id, make_change))
 }
@@ -89,7 +97,7 @@ pub fn choose_dial(dial: Dial) { @store.change(it => it.shared.dial = dial) }
 pub fn choose_liquid(known: KnownLiquid) {
   part = Part { entries: known.entries() }
   if @listed_liquid is not none and @undoable is none {
-    change_selected(it => it.fill_part(part))
+    change_sheet(it => it.fill_part(part))
   } else {
     fill_in(part, "Filled in the figures for “{known.label}”.")
   }
@@ -168,7 +176,7 @@ task withdraw_undo {
 
 pub fn allow_only_pairs(is_on: Bool) { @store.change(it => it.shared.pairs_only = is_on) }
 
-pub fn add_samples(change: Int) { change_selected(it => it.add_samples(change)) }
+pub fn add_samples(change: Int) { change_sheet(it => it.add_samples(change)) }
 
 pub fn add_grain(row: GrainRow) -> Int? {
   @store.change(it => it.shared.insert_grain(it.shared.grains.size, row))

@@ -2,7 +2,7 @@
 import json { Json }
 import ./loading { Run }
 import ./old_saves { SheetV1 }
-import ./sheet { Shared, Sheet, Step }
+import ./sheet { Field, Shared, Sheet, Step }
 
 pub const max_steps = 20
 
@@ -33,12 +33,10 @@ pub fn Preparation.sheet(self, id: Int) -> Sheet? {
 }
 
 pub fn Preparation.sheets(self) -> List<Sheet> {
-  claim result == @steps.map(step => Sheet { shared: @shared, step })
-
   @steps.map(step => Sheet { shared: @shared, step })
 }
 
-// Every edit to a step comes through here.
+// Takes in a sheet's step and its shared entries, unless that step has gone.
 pub fn Preparation.put(edit self, changed: Sheet) {
   claim @steps.size == old @steps.size
   claim every at, step in old @steps {
@@ -60,6 +58,33 @@ pub fn Preparation.change(edit self, id: Int, make_change: fn(edit Sheet)) {
   var changed = @sheet(id) else return
   make_change(edit changed)
   @put(changed)
+}
+
+pub fn Preparation.enter(edit self, id: Int, field: Field, text: Str) {
+  // A step's own entry is on no other step's sheet, so it can't change another's speed or time.
+  claim if field is :method_speed | :method_time | :liquid_density | :viscosity | :repeats {
+    @has_only_changed(id, old self)
+  }
+
+  claim if @sheet(id) is some(changed) { changed.text(field) == text }
+
+  @change(id, it => it.enter(field, text))
+}
+
+// This is for a step's name, its speed's unit and what it keeps.
+pub fn Preparation.change_step(edit self, id: Int, make_change: fn(edit Step)) {
+  claim @has_only_changed(id, old self)
+
+  position = @position(id) else return
+  var step = copy @steps[position]
+  make_change(edit step)
+  @steps[position] = Step { ..step, id }
+}
+
+spec fn Preparation.has_only_changed(self, id: Int, before: Preparation) -> Bool {
+  @steps.size == before.steps.size and every at, entries in before.sheets() {
+    entries.step.id == id or identical(@sheets()[at], entries)
+  }
 }
 
 // Swaps a step with the one before it if `change` is -1, or the one after it if that's 1.
@@ -130,6 +155,11 @@ pub fn Preparation.runs(self) -> List<Run>? { Sheet { shared: @shared, step: @st
 
 // In seconds. The longest spins that can be entered add up to more than an Int holds.
 pub fn Preparation.total_spinning(self) -> i128? {
+  claim (result is not none)
+    == (@runs() is not none and every entries in @sheets() {
+      entries.transfer() is not none and entries.repeats() is not none
+    })
+
   var one_run: i128 = 0
   for entries in @sheets() {
     one_run += i128((try entries.transfer()).spin.seconds) * try entries.repeats()

@@ -107,7 +107,12 @@ fn paragraphs(whole: Preparation) -> List<List<Text>>? {
 
   (sheets, runs) = (whole.sheets(), try whole.runs())
   var all = List<List<Text>>()
-  for at, entries in sheets { all.push(try step_lines(at + 1, entries, runs)) }
+  for at, entries in sheets {
+    invariant all.size == at
+    invariant every done in 0..at { step_lines(done + 1, sheets[done], runs) == some(all[done]) }
+
+    all.push(try step_lines(at + 1, entries, runs))
+  }
 
   total = try whole.total_spinning()
   all.push(["Total spinning: {words.duration(total)}{over_runs(runs)}"])

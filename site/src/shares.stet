@@ -130,6 +130,11 @@ pub fn costliest(left: [Share]) -> Size {
 
   var worst: Size = 0, most = 1.0 - left[0].amount()
   for at in 1..left.size {
+    invariant worst < at and most == lost_in(left, worst)
+    invariant every other in 0..at {
+      if other < worst { lost_in(left, other) < most } else { lost_in(left, other) <= most }
+    }
+
     lost = left[at - 1].amount() - left[at].amount()
     if lost > most { (worst, most) = (at, lost) }
   }

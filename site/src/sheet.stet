@@ -89,6 +89,12 @@ pub fn Step.title(self, number: Int) -> Text {
 pub data Sheet { shared: Shared, step: Step }
 
 pub fn Sheet.text(self, field: Field) -> Text {
+  // Each limit is for the step's own liquid, and for the one centrifuge.
+  claim if field is :liquid_density { result == (@step.typed.get(field) else "") }
+  claim if field is :own_bottom | :top_speed | :rated_density | :tube_rating {
+    result == (@shared.typed.get(field) else "")
+  }
+
   if field.is_per_step() { @step.typed.get(field) else "" } else { @shared.text(field) }
 }
 
