@@ -3,8 +3,9 @@
 import json
 import test_tabs { BrowserTab, css, open_blank_tab }
 import ./examples
-import ./helpers { lab_book }
+import ./helpers { lab_book, left_of, line, marks, settings, total, warnings }
 import ./preparation { Preparation }
+import ./settling { Keep }
 import ./sheet { Field, GrainRow, Shared, Sheet, SpeedUnit }
 import ./speed { Dial }
 
@@ -230,6 +231,115 @@ test "only a grain that's denser than the liquid is shown going down" (
       expect (ends[at][dot] <= start or is_denser) and (ends[at][dot] >= start or is_lighter)
     }
   }
+}
+
+type Repeats = Int where 1 <= it <= 10
+
+data Visit {
+  speed: Speed,
+  unit: SpeedUnit,
+  minutes: Minutes,
+  liquid: LiquidDensity,
+  repeats: Repeats,
+  keep: Keep,
+}
+
+type Visits = List<Visit> where 2 <= it.size <= 3
+type Change = retype | move | remove
+
+fn Setup.for_visit(self, visit: Visit) -> Setup {
+  Setup {
+    ..self,
+    speed: visit.speed,
+    unit: visit.unit,
+    minutes: visit.minutes,
+    liquid: visit.liquid,
+  }
+}
+
+fn open_method(setup: Setup, visits: [Visit], grain: GrainRow) -> BrowserTab {
+  var whole = Preparation(with_grains(setup.sheet(), [grain]))
+  whole.replace_steps(visits.map(visit => {
+    var entries = setup.for_visit(visit).sheet()
+    entries.enter(:repeats, "{visit.repeats}")
+    entries.step.keep = visit.keep
+    entries.step
+  }))
+
+  tab = open_blank_tab()
+  tab.store(:local, "worksheet", json.encode(whole))
+  tab.visit("/")
+  tab
+}
+
+// Puts what's shown in order, from "none" up.
+fn rank(share: Str) -> Int {
+  match share {
+    "none" => -1
+    "under 1%" => 0
+    else => share.strip_suffix("%")?.to_int() else panic("{share} isn't a share")
+  }
+}
+
+test "every step is safe for its own liquid, loses and never gains, and is spared another's changes" (
+  setup: Setup,
+  visits: Visits,
+  diameter: Diameter,
+  weight: Weight,
+  change: Change,
+) {
+  density = weight.density(visits[1].liquid)
+  grain = GrainRow {
+    id: 1,
+    name: "Oak",
+    diameter: decimal(diameter),
+    density: decimal(density),
+    is_wanted: true,
+  }
+
+  tab = open_method(setup, visits, grain)
+  (shown, marked, left) = (settings(tab), marks(tab), left_of(tab, 1))
+  lines = lab_book(tab)
+  written = lines.filter(it => it.starts_with("Our spin: "))
+
+  var seconds: i128 = 0, before = 100
+  for at, visit in visits {
+    step = setup.for_visit(visit)
+    (rpm, some(time)) = shown[at].cut_text(" rpm for ") else panic("there's no speed")
+    expect rpm == step.best_speed().with_commas()
+      and written[at].starts_with("Our spin: {shown[at]}, ")
+    is_held_back = step.limit() * step.limit() * step.ours.bottom * 1000 < step.pull()
+    expect marked[at].starts_with("Held to your ") == is_held_back
+    seconds += i128(seconds_in(time)) * visit.repeats
+
+    expect rank(left[at]) <= before
+    if density <= visit.liquid {
+      expect rank(left[at]) == if visit.keep is :pellet { -1 } else { before }
+    }
+
+    before = rank(left[at])
+  }
+
+  expect total(tab).map(time => i128(seconds_in(time))) == seconds
+  expect lines.has("Oak: {left[visits.size - 1]}")
+  expect warnings(tab).size == Int(before < 95) and warnings(tab).all(warning => lines.has(warning))
+
+  last = line(tab, visits.size)
+  match change {
+    :retype => tab.type("Liquid density", "3.999")
+    :move => tab.click("Move step 1 down")
+    :remove => tab.click("Remove step 1")
+  }
+
+  now_at = if change is :remove {
+    visits.size - 1
+  } else if change is :move and visits.size == 2 {
+    1
+  } else {
+    visits.size
+  }
+
+  expect line(tab, now_at) == last
 }
 
 type HoleCount = Int where 2 <= it <= 60
