@@ -12,7 +12,7 @@ import ./undo { Fill, Swap }
 live store = storage.slot("worksheet", Preparation(examples.first_sheet()))
 
 // The selected step's id. Each tab has its own, so that one never changes the other's readout.
-live selection = storage.slot("selected_step", 0, area: :session)
+live selection = storage.slot("selected_step", 0, area: :session, shows_notice: false)
 
 data StepOffer { notice: Text, fill: Fill }
 

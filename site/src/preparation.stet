@@ -154,16 +154,15 @@ pub fn Preparation.restore_steps(edit self, earlier: Preparation) {
 pub fn Preparation.runs(self) -> List<Run>? { Sheet { shared: @shared, step: @steps[0] }.runs() }
 
 // In seconds. The longest spins that can be entered add up to more than an Int holds.
-pub fn Preparation.total_spinning(self) -> i128? {
-  claim (result is not none)
-    == (@runs() is not none and every entries in @sheets() {
-      entries.transfer() is not none and entries.repeats() is not none
-    })
+pub fn Preparation.total_spinning(self, runs: [Run]) -> i128? {
+  claim (result is not none) == every entries in @sheets() {
+    entries.transfer() is not none and entries.repeats() is not none
+  }
 
   var one_run: i128 = 0
   for entries in @sheets() {
     one_run += i128((try entries.transfer()).spin.seconds) * try entries.repeats()
   }
 
-  one_run * (try @runs()).size
+  one_run * runs.size
 }

@@ -114,7 +114,7 @@ fn paragraphs(whole: Preparation) -> List<List<Text>>? {
     all.push(try step_lines(at + 1, entries, runs))
   }
 
-  total = try whole.total_spinning()
+  total = try whole.total_spinning(runs)
   all.push(["Total spinning: {words.duration(total)}{over_runs(runs)}"])
   trails = leftovers.trails(whole)
   if not trails.is_empty() { all.push(end_lines(trails, sheets.size)) }

@@ -155,10 +155,8 @@ view Buttons(id: Int, number: Int) {
 }
 
 view Total() {
-  live total = bench.whole.total_spinning()
-
   <p class="total">
-    if @total is some(seconds) and bench.runs is some(runs) {
+    if bench.runs is some(runs) and bench.whole.total_spinning(runs) is some(seconds) {
       "Total spinning: "
       <strong id="total">{words.duration(seconds)}</strong>
       {report.over_runs(runs)}
