@@ -4,18 +4,19 @@ A calculator for a fossil pollen laboratory that follows a method written for so
 centrifuge. It's one web page with no server, written in Stet. Stet's pages are experimental, and
 this one has only been tried in Chromium.
 
-Enter the method's speed (in rpm or × g), its time and its radii, and then your own rotor, the
-liquid, the grains and today's number of tubes. The page shows:
+Enter each step's speed (in rpm or × g), time, liquid and repeats, and what it keeps. Then enter the
+method's radii, your own rotor, the grains and today's number of tubes. The page shows:
 
-- the speed and time to set;
-- which grains settle or float, and how long each takes, with both tubes drawn to scale and a
-  playback of the spin;
+- every step's speed and time to set, and the total;
+- what's left of each grain after every step, with a warning if a wanted one is being lost;
+- for the selected step, which grains settle or float, and how long each takes, with both tubes
+  drawn to scale and a playback of the spin;
 - the rotor, with each sample and dummy in its hole, over several runs if need be.
 
-Entries are saved in the browser, and **Copy for the lab book** gives the whole plan as text.
+Entries are saved in the browser, and **Copy for the lab book** gives the whole method as text.
 
     stet run --watch    # serves it at http://127.0.0.1:8080 (needs Node 22.15 or later)
-    stet test           # takes about three minutes, and a few of the tests need Chromium
+    stet test           # takes about four minutes, and a few of the tests need Chromium
     stet prove
     stet release        # writes the site to site/dist
 
@@ -63,8 +64,8 @@ The brief leaves these open. The owner has decided some, and a laboratory should
   in a swing-out rotor. It leaves out shape, clumping, trapped air, diffusion, and speeding up and
   braking. It overstates the speed of large, fast grains. A time to clear is rounded up. The listed
   grains and liquids have typical figures, and the example methods are illustrations.
-- **Pine pollen** is listed at 1.4 g/cm³, so it settles in water. After its grains, the lab book
-  warns that pollen that holds air may float and be poured away.
+- **Pine pollen** is listed at 1.4 g/cm³, so it settles in water. Among its warnings, the lab book
+  says that pollen that holds air may float and be poured away.
 - **The rotor** is one ring of 2 to 60 evenly spaced holes. Buckets that hold several tubes aren't
   modeled, so the page and the lab book say to use **Pairs only** for those, in matching places of
   opposite buckets. Up to 240 samples go in the fewest runs, and then with the fewest dummies.
@@ -110,7 +111,7 @@ hole (pattern.stet, loading.stet). That this puts their center on the axis is ge
 proved. It's tested for every number of tubes in every size of rotor, and so is **Pairs only**.
 
 **The suggested speed never exceeds the rotor's limit, and its force never exceeds the tubes'
-rating.** It's proved that:
+rating.** For each step, with its own liquid, it's proved that:
 
 - the speed is above zero, and is within both the typed top speed and the lower limit for the typed
   liquid and rated density. The rotor's limit that's given is the fastest whole rpm that is;
@@ -121,12 +122,37 @@ rating.** It's proved that:
 - there's a speed whenever the method, your centrifuge and the liquid's density are filled in
   validly. That there's one when the method leaves out a radius is only tested;
 - the spin from which the force and the grains' fates are worked out turns at that speed, and the
-  lab book gives that speed and each limit (sheet.stet, spin.stet, speed.stet, report.stet).
+  lab book gives that speed and each limit, for every step in order (sheet.stet, spin.stet,
+  speed.stet, report.stet).
 
-That the readout, the drawn tube and a phone's summary show that same speed is only tested. So are
-the gauge, the words that say which limit held the speed back, the figure for one g and the sizes of
-the dial's steps, which the claims share with the code, and the warning that the top speed is still
-the example's.
+That the list, the readout, the drawn tube and a phone's summary show that same speed is only
+tested. So are the gauge, the words that say which limit held the speed back, the figure for one g
+and the sizes of the dial's steps, which the claims share with the code, and the warning that the
+top speed is still the example's.
+
+**What's left of a grain never rises, and none of a lighter grain is left once a step keeps the
+pellet.** Both are proved, the second by the densities as they're typed (leftovers.stet). It's also
+proved that:
+
+- a grain that's filled in is followed up to the first step that lacks an answer, and no further;
+- a share is called "none" just when it's nothing, and "100%" just when it's everything, which it is
+  just when no spin so far has lost any (words.stet, shares.stet);
+- a loss is found just for a wanted grain whose last share is under 95%, and it's put down to the
+  step that loses the most, or the earliest of those (leftovers.stet, shares.stet).
+
+The sizes of the shares in between are only tested, against a separate model. So are the total, the
+warning's sentence, and that the table and the lab book put each share in the right place.
+
+**Editing, moving or removing one step never changes another's entries, speed or time.** A step's
+answers are worked out from just its own entries and the shared ones. It's proved that:
+
+- typing in a step's own fields, or changing its name, its unit or what it keeps, leaves the other
+  steps and the shared entries as they were;
+- so does moving, removing or putting back a step, apart from the order;
+- a method always has 1 to 20 steps, and no two have the same id (preparation.stet).
+
+That the page edits the selected step is only tested, and so is that a listed liquid, an example or
+their Undo fills just that step. An example also fills the method's radii, which every step shares.
 
 **Grains lighter than the liquid are never reported as settling.** It's proved that a grain's fate
 is to settle or sink just when its typed density is above the liquid's, and to float or rise just
@@ -151,8 +177,10 @@ liquid is as deep as yours (sheet.stet). Working the time out from those radii, 
 missing one, are only tested.
 
 **Undo keeps what has been typed since.** It's proved that taking back an example or a liquid
-restores just the fields that still hold its figures, and keeps a speed with its unit (undo.stet).
-That the right figures are remembered, over several examples and in two tabs, is only tested.
+restores just the entries that still hold its figures, and keeps a speed with its unit. Taking back
+a whole preparation restores the steps and the method's radii if neither differs from what was
+loaded, and otherwise does nothing (undo.stet). That the right figures are remembered, over several
+examples and in two tabs, is only tested, and so is when the offer is withdrawn.
 
 **The count's buttons never replace a mistaken count.** It's proved that they step a valid count
 within its range, start a blank at 1 on the way up, and otherwise leave what's typed (sheet.stet).
@@ -168,9 +196,10 @@ Which way each button steps is only tested.
 - **No dummy is wasted.** One run is checked against Sivek's theorem, and splits between runs
   against a full search, for every rotor and every number of samples.
 - **What the page draws and says.** page_rules.tests gives it generated entries, and checks the
-  brief's four rules, the tubes' limit and what a dummy is called, on the screen and in the lab
-  book. Other page tests read back the figures, the lists and both drawings, and try a mistake in
-  each field, Undo, reloads, two tabs, narrow screens and random use.
+  brief's four rules, the tubes' limit, what a dummy is called and the three rules about steps, on
+  the screen and in the lab book. Other page tests read back the figures, the lists and both
+  drawings, and try a mistake in each field, Undo, reloads, older saves, two tabs, narrow screens,
+  the layout for print and random use.
 
 ## The code
 
@@ -178,10 +207,12 @@ It's all in site/src.
 
 | | |
 |-|-|
-| The rules | units, speed, spin, settling, pattern, balance, loading, dummies |
-| From typed text to answers, and back to words | scales, sheet, examples, words, outcomes, report |
-| The saved state | bench, undo |
-| The views | app, setup, entry, readout, tube_panel, tube_drawing, rotor_panel, rotor_drawing, grain_table |
+| The rules | units, speed, spin, settling, shares, pattern, balance, loading, dummies |
+| From typed text to answers, and back to words | scales, sheet, leftovers, examples, words, outcomes, report |
+| The saved state | preparation, old_saves, bench, undo |
+| The views | app, step_list, setup, entry, readout, tube_panel, tube_drawing, rotor_panel, rotor_drawing, grain_table, leftover_table |
 
-The page uses Stet's look, icons, data table, tabs, menus and toasts. The table's sorting is turned
-off, since a row would move while someone was typing in it.
+The page uses Stet's look, icons, data table, tabs, menus and toasts. The tables' sorting is turned
+off, since a row would move while someone was typing in it, and the steps have an order of their
+own. Steps move by buttons and not by extra/sortable, whose rows can't be a table's. Undo doesn't
+use extra/undo, which restores a whole document and would lose what has been typed since.
