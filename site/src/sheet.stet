@@ -364,6 +364,8 @@ pub fn Sheet.transfer(self) -> Transfer? {
 
   prove every rpm: Size { @rotor_allows(rpm) == (rpm <= moved.rotor_limit) }
   prove every rpm: Size { @tubes_allow(rpm) == (rpm <= (moved.tube_limit else rpm)) }
+
+  // Together they allow just the speeds up to the lower limit.
   prove every rpm: Size { @allows(rpm) == (rpm <= moved.limit) }
   moved
 }
