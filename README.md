@@ -39,9 +39,17 @@ The brief leaves these open. The owner has decided some, and a laboratory should
 - **An older save** opens as one unnamed step, done once. It keeps the liquid if that's denser than
   1.4 g/cm³, and otherwise the pellet, even if the density is mistaken. A grain in it is wanted if it
   still has the name of a listed pollen or spore.
-- **The speed** matches the method's force at the bottom of the tube. Of the settings on your dial
-  that are within both limits, it's the one whose force is nearest, which may be a little above or
-  below.
+- **Your timer** is set in steps of 1 s, 30 s or 1 min. It starts at 1 s, in older saves too, and
+  examples leave it alone. Every suggested time is one that it can be set to, and your spin clears
+  every grain that the method's would. The method's own time needn't fit it.
+- **The speed,** with a 1 s timer, matches the method's force at the bottom of the tube. Of the
+  settings on your dial that are within both limits, it's the one whose force is nearest, which may
+  be a little above or below.
+- **With a 30 s or 1 min timer,** the spin is fitted to it, and the readout and the lab book say so.
+  The time is the setting nearest to the one for a 1 s timer, the longer in a tie, and never zero.
+  The speed is the slowest on your dial that clears the same grains in that time, whatever its
+  force. **If that speed would be past a limit, the time is the next setting up,** with the slowest
+  speed for that, and the readout and the lab book say why.
 - **The rotor's limit** is its top speed. For a liquid denser than the rotor is rated for, it's
   multiplied by √(rated density ÷ liquid's density), as rotor manuals commonly advise. The rated
   density starts at 1.2.
@@ -51,11 +59,14 @@ The brief leaves these open. The owner has decided some, and a laboratory should
   what either limit rules out, and the lab book gives both.
 - **The speed is held back** when the lower limit can't reach the method's force. The readout and
   the lab book then name that limit, or the rotor's if they're equal. A limit that can reach the
-  force may still rule out the dial's step above it, which isn't called holding back.
+  force may still rule out the dial's step above it, or the timer's nearest setting, which isn't
+  called holding back. Nor is a fitted spin held back if it takes no longer than the timer's
+  setting for the method's full force, since the limit then costs nothing.
 - **The page opens with a made-up centrifuge.** Until someone types a top speed, the readout and
   the lab book warn that it's the example's.
 - **The time** is scaled so that the same grains cross the whole liquid, as with k-factors, and is
-  rounded up to a second. Both centrifuges are taken to spin the same liquid.
+  rounded up to a second. A billionth of a second is put down to the arithmetic's error, so an exact
+  match counts as clearing. Both centrifuges are taken to spin the same liquid.
 - **A radius that the method leaves out** is assumed from your rotor, and the page says so. The
   radius to the tube's bottom can only be left out if the method gives a force and no surface. With
   a force and a surface it's marked "Enter this too, or clear the surface." A method in rpm needs it
@@ -81,9 +92,11 @@ The brief leaves these open. The owner has decided some, and a laboratory should
   has been typed since. It belongs to the step that was filled, wherever that moves, and goes if
   that's removed. Filling another step starts a fresh Undo. A removed grain's or step's Undo is
   offered for ten seconds.
-- **"A whole preparation"** replaces every step. Its Undo restores the steps and the method's radii
-  as they were just before, along with any Undo that was then on offer. It's withdrawn for good once
-  either is changed, in any tab, even by loading another example into a step.
+- **"A whole preparation"** replaces every step. If there are two or more it asks first, and says
+  how many will go, even if that changes while it's asking. Declining changes nothing. Its Undo
+  restores the steps and the method's radii as they were just before, along with any Undo that was
+  then on offer. It's withdrawn for good once either is changed, in any tab, even by loading another
+  example into a step.
 - **A mistaken entry** hides the answers that depend on it, so an old answer never stays in view.
   A step is marked in the list if an entry that its answers need is mistaken, even a shared one.
   What's left is then hidden from that step on, along with the warnings about wanted grains, and the
