@@ -260,6 +260,7 @@ fn Sheet.centrifuge(self) -> Centrifuge? {
   Centrifuge {
     column: try column_of(@radius(:own_surface), @radius(:own_bottom)),
     dial: @shared.dial,
+    timer: :seconds,
     rating: Rating {
       top_speed: try TopSpeed.of(try @whole(:top_speed)),
       density: try RatedDensity.of(try @number(:rated_density)),

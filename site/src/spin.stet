@@ -1,5 +1,6 @@
 // A spin, and how to carry one from the method's centrifuge over to another.
 import ./speed { Dial, Force, Rating }
+import ./timer { Timer }
 import ./units { LiquidDensity, Millimeters, Rpm, TopSpeed, TubeRating, to_float }
 
 const radians_a_second_per_rpm = 0.10471975511965977
@@ -9,7 +10,7 @@ pub data Column { surface: Millimeters, bottom: Millimeters } where surface < bo
 
 pub data Spin { column: Column, force: Force, seconds: Size } where force > 0 and seconds > 0
 
-pub data Centrifuge { column: Column, dial: Dial, rating: Rating, tubes: TubeRating? }
+pub data Centrifuge { column: Column, dial: Dial, timer: Timer, rating: Rating, tubes: TubeRating? }
 
 pub table Limiter | owner: Str {
   rotor           | "rotor's"
@@ -29,6 +30,9 @@ pub type Transfer {
   // The lower of those two limits.
   pub readonly limit: Rpm,
   pub readonly is_held_back: Bool,
+  pub readonly timer: Timer,
+  // The timer's nearest setting, if it was passed over because no safe speed would do in that time.
+  pub readonly too_short: Size?,
 }
   claim 0 < @rpm <= @limit <= @rotor_limit <= @top_speed
   claim @limit == min(@rotor_limit, @tube_limit else @rotor_limit)
@@ -59,8 +63,59 @@ pub fn Spin.angular_speed(self) -> F64 { @rpm() * radians_a_second_per_rpm }
 // How quickly a spin clears its tube. It's the inverse of what rotor makers call the k-factor.
 fn Spin.clearing_power(self) -> F64 { @angular_speed().powi(2) / @column.path() }
 
+// How long another column takes at this force to clear the same grains as this spin does. It's
+// rounded up, though not for the last digits of a float's error, and is none if it's past counting.
+fn Spin.seconds_to_match(self, column: Column, force: Force) -> Int? {
+  stretch = @clearing_power() / Spin { column, force, seconds: 1 }.clearing_power()
+  (F64(@seconds) * stretch - 1e-9).ceil().to_int()
+}
+
+// Whether a spin in another column clears every grain that this one does.
+pub fn Spin.is_matched_by(self, column: Column, rpm: Rpm, seconds: Int) -> Bool {
+  rpm > 0
+    and @seconds_to_match(column, speed.force_at(rpm, column.bottom)) is some(needed)
+    and needed <= seconds
+}
+
+fn Spin.time_at(self, column: Column, force: Force) -> Size {
+  max(1, @seconds_to_match(column, force) else panic("the inputs' ranges keep a time finite"))
+}
+
+// The slowest setting on the dial that matches the method in this time, given one that's enough.
+fn slowest_match(method: Spin, centrifuge: Centrifuge, seconds: Size, enough: Rpm) -> Rpm {
+  (column, step) = (centrifuge.column, centrifuge.dial.step)
+
+  // These count the dial's steps.
+  var slow = 0, fast = enough / step
+  while fast - slow > 1 {
+    middle = (slow + fast) / 2
+    if method.is_matched_by(column, middle * step, seconds) { fast = middle } else { slow = middle }
+  }
+
+  fast * step
+}
+
+data Setting { rpm: Rpm, seconds: Size }
+
+// Moves a setting's time to the nearest that the timer has, and lets the speed make up the
+// difference. If that would take more than the limit, the time goes up instead of down.
+fn fit_to_timer(method: Spin, centrifuge: Centrifuge, limit: Rpm, exact: Setting) -> Setting {
+  (nearest, fastest) =
+    (centrifuge.timer.nearest(exact.seconds), limit.round_down(centrifuge.dial.step))
+  can_shorten =
+    nearest < exact.seconds and method.is_matched_by(centrifuge.column, fastest, nearest)
+  (enough, seconds) = if can_shorten {
+    (fastest, nearest)
+  } else {
+    (exact.rpm, exact.seconds.round_up(centrifuge.timer.step))
+  }
+
+  Setting { rpm: slowest_match(method, centrifuge, seconds, enough), seconds }
+}
+
 // The speed matches the method's force as nearly as it safely can. The time makes up whatever
-// difference is left, so that the same grains cross the whole tube.
+// difference is left, so that the same grains cross the whole tube. Both are then fitted to a
+// coarse timer.
 pub fn transfer(method: Spin, centrifuge: Centrifuge, liquid: LiquidDensity) -> Transfer {
   claim 0 < result.rpm <= result.limit <= centrifuge.rating.top_speed
   claim speed.is_safe(result.rpm, centrifuge.rating, liquid)
@@ -79,36 +134,49 @@ pub fn transfer(method: Spin, centrifuge: Centrifuge, liquid: LiquidDensity) -> 
   }
 
   claim result.rpm % centrifuge.dial.step == 0
-  claim speed.is_nearest(
-    result.rpm, method.force, centrifuge.column.bottom, centrifuge.dial, result.limit,
-  )
-  claim result.is_held_back
-    == (result.limit * result.limit * centrifuge.column.bottom.units < method.force)
+  claim if centrifuge.timer is :seconds {
+    speed.is_nearest(
+      result.rpm, method.force, centrifuge.column.bottom, centrifuge.dial, result.limit,
+    )
+  }
+
+  spec is_out_of_reach = result.limit * result.limit * centrifuge.column.bottom.units < method.force
+  claim if centrifuge.timer is :seconds { result.is_held_back == is_out_of_reach }
+  claim if result.is_held_back { is_out_of_reach }
   claim result.spin.column == centrifuge.column and result.top_speed == centrifuge.rating.top_speed
 
-  (column, rating) = (centrifuge.column, centrifuge.rating)
+  (column, rating, clock) = (centrifuge.column, centrifuge.rating, centrifuge.timer)
   rotor_limit = speed.speed_limit(rating, liquid)
   tube_limit = centrifuge.tubes.map(tubes => speed.tube_limit(tubes, column.bottom))
   limit = Rpm(min(rotor_limit, tube_limit else rotor_limit))
-  rpm = speed.suggest(method.force, column.bottom, centrifuge.dial, limit)
+  exact_rpm = speed.suggest(method.force, column.bottom, centrifuge.dial, limit)
+  exact = Setting {
+    rpm: exact_rpm,
+    seconds: method.time_at(column, speed.force_at(exact_rpm, column.bottom)),
+  }
 
-  var spin = Spin { column, force: speed.force_at(rpm, column.bottom), seconds: method.seconds }
-  stretch = method.clearing_power() / spin.clearing_power()
-  spin.seconds = whole_seconds(F64(method.seconds) * stretch)
+  Setting { rpm, seconds } = if clock.is_coarse() {
+    fit_to_timer(method, centrifuge, limit, exact)
+  } else {
+    exact
+  }
+
+  nearest = clock.nearest(exact.seconds)
+
+  // A fitted spin may be no longer than it would have been at the method's full force.
+  is_held_back = speed.force_at(limit, column.bottom) < method.force
+    and (not clock.is_coarse() or seconds > clock.nearest(method.time_at(column, method.force)))
 
   Transfer {
     rpm,
-    spin,
+    spin: Spin { column, force: speed.force_at(rpm, column.bottom), seconds },
     matching_rpm: rpm_for(method.force, column.bottom),
     top_speed: rating.top_speed,
     rotor_limit,
     tube_limit,
     limit,
-    is_held_back: speed.force_at(limit, column.bottom) < method.force,
+    is_held_back,
+    timer: clock,
+    too_short: if seconds > nearest { nearest } else { none },
   }
-}
-
-// Rounds up, though not for the last digits of a float's error.
-fn whole_seconds(seconds: F64) -> Size {
-  max(1, (seconds - 1e-9).ceil().to_int() else panic("the inputs' ranges keep a time finite"))
 }

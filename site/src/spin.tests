@@ -1,3 +1,5 @@
+import ./settling { Grain, Liquid }
+
 const method = Spin {
   column: Column { surface: 65, bottom: 140 },
   force: speed.force_at(3000, 140),
@@ -5,7 +7,13 @@ const method = Spin {
 }
 
 fn centrifuge(column: Column, top_speed: units.TopSpeed) -> Centrifuge {
-  Centrifuge { column, dial: :fifties, rating: Rating { top_speed, density: 1.2 }, tubes: none }
+  Centrifuge {
+    column,
+    dial: :fifties,
+    timer: :seconds,
+    rating: Rating { top_speed, density: 1.2 },
+    tubes: none,
+  }
 }
 
 test "the method's own centrifuge gets the method back" {
@@ -36,6 +44,7 @@ test "the most extreme entries still give a time" {
   feeble = Centrifuge {
     column: Column { surface: 5, bottom: 500 },
     dial: :hundreds,
+    timer: :seconds,
     rating: Rating { top_speed: 500, density: 1 },
     tubes: none,
   }
@@ -54,6 +63,7 @@ test "the longest time that any entries can give fits its type" {
   deepest = Centrifuge {
     column: Column { surface: 5, bottom: 500 },
     dial: :hundreds,
+    timer: :seconds,
     rating: Rating { top_speed: 500, density: 1 },
     tubes: none,
   }
@@ -65,4 +75,90 @@ test "the longest time that any entries can give fits its type" {
 test "a spin's speed is worked back from its force exactly" (rpm: units.TopSpeed, column: Column) {
   spin = Spin { column, force: speed.force_at(rpm, column.bottom), seconds: 1 }
   expect spin.rpm() == F64(rpm)
+}
+
+fn fitted(given: Spin, own: Centrifuge, steps: Timer) -> (Int, Int, Int?) {
+  moved = transfer(given, Centrifuge { ..own, timer: steps }, 1)
+  (moved.rpm, moved.spin.seconds, moved.too_short.map(seconds => Int(seconds)))
+}
+
+const wider = Column { surface: 95, bottom: 170 }
+
+test "a coarse timer gets its nearest setting, and the slowest speed that's enough for that" {
+  // 2700 rpm takes 280.9 s, so 300 s takes 2612.7 rpm and 270 s takes 2754.0.
+  expect fitted(method, centrifuge(wider, 4400), :minutes) == (2650, 300, none)
+  expect fitted(method, centrifuge(wider, 4400), :half_minutes) == (2800, 270, none)
+}
+
+test "a speed that's exactly enough is enough, even if the radii are only in proportion" {
+  (seconds, rpm, setting) = each((300, 3000, 300), (150, 2750, 180), (15, 1500, 60))
+  column = each(method.column, Column { surface: 65.013, bottom: 140.028 })
+  expect fitted(Spin { ..method, seconds }, centrifuge(column, 4400), :minutes)
+    == (rpm, setting, none)
+}
+
+test "the time goes up if the nearest setting would take more than either limit" {
+  expect fitted(method, centrifuge(wider, 2800), :half_minutes) == (2800, 270, none)
+
+  // These limits are past 2754 rpm, but short of the dial's next step.
+  own = each(centrifuge(wider, 2799), Centrifuge { ..centrifuge(wider, 4400), tubes: 1489 })
+  expect fitted(method, own, :half_minutes) == (2650, 300, some(270))
+}
+
+test "a fitted spin is only held back if the limit makes it longer" {
+  own = Centrifuge { ..centrifuge(wider, 2000), timer: :minutes }
+  (seconds, expected) = each((300, (1950, 540, true)), (15, (1350, 60, false)))
+  moved = transfer(Spin { ..method, seconds }, own, 1)
+  expect (moved.rpm, moved.spin.seconds, moved.is_held_back) == expected
+}
+
+type MethodRpm = Int where 10 <= it <= 100_000
+type MethodSeconds = Int where 3 <= it <= 36_000
+
+data Given { column: Column, rpm: MethodRpm, seconds: MethodSeconds }
+
+fn Given.spin(self) -> Spin {
+  Spin { column: @column, force: speed.force_at(@rpm, @column.bottom), seconds: @seconds }
+}
+
+fn log_ratio(column: Column) -> F64 { (F64(column.bottom.units) / F64(column.surface.units)).ln() }
+
+// The ticket's rule, by trying one setting after another. It starts from the time for a 1 s timer.
+fn slow_fit(given: Given, own: Centrifuge, step: Int, exact: Transfer) -> (Int, Int, Int?) {
+  below = exact.spin.seconds / step * step
+  nearest = if below > 0 and 2 * (exact.spin.seconds - below) < step { below } else { below + step }
+  needed = F64(given.rpm * given.rpm) * F64(given.seconds) * log_ratio(own.column)
+    / log_ratio(given.column)
+
+  var seconds = nearest
+  loop {
+    for rpm in own.dial.step..exact.limit + 1 by own.dial.step {
+      if F64(rpm * rpm) * (F64(seconds) + 1e-9) >= needed {
+        return (rpm, seconds, if seconds == nearest { none } else { nearest })
+      }
+    }
+
+    seconds += step
+  }
+}
+
+test "a fitted spin is the one that a full search finds" (given: Given, own: Centrifuge) {
+  (steps, step) = each((Timer.half_minutes, 30), (Timer.minutes, 60))
+  exact = transfer(given.spin(), Centrifuge { ..own, timer: :seconds }, 1)
+  expect fitted(given.spin(), own, steps) == slow_fit(given, own, step, exact)
+}
+
+test "the smallest grain that the method clears is cleared, whatever the timer" (
+  given: Given,
+  own: Centrifuge,
+  liquid: Liquid,
+  density: units.Density,
+) {
+  edge = settling.smallest_cleared(Grain { diameter: 1, density }, liquid, given.spin()) else return
+  nanometers = (1000.0 * edge).ceil().to_int_clamped(10, 2_000_000)
+  grain = Grain { diameter: units.Measure.units(nanometers), density }
+  theirs = settling.fate(grain, liquid, given.spin())
+  if theirs is :settled | :floating {
+    expect settling.fate(grain, liquid, transfer(given.spin(), own, liquid.density).spin) == theirs
+  }
 }
