@@ -7,6 +7,7 @@ import ./preparation { Preparation }
 import ./settling { Keep }
 import ./sheet { Field, GrainRow, Part, Sheet, SpeedUnit, Step }
 import ./speed { Dial }
+import ./timer { Timer }
 import ./undo { Fill, Swap }
 
 live store = storage.slot("worksheet", Preparation(examples.first_sheet()))
@@ -92,6 +93,8 @@ fn change_sheet(make_change: pure fn(edit Sheet)) {
 }
 
 pub fn choose_dial(dial: Dial) { @store.change(it => it.shared.dial = dial) }
+
+pub fn choose_timer(chosen: Timer) { @store.change(it => it.shared.timer = chosen) }
 
 // Trading one listed liquid for another loses nothing, so that needs no Undo.
 pub fn choose_liquid(known: KnownLiquid) {

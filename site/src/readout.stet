@@ -68,9 +68,13 @@ view Explanation(method: Spin, moved: Transfer) {
     </p>
   } else {
     <p class="note">
-      "The method's {pull} takes {match_rpm} rpm in your rotor. This is the nearest safe setting, timed so that the same grains clear."
+      "The method's {pull} takes {match_rpm} rpm in your rotor."
+      if not moved.timer.is_coarse() {
+        " This is the nearest safe setting, timed so that the same grains clear."
+      }
     </p>
   }
+  if report.timer_note(moved) is some(note) { <p class="note" id="timer-note">{note}</p> }
   if bench.entries.has_assumed_radii() { <p class="note">{report.assumed_radii}</p> }
   if moved.rotor_limit < moved.top_speed {
     <p class="note">

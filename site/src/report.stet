@@ -79,6 +79,15 @@ fn filling_advice(liquid: LiquidDensity?) -> Text {
   "{weigh}: 10 mL of this liquid weighs as much as {water} mL of water."
 }
 
+pub fn timer_note(moved: Transfer) -> Text? {
+  claim (result is none) == (moved.timer is :seconds)
+
+  if not moved.timer.is_coarse() { return none }
+  fitted = "Fitted to your timer's steps of {words.duration(moved.timer.step)}, at the slowest speed that clears the same grains in that time."
+  nearest = moved.too_short else return fitted
+  "{fitted} No setting within your {moved.limiter().owner} limit would clear them in {words.duration(nearest)}."
+}
+
 pub fn loss_warning(trail: Trail, steps: [Step]) -> Text? {
   loss = try trail.loss(steps.size)
   name = steps[loss.costliest].name.trim()
@@ -179,6 +188,7 @@ fn step_lines(number: Int, entries: Sheet, runs: [Run]) -> List<Text>? {
     lines.push("Tubes' limit: {words.rpm(limit)}{remark(moved, :tubes)}")
   }
 
+  if timer_note(moved) is some(note) { lines.push(note) }
   lines.push("Liquid: {plain(liquid.density)} g/cm³, {plain(liquid.viscosity)} mPa·s")
   lines.push(dummy_line(runs, liquid.density))
   for row in entries.shared.grains { lines.push(grain_line(row, liquid, moved.spin)) }

@@ -5,6 +5,7 @@ import ./examples { KnownLiquid }
 import ./settling { Keep }
 import ./sheet { SpeedUnit }
 import ./speed { Dial }
+import ./timer { Timer }
 import ./words
 
 pub view Setup() {
@@ -104,6 +105,16 @@ view OwnCentrifuge() {
         on.change={bench.choose_dial(value)}
       >
         for dial in Dial.all { <option value={dial.name}>"{dial.step} rpm"</option> }
+      </select>
+    </label>
+    <label class="choice">
+      "Time is set in steps of"
+      <select
+        aria-label="Time is set in steps of"
+        value={bench.whole.shared.timer}
+        on.change={bench.choose_timer(value)}
+      >
+        for steps in Timer.all { <option value={steps.name}>{words.duration(steps.step)}</option> }
       </select>
     </label>
   </section>

@@ -9,6 +9,7 @@ import ./scales { Scale }
 import ./settling { Fate, Grain, Keep, Liquid }
 import ./speed { Dial, Force, Rating }
 import ./spin { Centrifuge, Column, Spin, Transfer }
+import ./timer { Timer }
 import ./units {
   Density, LiquidDensity, Measure, Micrometers, Millimeters, RatedDensity, Repeats, Rpm, TopSpeed,
   TubeRating, Viscosity,
@@ -67,6 +68,7 @@ pub const max_grains = 10
 pub data Shared {
   typed: Map<Field, Text>,
   dial: Dial = :fifties,
+  timer: Timer = :seconds,
   pairs_only: Bool = false,
   grains: List<GrainRow> = [],
   // A rotor may really have the example's top speed, so the figure alone doesn't show whose it is.
@@ -248,6 +250,7 @@ fn Sheet.centrifuge(self) -> Centrifuge? {
       and @entered_whole(:top_speed) == found.rating.top_speed
       and @entered(:rated_density) == found.rating.density
       and found.dial == @shared.dial
+      and found.timer == @shared.timer
   }
 
   claim if result is some(found) {
@@ -260,7 +263,7 @@ fn Sheet.centrifuge(self) -> Centrifuge? {
   Centrifuge {
     column: try column_of(@radius(:own_surface), @radius(:own_bottom)),
     dial: @shared.dial,
-    timer: :seconds,
+    timer: @shared.timer,
     rating: Rating {
       top_speed: try TopSpeed.of(try @whole(:top_speed)),
       density: try RatedDensity.of(try @number(:rated_density)),
@@ -336,11 +339,11 @@ pub fn Sheet.transfer(self) -> Transfer? {
       and @entered(:own_bottom) == moved.spin.column.bottom
   }
 
-  // It's on the dial, and no safe setting there is nearer to the method's force.
-  claim if result is some(moved) {
+  // It's on the dial, and with a 1 s timer no safe setting there is nearer to the method's force.
+  claim if result is some(moved) { moved.rpm % @shared.dial.step == 0 }
+  claim if result is some(moved) and @shared.timer is :seconds {
     radius = moved.spin.column.bottom
-    moved.rpm % @shared.dial.step == 0
-      and @method() is some(method)
+    @method() is some(method)
       and every other in 1..=100_000 {
         if other % @shared.dial.step == 0 and @allows(other) {
           speed.miss(moved.rpm, radius, method.force) <= speed.miss(other, radius, method.force)
