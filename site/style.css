@@ -29,6 +29,7 @@ hgroup p, .hint { color: var(--muted-foreground) }
 footer { max-width: 62rem; margin: 1.5rem auto 0; text-align: center }
 .problem { color: var(--problem); line-height: 1.3 }
 .problem:empty { display: none }
+dialog.confirm h2 { margin-bottom: 0.4rem }
 
 /* A kind of grain has the same color in the tubes, their key and the table. */
 .grain-1 { --grain: light-dark(#d99100, #ffc53d) }

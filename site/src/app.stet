@@ -1,5 +1,6 @@
 // Moves a spin from the centrifuge that a method was written for to the one on the bench.
 import icons { Icon }
+import widgets/dialog
 import widgets/menus
 import widgets/toasts
 import ./bench
@@ -34,6 +35,7 @@ view Page() {
     <footer class="hint">
       "Times are estimates by Stokes' law, for separate spheres in a swing-out rotor at full speed. Real grains are usually slower, and pollen that holds air may float whatever its wall's density. Your rotor's manual has the last word on limits and loading."
     </footer>
+    <dialog.ConfirmDialog/>
     <toasts.ToastList/>
   </main>
 }
@@ -57,7 +59,7 @@ view Toolbar() {
       for example in Example.all {
         <menus.MenuItem on.click={bench.load_example(example)}>{example.label}</menus.MenuItem>
       }
-      <menus.MenuItem on.click={bench.load_preparation()}>
+      <menus.MenuItem on.click={bench.choose_preparation()}>
         {examples.preparation_label}
       </menus.MenuItem>
     </menus.Menu>

@@ -1,5 +1,6 @@
 // The page's state: one method, which is saved in the browser, and the answers that follow it.
 import storage
+import widgets/dialog
 import widgets/toasts
 import ./examples { Example, KnownLiquid }
 import ./leftovers
@@ -24,6 +25,8 @@ type Offer = step(StepOffer) | method(MethodOffer)
 
 // What Undo would take back, for as long as it's offered.
 var undoable: Offer? = none
+
+var is_asking_to_replace = false
 
 pub live whole = @store.value
 pub live sheets = @whole.sheets()
@@ -124,7 +127,26 @@ fn fill_in(part: Part, notice: Text) {
   @undoable = Offer.step(StepOffer { notice: "{notice}{remark}", fill })
 }
 
-pub fn load_preparation() {
+pub fn choose_preparation() {
+  if @whole.steps.size > 1 { @is_asking_to_replace = true } else { load_preparation() }
+}
+
+// An Undo or another tab can change the number of steps while the question is open.
+task ask_to_replace {
+  run while @is_asking_to_replace
+  restart on @whole.steps.size
+
+  is_agreed = await dialog.confirm(
+    "Replace your {@whole.steps.size.with_noun("step")}?",
+    detail: "“{examples.preparation_label}” takes the place of your whole method. You can undo that until you change a step or the method's radii, or reload the page.",
+    accept: "Replace",
+    is_destructive: true,
+  )
+  @is_asking_to_replace = false
+  if is_agreed { load_preparation() }
+}
+
+fn load_preparation() {
   (standing, selected, earlier): (Swap?, Int, StepOffer?) = match copy @undoable {
     some(:method(offer)) => (some(offer.swap), offer.selected, offer.earlier)
     some(:step(offer)) => (none, @entries.step.id, some(offer))
