@@ -114,7 +114,9 @@ view OwnCentrifuge() {
         value={bench.whole.shared.timer}
         on.change={bench.choose_timer(value)}
       >
-        for steps in Timer.all { <option value={steps.name}>{words.duration(steps.step)}</option> }
+        for steps in Timer.all {
+          <option value={steps.name}>{words.duration(steps.step)}</option>
+        }
       </select>
     </label>
   </section>

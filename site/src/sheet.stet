@@ -343,12 +343,25 @@ pub fn Sheet.transfer(self) -> Transfer? {
   claim if result is some(moved) { moved.rpm % @shared.dial.step == 0 }
   claim if result is some(moved) and @shared.timer is :seconds {
     radius = moved.spin.column.bottom
-    @method() is some(method)
-      and every other in 1..=100_000 {
-        if other % @shared.dial.step == 0 and @allows(other) {
-          speed.miss(moved.rpm, radius, method.force) <= speed.miss(other, radius, method.force)
-        }
+    @method() is some(method) and every other in 1..=100_000 {
+      if other % @shared.dial.step == 0 and @allows(other) {
+        speed.miss(moved.rpm, radius, method.force) <= speed.miss(other, radius, method.force)
       }
+    }
+  }
+
+  // The chosen timer can be set to the time, and the typed method's grains clear in it.
+  claim if result is some(moved) {
+    moved.timer == @shared.timer and match @shared.timer {
+      :seconds => moved.spin.seconds >= 1
+      :half_minutes => moved.spin.seconds >= 30 and moved.spin.seconds % 30 == 0
+      :minutes => moved.spin.seconds >= 60 and moved.spin.seconds % 60 == 0
+    }
+  }
+
+  claim if result is some(moved) {
+    @method() is some(method)
+      and method.is_matched_by(moved.spin.column, moved.rpm, moved.spin.seconds)
   }
 
   // Valid entries always get an answer.

@@ -39,6 +39,7 @@ pub type Transfer {
 
   // The force, the time and the grains' fates all come from `spin`, so it has to turn at `rpm`.
   claim @spin.force == @rpm * @rpm * @spin.column.bottom.units
+  claim @timer.can_be_set_to(@spin.seconds)
 
 // Whose limit is the lower. It's the rotor's if they're equal.
 pub fn Transfer.limiter(self) -> Limiter {
@@ -81,13 +82,29 @@ fn Spin.time_at(self, column: Column, force: Force) -> Size {
   max(1, @seconds_to_match(column, force) else panic("the inputs' ranges keep a time finite"))
 }
 
+// This setting on the dial matches the method in that time, and the one below it doesn't.
+spec fn is_just_enough(rpm: Rpm, method: Spin, centrifuge: Centrifuge, seconds: Size) -> Bool {
+  (column, step) = (centrifuge.column, centrifuge.dial.step)
+  rpm % step == 0
+    and method.is_matched_by(column, rpm, seconds)
+    and not method.is_matched_by(column, rpm - step, seconds)
+}
+
 // The slowest setting on the dial that matches the method in this time, given one that's enough.
 fn slowest_match(method: Spin, centrifuge: Centrifuge, seconds: Size, enough: Rpm) -> Rpm {
+  proved require enough % centrifuge.dial.step == 0
+  proved require method.is_matched_by(centrifuge.column, enough, seconds)
+  claim result <= enough and is_just_enough(result, method, centrifuge, seconds)
+
   (column, step) = (centrifuge.column, centrifuge.dial.step)
 
   // These count the dial's steps.
   var slow = 0, fast = enough / step
   while fast - slow > 1 {
+    invariant 0 <= slow < fast and fast * step <= enough
+    invariant method.is_matched_by(column, fast * step, seconds)
+    invariant not method.is_matched_by(column, slow * step, seconds)
+
     middle = (slow + fast) / 2
     if method.is_matched_by(column, middle * step, seconds) { fast = middle } else { slow = middle }
   }
@@ -100,6 +117,21 @@ data Setting { rpm: Rpm, seconds: Size }
 // Moves a setting's time to the nearest that the timer has, and lets the speed make up the
 // difference. If that would take more than the limit, the time goes up instead of down.
 fn fit_to_timer(method: Spin, centrifuge: Centrifuge, limit: Rpm, exact: Setting) -> Setting {
+  proved require exact.rpm <= limit and exact.rpm % centrifuge.dial.step == 0
+  proved require exact.seconds > 0
+    and method.is_matched_by(centrifuge.column, exact.rpm, exact.seconds)
+  claim result.rpm <= limit and is_just_enough(result.rpm, method, centrifuge, result.seconds)
+
+  // The time is the nearest setting whenever the fastest safe speed would do in it.
+  spec preferred = centrifuge.timer.nearest(exact.seconds)
+  claim result.seconds == preferred
+    or (result.seconds == preferred + centrifuge.timer.step
+      and not method.is_matched_by(
+        centrifuge.column,
+        limit - limit % centrifuge.dial.step,
+        preferred,
+      ))
+
   (nearest, fastest) =
     (centrifuge.timer.nearest(exact.seconds), limit.round_down(centrifuge.dial.step))
   can_shorten =
@@ -143,6 +175,21 @@ pub fn transfer(method: Spin, centrifuge: Centrifuge, liquid: LiquidDensity) -> 
   spec is_out_of_reach = result.limit * result.limit * centrifuge.column.bottom.units < method.force
   claim if centrifuge.timer is :seconds { result.is_held_back == is_out_of_reach }
   claim if result.is_held_back { is_out_of_reach }
+
+  // Whatever the timer, it can be set to the time, and the method's grains clear in that time.
+  claim result.timer == centrifuge.timer
+  claim method.is_matched_by(centrifuge.column, result.rpm, result.spin.seconds)
+  claim if centrifuge.timer is not :seconds {
+    is_just_enough(result.rpm, method, centrifuge, result.spin.seconds)
+  }
+
+  // A setting is only passed over for the next, and only if the fastest safe speed needs longer.
+  claim if result.too_short is some(passed) {
+    fastest = result.limit - result.limit % centrifuge.dial.step
+    result.spin.seconds == passed + centrifuge.timer.step
+      and not method.is_matched_by(centrifuge.column, fastest, passed)
+  }
+
   claim result.spin.column == centrifuge.column and result.top_speed == centrifuge.rating.top_speed
 
   (column, rating, clock) = (centrifuge.column, centrifuge.rating, centrifuge.timer)
