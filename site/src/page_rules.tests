@@ -168,6 +168,46 @@ test "the same safe speed and its time are shown everywhere" (setup: Setup) {
   expect tab.texts(css(".glance")) == ["{shown} for {time}"]
 }
 
+// A spin clears the method's grains if its rpm² × its seconds is at least this.
+fn Setup.effort(self) -> F64 {
+  their_square = F64(@pull()) / F64(1000 * @theirs.bottom)
+  their_square * F64(60 * @minutes) * @ours.path() / @theirs.path()
+}
+
+test "a fitted spin is safe, can be set, clears enough, and is shown everywhere" (
+  setup: Setup,
+  is_in_minutes: Bool,
+) {
+  (steps, step) = if is_in_minutes { ("1 min", 60) } else { ("30 s", 30) }
+  tab = open_with(setup.sheet())
+  unfitted = seconds_in(tab.texts(css("#time"))[0])
+  tab.type("Time is set in steps of", steps)
+
+  [shown, time] = tab.texts(css("#speed, #time")) else panic("there's no spin")
+  rpm = shown.replace(",", "").strip_suffix(" rpm")?.to_int() else panic("{shown} isn't a speed")
+  seconds = seconds_in(time)
+  expect seconds > 0 and seconds % step == 0 and (seconds - unfitted).abs() < step
+  expect rpm <= setup.limit() and rpm % setup.dial.step == 0
+
+  slower = rpm - setup.dial.step
+  expect F64(rpm * rpm) * F64(seconds) >= setup.effort() * (1.0 - 1e-10)
+  expect F64(slower * slower) * F64(seconds) < setup.effort() * (1.0 + 1e-10)
+
+  expect settings(tab) == ["{shown} for {time}"] and total(tab) == time
+  expect tab.texts(css("#own-tube .setting")) == [shown]
+  expect tab.has_text(css("#clock"), " of {time}")
+
+  [note] = tab.texts(css("#timer-note")) else panic("the readout doesn't say that it's fitted")
+  is_past_nearest = seconds > step and 2 * (seconds - unfitted) > step
+  expect note.starts_with("Fitted to your timer's steps of {steps}, ")
+  expect note.contains("No setting within your ") == is_past_nearest
+
+  lines = lab_book(tab)
+  expect lines[3].starts_with("Our spin: {shown} for {time}, ") and lines.has(note)
+  tab.resize(390, 700)
+  expect tab.texts(css(".glance")) == ["{shown} for {time}"]
+}
+
 // A grain's diameter is in nanometers. Its density is either its own, or a hair from the liquid's.
 type Diameter = Int where 10 <= it <= 2_000_000
 type GrainDensity = Int where 10 <= it <= 25_000

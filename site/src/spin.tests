@@ -63,13 +63,16 @@ test "the longest time that any entries can give fits its type" {
   deepest = Centrifuge {
     column: Column { surface: 5, bottom: 500 },
     dial: :hundreds,
-    timer: :seconds,
+    timer: each(Timer.seconds, :half_minutes, :minutes),
     rating: Rating { top_speed: 500, density: 1 },
     tubes: none,
   }
 
   // 36,000 s × (100,000 ÷ 200)² × ln(100) ÷ ln(500 ÷ 499.999) is 2.07 × 10¹⁶ s.
   expect (F64(transfer(thinnest, deepest, 4).spin.seconds) / 1e16).is_near(2.07, 0.01)
+
+  // The slowest settings on a fine dial would take longer than an Int holds.
+  expect not thinnest.is_matched_by(deepest.column, 1, Int.max_value())
 }
 
 test "a spin's speed is worked back from its force exactly" (rpm: units.TopSpeed, column: Column) {
@@ -121,19 +124,29 @@ fn Given.spin(self) -> Spin {
   Spin { column: @column, force: speed.force_at(@rpm, @column.bottom), seconds: @seconds }
 }
 
-fn log_ratio(column: Column) -> F64 { (F64(column.bottom.units) / F64(column.surface.units)).ln() }
+// The order of this arithmetic is part of what "clears the same grains" has always meant here,
+// since it can move the last second of a spin that takes centuries.
+fn power(column: Column, rpm: Int) -> F64 {
+  (surface, bottom) = (F64(column.surface.units) / 1000.0, F64(column.bottom.units) / 1000.0)
+  turns = (F64(rpm * rpm * column.bottom.units) / F64(column.bottom.units)).sqrt()
+  (turns * 0.10471975511965977).powi(2) / (bottom / surface).ln()
+}
 
-// The ticket's rule, by trying one setting after another. It starts from the time for a 1 s timer.
-fn slow_fit(given: Given, own: Centrifuge, step: Int, exact: Transfer) -> (Int, Int, Int?) {
+fn Given.clears_in(self, column: Column, rpm: Int) -> Int? {
+  needed = F64(@seconds) * (power(@column, @rpm) / power(column, rpm))
+  (needed - 1e-9).ceil().to_int()
+}
+
+// The rule for a coarse timer, by trying one setting after another.
+fn slow_fit(given: Given, own: Centrifuge, step: Int) -> (Int, Int, Int?) {
+  exact = transfer(given.spin(), Centrifuge { ..own, timer: :seconds }, 1)
   below = exact.spin.seconds / step * step
   nearest = if below > 0 and 2 * (exact.spin.seconds - below) < step { below } else { below + step }
-  needed = F64(given.rpm * given.rpm) * F64(given.seconds) * log_ratio(own.column)
-    / log_ratio(given.column)
 
   var seconds = nearest
   loop {
     for rpm in own.dial.step..exact.limit + 1 by own.dial.step {
-      if F64(rpm * rpm) * (F64(seconds) + 1e-9) >= needed {
+      if given.clears_in(own.column, rpm) is some(needed) and needed <= seconds {
         return (rpm, seconds, if seconds == nearest { none } else { nearest })
       }
     }
@@ -144,8 +157,14 @@ fn slow_fit(given: Given, own: Centrifuge, step: Int, exact: Transfer) -> (Int, 
 
 test "a fitted spin is the one that a full search finds" (given: Given, own: Centrifuge) {
   (steps, step) = each((Timer.half_minutes, 30), (Timer.minutes, 60))
-  exact = transfer(given.spin(), Centrifuge { ..own, timer: :seconds }, 1)
-  expect fitted(given.spin(), own, steps) == slow_fit(given, own, step, exact)
+  expect fitted(given.spin(), own, steps) == slow_fit(given, own, step)
+}
+
+test "a time that the timer already has is kept, even where a float's last digits decide it" {
+  film = Given { column: Column { surface: 89.634, bottom: 89.635 }, rpm: 1648, seconds: 14_779 }
+  own = Centrifuge { ..centrifuge(Column { surface: 5.078, bottom: 183.975 }, 500), dial: :ones }
+  steps = each(Timer.seconds, :half_minutes)
+  expect fitted(film.spin(), own, steps) == (500, 51_662_435_580, none)
 }
 
 test "the smallest grain that the method clears is cleared, whatever the timer" (
