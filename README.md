@@ -130,8 +130,8 @@ rating.** For each step, with its own liquid, it's proved that:
   liquid and rated density. The rotor's limit that's given is the fastest whole rpm that is;
 - if a rating is typed for the tubes, the force at the typed radius is within it, and the tubes'
   limit that's given is the fastest whole rpm at which it is. A mistaken rating gives no speed;
-- the speed is on the chosen dial, and no other setting within both limits is nearer to the typed
-  method's force at the typed radius;
+- the speed is on the chosen dial, and with a 1 s timer no other setting within both limits is
+  nearer to the typed method's force at the typed radius;
 - there's a speed whenever the method, your centrifuge and the liquid's density are filled in
   validly. That there's one when the method leaves out a radius is only tested;
 - the spin from which the force and the grains' fates are worked out turns at that speed, and the
@@ -142,6 +142,23 @@ That the list, the readout, the drawn tube and a phone's summary show that same 
 tested. So are the gauge, the words that say which limit held the speed back, the figure for one g
 and the sizes of the dial's steps, which the claims share with the code, and the warning that the
 top speed is still the example's.
+
+**Every suggested time is one that your timer can be set to.** For each step, it's proved that the
+time is above zero, and is a whole number of the chosen timer's steps (sheet.stet). Writing it out
+in minutes and seconds is only tested.
+
+**Your spin clears every grain that the method's would.** For each step and every timer, it's proved
+that the time is at least what the k-factor formula asks for at the suggested speed (sheet.stet).
+With a 30 s or 1 min timer, it's also proved that:
+
+- the dial's next setting down would need longer;
+- fitting gives the setting nearest to the time that it starts from, or the longer in a tie. It only
+  gives the next one up if the fastest safe speed would need longer (spin.stet, timer.stet).
+
+The claims share that formula with the code, so that it's right is only tested, and so is that it
+clears the smallest grain that the method does. So are that no still slower setting would do, that
+fitting starts from the time for a 1 s timer, and when a fitted spin is called held back. The
+formula is in floating point, and is good to nine digits or more.
 
 **What's left of a grain never rises, and none of a lighter grain is left once a step keeps the
 pellet.** Both are proved, the second by the densities as they're typed (leftovers.stet). It's also
@@ -193,7 +210,8 @@ missing one, are only tested.
 restores just the entries that still hold its figures, and keeps a speed with its unit. Taking back
 a whole preparation restores the steps and the method's radii if neither differs from what was
 loaded, and otherwise does nothing (undo.stet). That the right figures are remembered, over several
-examples and in two tabs, is only tested, and so is when the offer is withdrawn.
+examples and in two tabs, is only tested. So are when the offer is withdrawn, and the question
+before steps are replaced.
 
 **The count's buttons never replace a mistaken count.** It's proved that they step a valid count
 within its range, start a blank at 1 on the way up, and otherwise leave what's typed (sheet.stet).
@@ -206,13 +224,14 @@ Which way each button steps is only tested.
   its range, but not that it's the one that was typed.
 - **The times, the percentages and the dots' positions** are compared with figures worked out
   separately, and with a step-by-step model.
+- **A fitted spin** is compared with a search of every setting on the dial and the timer.
 - **No dummy is wasted.** One run is checked against Sivek's theorem, and splits between runs
   against a full search, for every rotor and every number of samples.
 - **What the page draws and says.** page_rules.tests gives it generated entries, and checks the
-  brief's four rules, the tubes' limit, what a dummy is called and the three rules about steps, on
-  the screen and in the lab book. Other page tests read back the figures, the lists and both
-  drawings, and try a mistake in each field, Undo, reloads, older saves, two tabs, narrow screens,
-  the layout for print and random use.
+  brief's four rules, the tubes' limit, what a dummy is called, the three rules about steps and the
+  two about the timer, on the screen and in the lab book. Other page tests read back the figures,
+  the lists and both drawings, and try a mistake in each field, Undo, reloads, older saves, two
+  tabs, narrow screens, the layout for print and random use.
 
 ## The code
 
@@ -220,12 +239,12 @@ It's all in site/src.
 
 | | |
 |-|-|
-| The rules | units, speed, spin, settling, shares, pattern, balance, loading, dummies |
+| The rules | units, speed, timer, spin, settling, shares, pattern, balance, loading, dummies |
 | From typed text to answers, and back to words | scales, sheet, leftovers, examples, words, outcomes, report |
 | The saved state | preparation, old_saves, bench, undo |
 | The views | app, step_list, setup, entry, readout, tube_panel, tube_drawing, rotor_panel, rotor_drawing, grain_table, leftover_table |
 
-The page uses Stet's look, icons, data table, tabs, menus and toasts. The tables' sorting is turned
-off, since a row would move while someone was typing in it, and the steps have an order of their
-own. Steps move by buttons and not by extra/sortable, whose rows can't be a table's. Undo doesn't
-use extra/undo, which restores a whole document and would lose what has been typed since.
+The page uses Stet's look, icons, data table, tabs, menus, dialog and toasts. The tables' sorting is
+turned off, since a row would move while someone was typing in it, and the steps have an order of
+their own. Steps move by buttons and not by extra/sortable, whose rows can't be a table's. Undo
+doesn't use extra/undo, which restores a whole document and would lose what has been typed since.
