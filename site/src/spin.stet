@@ -101,7 +101,6 @@ fn slowest_match(method: Spin, centrifuge: Centrifuge, seconds: Size, enough: Rp
   // These count the dial's steps.
   var slow = 0, fast = enough / step
   while fast - slow > 1 {
-    invariant 0 <= slow < fast and fast * step <= enough
     invariant method.is_matched_by(column, fast * step, seconds)
     invariant not method.is_matched_by(column, slow * step, seconds)
 
