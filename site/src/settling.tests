@@ -82,7 +82,14 @@ test "a moved spin takes grains as far as the method does" (
   before = clearing_seconds(grain, liquid, method) else return
   after = clearing_seconds(grain, liquid, moved) else panic("expected a value")
 
-  // The new time is that which gives the same progress, rounded up to a whole second.
   same_progress = 300.0 * after / before
-  expect same_progress * 0.999999 <= F64(moved.seconds) <= same_progress * 1.000001 + 1.0
+  expect same_progress * 0.999999 <= F64(moved.seconds)
+  if own.timer is :seconds {
+    // The new time is that which gives the same progress, rounded up to a whole second.
+    expect F64(moved.seconds) <= same_progress * 1.000001 + 1.0
+  } else {
+    // The dial's next setting down would fall short in that time.
+    slower = 1.0 - F64(own.dial.step) / moved.rpm()
+    expect F64(moved.seconds) * slower.powi(2) < same_progress * 1.000001
+  }
 }
