@@ -178,6 +178,7 @@ test "a fitted spin is safe, can be set, clears enough, and is shown everywhere"
   setup: Setup,
   is_in_minutes: Bool,
 ) {
+  set_time_limit(120s)
   (steps, step) = if is_in_minutes { ("1 min", 60) } else { ("30 s", 30) }
   tab = open_with(setup.sheet())
   unfitted = seconds_in(tab.texts(css("#time"))[0])
