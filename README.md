@@ -108,70 +108,68 @@ The brief leaves these open. The owner has decided some, and a laboratory should
 
 ## The rules that it keeps
 
-Each proof starts from the numbers that are read from the fields, and stops at the values and words
-that are handed to the views. Reading a number and drawing the page are only tested. The proofs
-are about calls that return, and don't rule out a panic.
+The proofs cover the calculations, from the numbers that are read from the fields to the answers.
+They don't rule out a crash. Three things are only tested, for every rule below:
 
-**Every sample occupies exactly one hole.** It's proved that valid counts always get a plan, and
-that across its runs each of the typed number of samples is in one hole and no other sample
-appears. Each run has the typed number of holes, no fewer runs would do, and a run's groups have
-each of its tubes once (sheet.stet, loading.stet). Writing those groups out, drawing them and the
-sentence that counts them are only tested.
+- that a number is read as it was typed;
+- that the page draws each answer, and in the right place. So is the lab book's text, except where a
+  rule says otherwise;
+- the physics: the figure for one g, the k-factor formula for the time, and how far a grain gets by
+  Stokes' law. The proofs take these from the code, so they wouldn't catch a mistake in them.
+
+**Every sample occupies exactly one hole.** It's proved that valid counts always get a plan, in
+which each sample is in one hole and no other sample appears. Each run has the typed number of
+holes, no fewer runs would do, and each tube is in one of its run's groups (sheet.stet,
+loading.stet).
 
 **The arrangement balances for tubes of equal weight.** It's proved that a run's tubes, dummies
 included, make up whole groups of two or more that are evenly spaced round the rotor and share no
-hole (pattern.stet, loading.stet). That this puts their center on the axis is geometry which isn't
-proved. It's tested for every number of tubes in every size of rotor, and so is **Pairs only**.
+hole (pattern.stet, loading.stet). That such groups balance is geometry which isn't proved. It's
+tested for every number of tubes in every size of rotor, and so is **Pairs only**.
 
 **The suggested speed never exceeds the rotor's limit, and its force never exceeds the tubes'
 rating.** For each step, with its own liquid, it's proved that:
 
-- the speed is above zero, and is within both the typed top speed and the lower limit for the typed
-  liquid and rated density. The rotor's limit that's given is the fastest whole rpm that is;
-- if a rating is typed for the tubes, the force at the typed radius is within it, and the tubes'
-  limit that's given is the fastest whole rpm at which it is. A mistaken rating gives no speed;
-- the speed is on the chosen dial, and with a 1 s timer no other setting within both limits is
-  nearer to the typed method's force at the typed radius;
+- the speed is above zero, and within the top speed and any lower limit for a dense liquid;
+- if the tubes have a rating, the force at your tube's bottom is within it. A mistaken rating gives
+  no speed;
+- each limit that's given is the fastest whole rpm that the rotor, or the tubes, allow;
+- the speed is on your dial. With a 1 s timer, no other setting within both limits is nearer to the
+  method's force;
 - there's a speed whenever the method, your centrifuge and the liquid's density are filled in
-  validly. That there's one when the method leaves out a radius is only tested;
-- the spin from which the force and the grains' fates are worked out turns at that speed, and the
-  lab book gives that speed and each limit, for every step in order (sheet.stet, spin.stet,
-  speed.stet, report.stet).
+  validly;
+- the force is worked out from that speed, and the lab book gives that speed and each limit, for
+  every step in order (sheet.stet, spin.stet, speed.stet, report.stet).
 
-That the list, the readout, the drawn tube and a phone's summary show that same speed is only
-tested. So are the gauge, the words that say which limit held the speed back, the figure for one g
-and the sizes of the dial's steps, which the claims share with the code, and the warning that the
-top speed is still the example's.
+That there's a speed when the method leaves out a radius is only tested. So are the sizes of the
+dial's steps, and the warnings about the limits and the example's top speed.
 
-**Every suggested time is one that your timer can be set to.** For each step, it's proved that the
-time is above zero, and is a whole number of the chosen timer's steps (sheet.stet). Writing it out
-in minutes and seconds is only tested.
+**Every suggested time is one that your timer can be set to.** It's proved that each step's time is
+above zero, and is a whole number of your timer's steps (sheet.stet).
 
-**Your spin clears every grain that the method's would.** For each step and every timer, it's proved
-that the time is at least what the k-factor formula asks for at the suggested speed (sheet.stet).
-With a 30 s or 1 min timer, it's also proved that:
+**Your spin clears every grain that the method's would.** The method's time is first rounded to the
+nearest second, so 0.34 min counts as 20 s and not 20.4. That step from the typed minutes to seconds
+is only tested. From there, it's proved that your time is at least what the k-factor formula asks
+for at the suggested speed (sheet.stet). With a 30 s or 1 min timer, it's also proved that:
 
 - the dial's next setting down would need longer;
-- fitting gives the setting nearest to the time that it starts from, or the longer in a tie. It only
-  gives the next one up if the fastest safe speed would need longer (spin.stet, timer.stet).
+- a time is fitted to the timer's nearest setting, or the longer in a tie. It only gets the next one
+  up if the fastest safe speed would need longer (spin.stet, timer.stet).
 
-The claims share that formula with the code, so that it's right is only tested, and so is that it
-clears the smallest grain that the method does. So are that no still slower setting would do, that
-fitting starts from the time for a 1 s timer, and when a fitted spin is called held back. The
-formula is in floating point, and is good to nine digits or more.
+It's only tested that a 1 s timer's time is no longer than it needs to be, that fitting starts from
+that time, and that no still slower speed would do. Your spin can clear finer grains than the
+method's too, and a fitted one can pull harder.
 
-**What's left of a grain never rises, and none of a lighter grain is left once a step keeps the
-pellet.** Both are proved, the second by the densities as they're typed (leftovers.stet). It's also
-proved that:
+**What's left of a grain never rises, and none is left once a step keeps the pellet in a liquid
+that's denser than the grain.** Both are proved (leftovers.stet). It's also proved that:
 
 - a grain that's filled in is followed up to the first step that lacks an answer, and no further;
-- a share is called "none" just when it's nothing, and "100%" just when it's everything, which it is
-  just when no spin so far has lost any (words.stet, shares.stet);
-- a loss is found just for a wanted grain whose last share is under 95%, and it's put down to the
-  step that loses the most, or the earliest of those (leftovers.stet, shares.stet).
+- a share is never rounded to "none" or to "100%" (words.stet, shares.stet);
+- a wanted grain counts as being lost just when its last figure is under 95%. That's put down to the
+  step that loses the most, or the earliest of those that tie (leftovers.stet, shares.stet).
 
-The sizes of the shares in between are only tested, against a separate model. So are the total, the
-warning's sentence, and that the table and the lab book put each share in the right place.
+The other figures are only tested, against a separate model. That includes "100%" after keeping a
+pellet, which rests on Stokes' law. The total spinning is only tested too.
 
 **Editing, moving or removing one step never changes another's entries, speed or time.** A step's
 answers are worked out from just its own entries and the shared ones. It's proved that:
@@ -179,43 +177,44 @@ answers are worked out from just its own entries and the shared ones. It's prove
 - typing in a step's own fields, or changing its name, its unit or what it keeps, leaves the other
   steps and the shared entries as they were;
 - so does moving, removing or putting back a step, apart from the order;
-- a method always has 1 to 20 steps, and no two have the same id (preparation.stet).
+- a method always has 1 to 20 steps (preparation.stet).
 
-That the page edits the selected step is only tested, and so is that a listed liquid, an example or
-their Undo fills just that step. An example also fills the method's radii, which every step shares.
+It's only tested that the page edits the selected step, and that a listed liquid, an example or
+their Undo fills just that step. An example also fills the method's radii, so it can change every
+step's speed and time. It isn't proved that Undo puts a removed step back where it was, and undoing
+two removals, the earlier one first, can change the order (REVIEWS.md).
 
-**Grains lighter than the liquid are never reported as settling.** It's proved that a grain's fate
-is to settle or sink just when its typed density is above the liquid's, and to float or rise just
-when it's below (sheet.stet, settling.stet). It's also proved that:
+**Grains lighter than the liquid are never reported as settling.** By the densities as they're
+typed, it's proved that:
 
-- its outcome says "settled", and its arrow points down, just when it settles or sinks, and the lab
-  book has a line with that outcome, for the typed liquid (words.stet, outcomes.stet, report.stet);
+- a grain goes down just when it's denser than the liquid, and up just when it's lighter
+  (sheet.stet, settling.stet);
+- its outcome says "settled", and its arrow points down, just when it goes down. The lab book has a
+  line with that outcome (words.stet, outcomes.stet, report.stet);
 - only a denser grain is listed in the pellet, and only a lighter one at the surface
   (outcomes.stet).
 
-That the views pass on the typed liquid, and put each answer in the right row and under the right
-heading, is only tested. So is the way that the dots move.
+That the page uses the selected step's liquid for these is only tested, and so is how the dots move.
 
 **A dummy is never called water for a liquid denser than 1.1 g/cm³.** It's proved that a dummy is
-water-filled just when the density is known and no more than that, and that above it neither the
-dummy's names nor the advice on filling it mention water (dummies.stet, report.stet). That the
-summary, the drawing and the lab book use those words, for the typed density, is only tested.
+water-filled just when the density is known and is 1.1 or less. Above that, neither the dummy's
+names nor the advice on filling it mention water (dummies.stet, report.stet). That the page and the
+lab book choose those words by the step's own liquid is only tested.
 
 **No time is worked out from the method's surface and your own rotor's bottom.** It's proved that
 if the method gives a surface, both of its radii are the ones typed for it, and that otherwise its
-liquid is as deep as yours (sheet.stet). Working the time out from those radii, and marking the
-missing one, are only tested.
+liquid is as deep as yours (sheet.stet). Marking a missing radius is only tested.
 
-**Undo keeps what has been typed since.** It's proved that taking back an example or a liquid
-restores just the entries that still hold its figures, and keeps a speed with its unit. Taking back
-a whole preparation restores the steps and the method's radii if neither differs from what was
-loaded, and otherwise does nothing (undo.stet). That the right figures are remembered, over several
-examples and in two tabs, is only tested. So are when the offer is withdrawn, and the question
-before steps are replaced.
+**Undoing an example or a liquid keeps what you've changed since.** It's proved that Undo restores
+just the entries that still hold the filled-in figures, and keeps a speed with its unit. Undoing
+"A whole preparation" restores the steps and the method's radii if both are still as they were
+loaded, and otherwise does nothing (undo.stet). It's only tested that your own figures are the ones
+remembered, over several examples and in two tabs. So are when the offer is withdrawn, and the
+question before steps are replaced.
 
-**The count's buttons never replace a mistaken count.** It's proved that they step a valid count
-within its range, start a blank at 1 on the way up, and otherwise leave what's typed (sheet.stet).
-Which way each button steps is only tested.
+**The buttons beside the count of tubes never replace a mistaken count.** It's proved that they step
+a valid count within its range, start a blank at 1 on the way up, and otherwise leave what's typed
+(sheet.stet). Which way each button steps is only tested.
 
 ### How the rest is tested
 
