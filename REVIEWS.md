@@ -60,3 +60,71 @@ README.md allows each of these or doesn't mention it, but each could hurt someon
    the run that's in view.
 9. **Should the page say when it can't read its save?** With the save cut short, it opens as the
    example, without a word.
+
+## 2027-01-09, a second review, of commit dce3579
+
+I found two more bugs, both in the layout, and no wrong calculation. The code hasn't changed since
+the review above, so its bug and its questions are still open.
+
+### What I tried
+
+I read the code, and used the built page in Chromium, in ways that the first review didn't list.
+
+- Printing to PDF, on A4 and Letter, with rotors of 12 to 60 holes, and on A4 with 20 steps and 10
+  grains.
+- Thirteen screens from 320 to 1,366 px wide, with a mouse and with emulated touch, and dark and
+  high-contrast modes.
+- Real keys and clicks: double clicks, moving a step by keyboard, Ctrl+Z, fast typing on a slowed
+  processor, and composed Japanese text.
+- Going Back to the page after another tab had changed the method, with and without the browser's
+  cache. Nothing was lost or out of date.
+- Removing a step during playback, the last of 120 runs, and the lab book for a spin that's fitted,
+  held back and on assumed radii all at once.
+
+Each case below starts from the page as it first opens.
+
+### Bug 1: a large rotor's printed list loses its last pair
+
+- **Input.** Enter 48 holes and 47 sample tubes, and print on A4 or Letter.
+- **Right answer.** All 24 pairs, ending with "Pair: S24 in hole 24, dummy in hole 48". Every sample
+  has a hole, and someone may load the rotor from this list.
+- **What it did.** The list runs on to a second sheet, and its last line is cut off, so that only
+  the tops of the letters show. No line that can be read places S24 or the dummy. With 60 holes and
+  59 tubes, S30 and the dummy go in the same way. The drawing is complete, and so was the list with
+  40 holes, where it fits on one sheet.
+
+### Bug 2: on a small touch screen, 24 sample tubes show as 2
+
+- **Input.** Enter 24 sample tubes, and look at the entry on a touch screen that's 360 px wide, as
+  many phones are.
+- **Right answer.** It shows 24, since that's what was typed and what the plan is for.
+- **What it did.** It shows "2", with no sign of another digit. On a tablet that's 768 px wide, it
+  shows "2" and a speck of the 4. With a mouse, at 320 px, 59 shows as "5". The plan and the sentence
+  under the entry are right, and 24 fits at 375 px.
+
+### For the owner to decide
+
+These are numbered on from the first review's.
+
+10. **Should the rotor say which step its dummy is for?** Load "A whole preparation", enter 11 sample
+    tubes, and print. The only plan says "1 water-filled dummy" and "H₂O", and names no step. That's
+    right for step 1, which is selected, but step 3 is in polytungstate, and the printout never says
+    that it needs another dummy. It does say to fill each on a balance. The grains' outcomes name no
+    step either.
+11. **Should a listed liquid's Undo take back an example too?** Add a step, load "Wash in water"
+    into it, type 3 as its repeats, and choose Ethanol. The notice says only "Filled in the figures
+    for “Ethanol”". Its Undo doesn't bring back the wash. It leaves the unnamed float, done 3 times
+    and keeping the liquid, where the wash kept the pellet.
+12. **Should Undo be able to mix two rotors' radii?** Type 235 and 160 as the method's radii, load
+    "Wash in water", type 70 as the surface, and press Undo. The radii are 235 and 70, and the time
+    is 1 min 49 s where it was 5 min 44 s. A speed is kept with its unit, but the radii part.
+13. **Should the warning about the made-up centrifuge cover its radii?** Type 4000 as the top speed,
+    and rate the tubes to 1400. The warning goes, though the radii are still the example's, and it's
+    2,700 rpm at "1,386 × g". If the real bottom is at 200 mm, that's 1,630 × g, past the rating.
+14. **Should a grain that you add start as wanted?** Load "A whole preparation", press "Add a grain",
+    name it "Myosotis pollen" and make it 6 µm. Only 9% is left, with no warning, since "Wanted"
+    starts unticked.
+15. **Should Ctrl+Z press the Undo that's on offer?** Load "A whole preparation", type 12 as step 1's
+    time, remove step 2, and press Ctrl+Z. The step stays removed, and the browser changes the time
+    to 1 instead, so step 1 is saved as 57 s. After typing 2000 as a speed and adding a step, Ctrl+Z
+    makes the new step's speed 200.
