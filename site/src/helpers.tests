@@ -40,3 +40,19 @@ pub fn lab_book(tab: BrowserTab) -> List<Text> {
 pub fn left_of(tab: BrowserTab, grain: Int) -> List<Text> { tab.texts(css(".left-of-{grain}")) }
 
 pub fn warnings(tab: BrowserTab) -> List<Text> { tab.texts(css(".losses li")) }
+
+// Presses the Undo of the notice that mentions `words`.
+pub fn undo(tab: BrowserTab, words: Str) {
+  at = tab.texts(css(".toast")).find_where(notice => notice.contains(words))
+    else panic("no notice mentions {words}")
+  tab.click(css(".toast:nth-child({at + 1}) button", text: "Undo"))
+}
+
+pub fn step_names(tab: BrowserTab) -> List<Text> { tab.texts(css(".step-name")) }
+
+pub fn grain_names(tab: BrowserTab) -> List<Text> {
+  List.filled_by(
+    tab.count(css(".name input")),
+    at => tab.value(css("tr:nth-child({at + 1}) .name input")),
+  )
+}
