@@ -1,4 +1,5 @@
 // Removes steps and grains on the page, and reads back where Undo puts them.
+import random
 import test_tabs { BrowserTab, css, open_tab }
 import ./helpers { grain_names, left_of, load, step_names, undo }
 
@@ -59,4 +60,43 @@ test "two removed grains go back in their old order" {
   for name in ["Grass pollen", "Chestnut pollen"] { undo(tab, name) }
   expect grain_names(tab)
     == ["Pine pollen", "Grass pollen", "Chestnut pollen", "Quartz silt", "Clay"]
+}
+
+type Rows = steps | grains
+
+fn Rows.names(self, tab: BrowserTab) -> List<Text> {
+  if self is :steps { step_names(tab) } else { grain_names(tab) }
+}
+
+fn Rows.remove(self, tab: BrowserTab, name: Str) {
+  if self is :steps { remove_step(tab, name) } else { tab.click("Remove {name}") }
+}
+
+fn Rows.undo(self, tab: BrowserTab, name: Str) {
+  if self is :steps { undo_step(tab, name) } else { undo(tab, "Removed {name}.") }
+}
+
+// A page takes a second to open, so this has a few long sessions in place of many short ones.
+test "whatever is removed and put back, in either tab, those in the list are in their old order" {
+  set_time_limit(120s)
+  rows = each(Rows.steps, :grains)
+  var draw = random.new(each(1, 2))
+  tabs = [open_steps("FBEADC"), open_tab("/")]
+  order = rows.names(tabs[0])
+
+  // Each removed row, with the tab that offers its Undo.
+  var removed = Map<Text, Int>(), turn = 0
+  while turn < 40 or not removed.is_empty() {
+    turn += 1
+    name = order[draw.below(order.size)]
+    if removed.swap_remove(name) is some(remover) {
+      rows.undo(tabs[remover], name)
+    } else if turn < 40 and (rows is :grains or removed.size < order.size - 1) {
+      remover = draw.below(2)
+      rows.remove(tabs[remover], name)
+      removed[name] = remover
+    }
+
+    expect rows.names(tabs[0]) == order.filter(other => not removed.has(other))
+  }
 }
