@@ -90,8 +90,11 @@ The brief leaves these open. The owner has decided some, and a laboratory should
   offer stays until it's used, dismissed or replaced by the next, or the page is closed or reloaded.
   It goes back to your own entries, however many of those you tried meanwhile, and leaves whatever
   has been typed since. It belongs to the step that was filled, wherever that moves, and goes if
-  that's removed. Filling another step starts a fresh Undo. A removed grain's or step's Undo is
-  offered for ten seconds.
+  that's removed. Filling another step starts a fresh Undo.
+- **A removed step or grain leaves a gap, and Undo puts it back in that gap.** That's offered for
+  ten seconds. The gaps stay where they are while steps are moved past them. An added step goes
+  straight after the one that it copies, ahead of any gap, and an added grain goes last, after any.
+  Undo never reorders those that are in the list.
 - **"A whole preparation"** replaces every step. If there are two or more it asks first, and says
   how many will go, even if that changes while it's asking. Declining changes nothing. Its Undo
   restores the steps and the method's radii as they were just before, along with any Undo that was
@@ -181,8 +184,7 @@ answers are worked out from just its own entries and the shared ones. It's prove
 
 It's only tested that the page edits the selected step, and that a listed liquid, an example or
 their Undo fills just that step. An example also fills the method's radii, so it can change every
-step's speed and time. It isn't proved that Undo puts a removed step back where it was, and undoing
-two removals, the earlier one first, can change the order (REVIEWS.md).
+step's speed and time.
 
 **Grains lighter than the liquid are never reported as settling.** By the densities as they're
 typed, it's proved that:
@@ -240,7 +242,7 @@ It's all in site/src.
 |-|-|
 | The rules | units, speed, timer, spin, settling, shares, pattern, balance, loading, dummies |
 | From typed text to answers, and back to words | scales, sheet, leftovers, examples, words, outcomes, report |
-| The saved state | preparation, old_saves, bench, undo |
+| The saved state | preparation, gaps, old_saves, bench, undo |
 | The views | app, step_list, setup, entry, readout, tube_panel, tube_drawing, rotor_panel, rotor_drawing, grain_table, leftover_table |
 
 The page uses Stet's look, icons, data table, tabs, menus, dialog and toasts. The tables' sorting is

@@ -61,14 +61,18 @@ pub action remove_step(id: Int) {
   overlap if running
 
   was_selected = id == @entries.step.id
-  (position, step) = @store.change(it => it.remove(id)) else return
+  (position, step, gap) = @store.change(it => it.remove(id)) else return
   if was_selected {
     select(@whole.steps[min(position, @whole.steps.size - 1)].id)
   }
 
   title = step.title(position + 1)
-  if not await toasts.show_with_button("Removed “{title}”.", "Undo") { return }
-  match @store.change(it => it.insert(position, step)) {
+  if not await toasts.show_with_button("Removed “{title}”.", "Undo") {
+    @store.change(it => it.step_gaps.close(gap))
+    return
+  }
+
+  match @store.change(it => it.put_back(step, gap)) {
     some(restored) => if was_selected { select(restored) }
     none => toasts.show("The method is full, so “{title}” can't go back.", kind: :warning)
   }
@@ -218,9 +222,10 @@ pub fn change_grain(changed: GrainRow) {
 pub action remove_grain(id: Int) {
   overlap if running
 
-  (position, row) = @store.change(it => it.shared.remove_grain(id)) else return
-  if not await toasts.show_with_button("Removed {row.title()}.", "Undo") { return }
-  if @store.change(it => it.shared.insert_grain(position, row)) is none {
+  (row, gap) = @store.change(it => it.shared.remove_grain(id)) else return
+  if not await toasts.show_with_button("Removed {row.title()}.", "Undo") {
+    @store.change(it => it.shared.grain_gaps.close(gap))
+  } else if @store.change(it => it.shared.put_back_grain(row, gap)) is none {
     toasts.show("The list is full, so {row.title()} can't go back.", kind: :warning)
   }
 }

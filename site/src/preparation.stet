@@ -1,5 +1,6 @@
 // A whole method: its steps in order, and the entries that they share. This is what's saved.
 import json { Json }
+import ./gaps { Gaps }
 import ./loading { Run }
 import ./old_saves { SheetV1 }
 import ./sheet { Field, Shared, Sheet, Step }
@@ -7,7 +8,12 @@ import ./sheet { Field, Shared, Sheet, Step }
 pub const max_steps = 20
 
 // An edit or an Undo finds its step by the id, so no id is ever given out twice.
-pub type Preparation { pub shared: Shared, pub readonly steps: List<Step>, last_id: Int }
+pub type Preparation {
+  pub shared: Shared,
+  pub readonly steps: List<Step>,
+  pub step_gaps: Gaps = Gaps(),
+  last_id: Int,
+}
   claim 1 <= @steps.size <= max_steps
   claim every step in @steps { step.id <= @last_id }
   // allow(slow-guard): the first claim refuses a save with more than 20 steps.
@@ -102,22 +108,39 @@ pub fn Preparation.move(edit self, id: Int, change: Int) {
   if 0 <= position + change < @steps.size { @steps.swap(position, position + change) }
 }
 
-// Returns the step and where it was. The only step can't be removed.
-pub fn Preparation.remove(edit self, id: Int) -> (Size, Step)? {
+// Returns where the step was, the step, and the gap that it leaves. The only step can't be removed.
+pub fn Preparation.remove(edit self, id: Int) -> (Size, Step, Int)? {
   claim identical(@shared, old @shared)
   claim match result {
-    some((at, step)) => step.id == id and old @steps == @steps[..at] + [step] + @steps[at..]
+    some((at, step, _)) => step.id == id and old @steps == @steps[..at] + [step] + @steps[at..]
     none => identical(self, old self) and (@steps.size == 1 or @position(id) is none)
   }
 
   position = try @position(id)
   if @steps.size == 1 { return none }
-  (position, @steps.remove(position))
+  (position, @steps.remove(position), @step_gaps.leave(position))
+}
+
+// Puts a removed step in its gap, and returns its new id. If the list is full, the gap just closes.
+pub fn Preparation.put_back(edit self, step: Step, gap: Int) -> Int? {
+  claim identical(@shared, old @shared)
+  claim match result {
+    some(id) => @position(id) is some(at)
+      and @steps == old @steps[..at] + [Step { ..step, id }] + old @steps[at..]
+    none => identical(@steps, old @steps) and @steps.size == max_steps
+  }
+
+  if @steps.size == max_steps {
+    @step_gaps.close(gap)
+    return none
+  }
+
+  @insert(@step_gaps.fill(gap, @steps.size), step)
 }
 
 // Puts a step at a position, or last if the list is shorter than that. It gets a new id, which is
 // returned unless the list is full.
-pub fn Preparation.insert(edit self, position: Size, step: Step) -> Int? {
+fn Preparation.insert(edit self, position: Size, step: Step) -> Int? {
   spec at = min(position, old @steps.size)
   claim identical(@shared, old @shared)
   claim match result {
@@ -134,7 +157,9 @@ pub fn Preparation.insert(edit self, position: Size, step: Step) -> Int? {
 // Puts a copy of a step after it, and returns the copy's id.
 pub fn Preparation.add_copy(edit self, id: Int) -> Int? {
   position = try @position(id)
-  @insert(position + 1, @steps[position])
+  added = try @insert(position + 1, @steps[position])
+  @step_gaps.make_room(position + 1)
+  added
 }
 
 // The steps get new ids, so nothing that was meant for an old step reaches one of them.

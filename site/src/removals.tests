@@ -1,6 +1,6 @@
 // Removes steps and grains on the page, and reads back where Undo puts them.
 import random
-import test_tabs { BrowserTab, css, open_tab }
+import test_tabs { BrowserTab, css, open_tab, wait }
 import ./helpers { grain_names, left_of, load, step_names, undo }
 
 with test_tabs
@@ -60,6 +60,53 @@ test "two removed grains go back in their old order" {
   for name in ["Grass pollen", "Chestnut pollen"] { undo(tab, name) }
   expect grain_names(tab)
     == ["Pine pollen", "Grass pollen", "Chestnut pollen", "Quartz silt", "Clay"]
+}
+
+test "a gap stays put while steps move, and an added step goes ahead of it" {
+  tab = open_steps("ABCD")
+  for name in ["B", "D"] { remove_step(tab, name) }
+  tab.click("Move step 2 up")
+  tab.click("Add a step")
+  tab.type("Step name", "E")
+  expect letters_on(tab) == "CEA"
+  undo_step(tab, "D")
+  undo_step(tab, "B")
+  expect letters_on(tab) == "CEBAD"
+}
+
+test "an added grain goes after the gaps" {
+  tab = open_tab("/")
+  for name in ["Quartz silt", "Clay"] { tab.click("Remove {name}") }
+  tab.click("Add Pyrite")
+  for name in ["Quartz silt", "Clay"] { undo(tab, name) }
+  expect grain_names(tab)[3..] == ["Quartz silt", "Clay", "Pyrite"]
+}
+
+test "removed steps keep their order when “A whole preparation” is loaded meanwhile" {
+  tab = open_steps("ABCDEFG")
+  for name in ["G", "F"] { remove_step(tab, name) }
+  load(tab, "A whole preparation")
+  tab.click("Replace")
+  is_kept = each(true, false)
+  if not is_kept { undo(tab, "Loaded") }
+  for name in ["G", "F"] { undo_step(tab, name) }
+  expect step_names(tab)[3..]
+    == if is_kept { ["Wash in water", "F", "G"] } else { ["D", "E", "F", "G"] }
+}
+
+test "an Undo that has run out leaves nothing in the save, and doesn't upset a later one" {
+  tab = open_steps("ABCD")
+  remove_step(tab, "B")
+  tab.click("Remove Clay")
+  tab.hover(css("h1"))
+  wait(6s)
+  remove_step(tab, "C")
+  has_gaps = (tab.stored(:local, "worksheet") else "").contains("above")
+  wait(6s)
+  expect tab.count(css(".toast")) == 1
+  undo_step(tab, "C")
+  expect letters_on(tab) == "ACD"
+  expect has_gaps and not (tab.stored(:local, "worksheet") else "").contains("above")
 }
 
 type Rows = steps | grains

@@ -3,6 +3,7 @@
 // others.
 import fields { Fields }
 import ./balance { Rotor }
+import ./gaps { Gaps }
 import ./loading { Run, SampleCount }
 import ./pattern { HoleCount }
 import ./scales { Scale }
@@ -71,6 +72,7 @@ pub data Shared {
   timer: Timer = :seconds,
   pairs_only: Bool = false,
   grains: List<GrainRow> = [],
+  grain_gaps: Gaps = Gaps(),
   // A rotor may really have the example's top speed, so the figure alone doesn't show whose it is.
   was_top_speed_typed: Bool = false,
 }
@@ -495,8 +497,18 @@ pub fn Shared.insert_grain(edit self, position: Size, row: GrainRow) -> Int? {
   id
 }
 
-// Returns the row and where it was. Another tab may have removed it already.
-pub fn Shared.remove_grain(edit self, id: Int) -> (Size, GrainRow)? {
+// Returns the row and the gap that it leaves. Another tab may have removed it already.
+pub fn Shared.remove_grain(edit self, id: Int) -> (GrainRow, Int)? {
   position = try @grains.find_where(row => row.id == id)
-  (position, @grains.remove(position))
+  (@grains.remove(position), @grain_gaps.leave(position))
+}
+
+// Puts a removed row in its gap, and returns its id. If the list is full, the gap just closes.
+pub fn Shared.put_back_grain(edit self, row: GrainRow, gap: Int) -> Int? {
+  if @grains.size >= max_grains {
+    @grain_gaps.close(gap)
+    return none
+  }
+
+  @insert_grain(@grain_gaps.fill(gap, @grains.size), row)
 }
