@@ -8,6 +8,13 @@ pub data Fill { before: Sheet, after: Sheet }
 // If an `earlier` fill of this step can still be undone, this one takes its place and goes back
 // just as far.
 pub fn fill_in(edit whole: Preparation, id: Int, part: Part, earlier: Fill?) -> Fill? {
+  // The radii to go back to have been on the page together, just now or before the earlier fill.
+  claim if result is some(fill) {
+    radii = fill.before.shared.method_radii()
+    radii == (old whole).shared.method_radii()
+      or earlier is some(first) and radii == first.before.shared.method_radii()
+  }
+
   var entries = try whole.sheet(id)
   var before = copy entries
   if earlier is some(fill) and fill.after.step.id == id { take_back(edit before, fill) }
@@ -22,6 +29,11 @@ spec fn speed_of(entries: Sheet) -> (Text, SpeedUnit) {
 }
 
 pub fn take_back(edit entries: Sheet, fill: Fill) {
+  // It never makes up a rotor, from one pair's bottom and another's surface.
+  spec radii_now = (old entries).shared.method_radii()
+  claim entries.shared.method_radii() == radii_now
+    or entries.shared.method_radii() == fill.before.shared.method_radii()
+
   // What has been typed since stays, whichever tab it came from, and the rest goes back.
   claim every field: Field {
     now = (old entries).text(field)
