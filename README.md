@@ -91,6 +91,11 @@ The brief leaves these open. The owner has decided some, and a laboratory should
   It goes back to your own entries, however many of those you tried meanwhile, and leaves whatever
   has been typed since. It belongs to the step that was filled, wherever that moves, and goes if
   that's removed. Filling another step starts a fresh Undo.
+- **The method's two radii go back together or not at all,** as a speed and its unit do. If either
+  no longer holds what the example filled in, both stay, even once another example has been tried.
+  If Undo leaves an example's radius in place of a different one of yours, or of a blank, a notice
+  gives the two that you had before that example. It stays until it's dismissed, or the page is
+  closed or reloaded.
 - **A removed step or grain leaves a gap, and Undo puts it back in that gap.** That's offered for
   ten seconds. The gaps stay where they are while steps are moved past them. An added step goes
   straight after the one that it copies, ahead of any gap, and an added grain goes last, after any.

@@ -5,6 +5,7 @@ import widgets/toasts
 import ./examples { Example, KnownLiquid }
 import ./leftovers
 import ./preparation { Preparation }
+import ./report
 import ./settling { Keep }
 import ./sheet { Field, GrainRow, Part, Sheet, SpeedUnit, Step }
 import ./speed { Dial }
@@ -181,9 +182,14 @@ task offer_undo {
 
 fn take_back(offer: Offer) {
   match offer {
-    :step(StepOffer { fill, .. }) => @store.change(
-      it => it.change(fill.after.step.id, entries => undo.take_back(edit entries, fill))
-    )
+    :step(StepOffer { fill, .. }) => {
+      @store.change(
+        it => it.change(fill.after.step.id, entries => undo.take_back(edit entries, fill))
+      )
+      if fill.lost_radii(@whole.shared.method_radii()) is some(radii) {
+        toasts.show(report.radii_kept(radii), kind: :warning, duration: 0s)
+      }
+    }
     :method(MethodOffer { swap, selected, earlier }) => {
       @store.change(it => undo.swap_back(edit it, swap))
       select(selected)

@@ -16,18 +16,27 @@ const filled_fields = [
 
 const unit_label = "Method speed unit"
 
-// Types a figure, and notes what the technician now means the fields to hold.
+const radius_labels = [Field.method_bottom.label, Field.method_surface.label]
+
+// Types a figure, and notes what the technician now means the fields to hold. A speed goes with
+// the unit that's beside it, and a radius with the other radius.
 fn retype(tab: BrowserTab, field: Field, text: Str, edit own: Map<Text, Text>) {
   tab.type(field.label, text)
   own[field.label] = text
   if field is :method_speed { own[unit_label] = tab.value(unit_label) }
+  if field is :method_bottom | :method_surface {
+    for label in radius_labels { own[label] = tab.value(label) }
+  }
 }
 
 fn press_every_undo(tab: BrowserTab, is_oldest_first: Bool) {
   position = if is_oldest_first { "last" } else { "first" }
-  while tab.count(css(".toast")) > 0 {
+  while tab.is_visible("Undo") {
     tab.click(css(".toast:{position}-child button", text: "Undo"))
   }
+
+  if tab.count(css(".toast"), showing: "radii were kept") == 1 { tab.click("Dismiss") }
+  expect tab.count(css(".toast")) == 0
 }
 
 // A page takes a second to open, so this has a few long sessions in place of many short ones.

@@ -16,7 +16,8 @@ pub fn Gaps.new() -> Gaps { Gaps {} }
 pub fn Gaps.leave(edit self, position: Size) -> Int {
   id = (@all.map(gap => gap.id).max() else 0) + 1
   at = @all.find_where(gap => gap.above > position) else @all.size
-  @all = @all.map(gap => if gap.above > position { Gap { ..gap, above: gap.above - 1 } } else { gap })
+  @all =
+    @all.map(gap => if gap.above > position { Gap { ..gap, above: gap.above - 1 } } else { gap })
   @all.insert(at, Gap { id, above: position })
   id
 }
@@ -41,5 +42,6 @@ pub fn Gaps.close(edit self, id: Int) { @all.retain(gap => gap.id != id) }
 
 // Makes room for a new row at this position, ahead of any gaps that are there.
 pub fn Gaps.make_room(edit self, position: Size) {
-  @all = @all.map(gap => if gap.above >= position { Gap { ..gap, above: gap.above + 1 } } else { gap })
+  @all =
+    @all.map(gap => if gap.above >= position { Gap { ..gap, above: gap.above + 1 } } else { gap })
 }

@@ -95,6 +95,13 @@ pub fn loss_warning(trail: Trail, steps: [Step]) -> Text? {
   "{trail.row.title()} is wanted, but {words.share(loss.left)} is left at the end. The largest loss is in {step}."
 }
 
+pub fn radii_kept(earlier: (Text, Text)) -> Text {
+  (bottom, surface) = (as_typed(earlier.0), as_typed(earlier.1))
+  "The method's radii were kept, since one had been changed. Before the example, they had been {bottom} and {surface}."
+}
+
+fn as_typed(text: Str) -> Str { if text.is_blank() { "blank" } else { text.trim() } }
+
 // Everything on the page as plain text, or none while an answer is missing.
 pub fn lab_record(whole: Preparation) -> Text? {
   claim result == paragraphs(whole).map(all => all.map(lines => lines.join("\n")).join("\n\n"))

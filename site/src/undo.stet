@@ -1,9 +1,14 @@
 // Fills in ready-made figures, and takes them back without losing anything that was typed.
 import ./preparation { Preparation }
+import ./scales { Scale }
 import ./sheet { Field, Part, Shared, Sheet, SpeedUnit, Step }
 
-// A sheet without the ready-made figures, and with them.
-pub data Fill { before: Sheet, after: Sheet }
+// The method's radii just before some figures were filled in, and just after.
+pub data RadiiChange { own: (Text, Text), filled: (Text, Text) }
+
+// A sheet without the ready-made figures, and with them. One Undo can cover several fills, and
+// `radii_changes` has what each of them did, the latest last.
+pub data Fill { before: Sheet, after: Sheet, radii_changes: List<RadiiChange> }
 
 // If an `earlier` fill of this step can still be undone, this one takes its place and goes back
 // just as far.
@@ -16,12 +21,33 @@ pub fn fill_in(edit whole: Preparation, id: Int, part: Part, earlier: Fill?) -> 
   }
 
   var entries = try whole.sheet(id)
-  var before = copy entries
-  if earlier is some(fill) and fill.after.step.id == id { take_back(edit before, fill) }
+  var before = copy entries, radii_changes = List<RadiiChange>()
+  if earlier is some(fill) and fill.after.step.id == id {
+    take_back(edit before, fill)
+    radii_changes = fill.radii_changes
+  }
 
   entries.fill_part(part)
   whole.put(entries)
-  Fill { before, after: entries }
+  radii_changes.push(RadiiChange {
+    own: before.shared.method_radii(),
+    filled: entries.shared.method_radii(),
+  })
+
+  Fill { before, after: entries, radii_changes }
+}
+
+// If the radii that Undo has left include a filled-in one in place of a different one of the
+// technician's, this is the latest pair that was replaced in that way.
+pub fn Fill.lost_radii(self, left: (Text, Text)) -> (Text, Text)? {
+  @radii_changes.last_where(
+    it => displaces(left.0, it.filled.0, it.own.0) or displaces(left.1, it.filled.1, it.own.1)
+  )?.own
+}
+
+// "140.0" isn't a different radius from "140".
+fn displaces(left: Str, filled: Str, own: Str) -> Bool {
+  left == filled and Scale.radius.read(own) != Scale.radius.read(filled)
 }
 
 spec fn speed_of(entries: Sheet) -> (Text, SpeedUnit) {
@@ -37,7 +63,7 @@ pub fn take_back(edit entries: Sheet, fill: Fill) {
   // What has been typed since stays, whichever tab it came from, and the rest goes back.
   claim every field: Field {
     now = (old entries).text(field)
-    field is :method_speed
+    field is :method_speed | :method_bottom | :method_surface
       or entries.text(field)
         == if now == fill.after.text(field) { fill.before.text(field) } else { now }
   }
@@ -46,6 +72,14 @@ pub fn take_back(edit entries: Sheet, fill: Fill) {
   spec speed_now = speed_of(old entries)
   claim speed_of(entries)
     == if speed_now == speed_of(fill.after) { speed_of(fill.before) } else { speed_now }
+
+  // So do the method's radii, together or not at all.
+  claim entries.shared.method_radii()
+    == if radii_now == fill.after.shared.method_radii() {
+      fill.before.shared.method_radii()
+    } else {
+      radii_now
+    }
 
   // And so do the step's name and what it keeps.
   spec was = old entries.step
@@ -61,11 +95,15 @@ pub fn take_back(edit entries: Sheet, fill: Fill) {
     entries.step.speed_unit = fill.before.step.speed_unit
   }
 
+  if entries.shared.method_radii() == fill.after.shared.method_radii() {
+    entries.shared.fill_method_radii(fill.before.shared.method_radii())
+  }
+
   for at, field in Field.all {
     // Only the fields that have been passed have gone back.
     invariant every other: Field {
       typed = (old entries).text(other)
-      other is :method_speed
+      other is :method_speed | :method_bottom | :method_surface
         or entries.text(other)
           == if Int(other) < at and typed == fill.after.text(other) {
             fill.before.text(other)
@@ -74,7 +112,8 @@ pub fn take_back(edit entries: Sheet, fill: Fill) {
           }
     }
 
-    if field is not :method_speed and entries.text(field) == fill.after.text(field) {
+    if field is :method_speed | :method_bottom | :method_surface { continue }
+    if entries.text(field) == fill.after.text(field) {
       entries.fill(field, fill.before.text(field))
     }
   }

@@ -6,7 +6,15 @@ const surface = "Method radius to liquid surface"
 
 fn radii_on(tab: BrowserTab) -> (Text, Text) { (tab.value(bottom), tab.value(surface)) }
 
-fn notices(tab: BrowserTab) -> List<Text> { tab.texts(css(".toast")) }
+// Each notice's words, without its button.
+fn notices(tab: BrowserTab) -> List<Text> {
+  tab.texts(css(".toast")).map(notice => notice.replace(" ×", ""))
+}
+
+fn radii_in_notice(tab: BrowserTab) -> Text? {
+  (_, radii) = (try notices(tab).first()).cut_text("they had been ")
+  "{try (try radii).strip_suffix(".")}"
+}
 
 fn open_wash_over(radii: (Text, Text)) -> BrowserTab {
   tab = open_tab("/")
@@ -41,9 +49,46 @@ test "Undo takes back both radii if neither has been changed" with test_tabs {
   expect notices(tab).is_empty()
 }
 
-test "there's no notice if the example's radii were yours anyway" with test_tabs {
-  tab = open_wash_over(("140", "65"))
-  tab.type(surface, "70")
+test "there's a notice just if an example's radius is left in place of a different one"
+    with test_tabs {
+  set_time_limit(120s)
+  (own, typed, mentioned): ((Text, Text), (Text, Text), Text?) = each(
+    (("140", "65"), ("140", "70"), none),
+    (("140.0", "65"), ("140", "70"), none),
+    (("140", "100"), ("140", "70"), none),
+    (("235", "160"), ("150", "70"), none),
+    (("235", "65"), ("140", "70"), some("235 and 65")),
+    (("235", "160"), ("150", "65"), some("235 and 160")),
+    (("235", ""), ("150", "65"), some("235 and blank")),
+  )
+
+  tab = open_wash_over(own)
+  tab.type(bottom, typed.0)
+  tab.type(surface, typed.1)
   tab.click("Undo")
-  expect radii_on(tab) == ("140", "70") and notices(tab).is_empty()
+  expect radii_on(tab) == typed and radii_in_notice(tab) == mentioned
+}
+
+test "a liquid or a second example doesn't make Undo mix the radii, or forget yours"
+    with test_tabs {
+  tab = open_wash_over(("235", "160"))
+  tab.type(surface, "70")
+  if each(true, false) {
+    tab.type("Liquid", "Ethanol")
+  } else {
+    load(tab, "Short spin, to pour off clay")
+  }
+
+  tab.click("Undo")
+  expect radii_on(tab) == ("140", "70") and radii_in_notice(tab) == "235 and 160"
+}
+
+test "after two examples, the notice gives the pair that the later one replaced" with test_tabs {
+  tab = open_wash_over(("235", "160"))
+  tab.type(bottom, "150")
+  tab.type(surface, "70")
+  load(tab, "Short spin, to pour off clay")
+  open_tab("/").type(surface, "80")
+  tab.click("Undo")
+  expect radii_on(tab) == ("140", "80") and radii_in_notice(tab) == "150 and 70"
 }
