@@ -56,3 +56,23 @@ pub fn grain_names(tab: BrowserTab) -> List<Text> {
     at => tab.value(css("tr:nth-child({at + 1}) .name input")),
   )
 }
+
+// The tubes in a line such as "Pair: S1 in hole 1, dummy in hole 3", each with its hole.
+pub fn tubes_in(line: Str) -> List<(Text, Int)> {
+  (_, some(listed)) = line.cut(':') else panic("{line} lists no tubes")
+  listed.split(',').list().map(placement => {
+    [name, "in", "hole", hole] = placement.trim().split(' ').list() else panic("can't read {line}")
+    ("{name}", hole.to_int() else panic("can't read {line}"))
+  })
+}
+
+// The lab book's lines for each run.
+pub fn listed_runs(lines: [Text]) -> List<List<Text>> {
+  var runs = List<List<Text>>()
+  for line in lines {
+    if line.starts_with("Run ") { runs.push([]) }
+    if line.starts_with("  ") { runs[runs.size - 1].push(line.trim()) }
+  }
+
+  runs
+}

@@ -3,7 +3,7 @@
 import json
 import test_tabs { BrowserTab, css, open_blank_tab }
 import ./examples
-import ./helpers { lab_book, left_of, line, marks, settings, total, warnings }
+import ./helpers { lab_book, left_of, line, listed_runs, marks, settings, total, tubes_in, warnings }
 import ./preparation { Preparation }
 import ./settling { Keep }
 import ./sheet { Field, GrainRow, Shared, Sheet, SpeedUnit }
@@ -385,26 +385,6 @@ test "every step is safe for its own liquid, loses and never gains, and is spare
 
 type HoleCount = Int where 2 <= it <= 60
 type SampleCount = Int where 1 <= it <= 240
-
-// The tubes in a line such as "Pair: S1 in hole 1, dummy in hole 3", each with its hole.
-fn tubes_in(line: Str) -> List<(Text, Int)> {
-  (_, some(listed)) = line.cut(':') else panic("{line} lists no tubes")
-  listed.split(',').list().map(placement => {
-    [name, "in", "hole", hole] = placement.trim().split(' ').list() else panic("can't read {line}")
-    ("{name}", hole.to_int() else panic("can't read {line}"))
-  })
-}
-
-// The lab book's lines for each run.
-fn listed_runs(lines: [Text]) -> List<List<Text>> {
-  var runs = List<List<Text>>()
-  for line in lines {
-    if line.starts_with("Run ") { runs.push([]) }
-    if line.starts_with("  ") { runs[runs.size - 1].push(line.trim()) }
-  }
-
-  runs
-}
 
 fn center(tab: BrowserTab, hole: Int, shape: Str) -> (F64, F64) {
   circle = css(".rotor g:nth-of-type({hole}) {shape}")
