@@ -111,6 +111,8 @@ The brief leaves these open. The owner has decided some, and a laboratory should
   lab book can't be copied.
   While the count of tubes is mistaken, neither of its buttons changes it, except that **One tube
   more** turns a blank into 1.
+- **A printout** has every run in order, whichever tab is open. Each has its drawing and its list,
+  under its number if there are several.
 - **The lab book** gives every step in order, with its dummies. Then come the total, what's left at
   the end, the warnings and the rotor's plan. A warning that applies to every step is given once.
 
@@ -248,7 +250,7 @@ It's all in site/src.
 | The rules | units, speed, timer, spin, settling, shares, pattern, balance, loading, dummies |
 | From typed text to answers, and back to words | scales, sheet, leftovers, examples, words, outcomes, report |
 | The saved state | preparation, gaps, old_saves, bench, undo |
-| The views | app, step_list, setup, entry, readout, tube_panel, tube_drawing, rotor_panel, rotor_drawing, grain_table, leftover_table |
+| The views | app, printing, step_list, setup, entry, readout, tube_panel, tube_drawing, rotor_panel, rotor_drawing, grain_table, leftover_table |
 
 The page uses Stet's look, icons, data table, tabs, menus, dialog and toasts. The tables' sorting is
 turned off, since a row would move while someone was typing in it, and the steps have an order of

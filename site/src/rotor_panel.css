@@ -10,6 +10,11 @@ li.pair { --group: var(--pair) }
 li:hover { background: var(--muted) }
 strong { color: var(--group) }
 
+.printed-run { display: none }
+h3 { margin: 0; font-size: 1rem }
+
 @media print {
+  .panel :global(:is([role="tablist"], [role="tabpanel"])) { display: none }
+  .printed-run { display: block; break-inside: avoid }
   .groups { max-height: none }
 }

@@ -6,6 +6,7 @@ import ./dummies
 import ./entry { Entry, Waiting }
 import ./loading { Run }
 import ./pattern { Group }
+import ./printing
 import ./report
 import ./rotor_drawing { RotorDrawing }
 import ./sheet
@@ -70,6 +71,16 @@ view Runs(runs: [Run]) {
     <tabs.Panel id="runs">
       if runs.get(@shown) is some(run) { <RunPlan run={run}/> }
     </tabs.Panel>
+
+    // There can be 120 runs, which would slow typing if they were always drawn.
+    if printing.is_on {
+      for at, run in runs key at {
+        <div class="printed-run">
+          <h3>"Run {at + 1}"</h3>
+          <RunPlan run={run}/>
+        </div>
+      }
+    }
   }
 }
 
