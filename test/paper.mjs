@@ -34,6 +34,27 @@ async function enter(page, holes, samples) {
   return `${samples} tubes in ${holes} holes`;
 }
 
+// Opens each run's tab, and reads its heading, the labels in its drawing, and its list.
+async function runsOnScreen(page) {
+  const texts = (selector) =>
+    page.evaluate(`[...document.querySelectorAll("${selector}")].map((it) => it.textContent)`);
+  const plan = () => texts(".rotor text, .groups li");
+  const headings = await texts("[role=tab]");
+  if (headings.length === 0) return plan();
+
+  const lines = [];
+  for (const [at, heading] of headings.entries()) {
+    await page.evaluate(`document.querySelectorAll("[role=tab]")[${at}].click()`);
+    lines.push(heading, ...(await plan()));
+  }
+
+  return lines;
+}
+
+// Each is a number of holes and of samples. The extremes come first, and then a spread of rotors.
+const loads = [[2, 1], [12, 30], [59, 59], [59, 240], [60, 240], [2, 240]];
+for (let holes = 15; holes <= 60; holes += 5) loads.push([holes, holes - 2], [holes - 2, 2 * holes + 3]);
+
 await withPage(process.env.SITE, async (page) => {
   for (const pairs of [24, 30]) {
     const lines = Array.from({ length: pairs }, (_, at) => {
@@ -42,5 +63,13 @@ await withPage(process.env.SITE, async (page) => {
     });
 
     await expectOnPaper(page, await enter(page, 2 * pairs, 2 * pairs - 1), lines);
+  }
+
+  // Whatever the screen says of a run can be read on paper, in the same order.
+  for (const [holes, samples] of loads) {
+    const load = await enter(page, holes, samples);
+    const lines = await runsOnScreen(page);
+    if (!lines.includes(`S${samples}`)) throw Error(`${load}: the screen lacks the last sample`);
+    await expectOnPaper(page, load, lines);
   }
 });
