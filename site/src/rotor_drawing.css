@@ -1,4 +1,4 @@
-.rotor { width: 100%; max-width: 25rem; justify-self: center; --group: var(--polygon) }
+.rotor { display: block; width: 100%; max-width: 25rem; margin-inline: auto; --group: var(--polygon) }
 .pair { --group: var(--pair) }
 g, polygon { transition: opacity 0.15s }
 .faded { opacity: 0.25 }

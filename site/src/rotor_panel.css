@@ -4,7 +4,7 @@
 .plan { display: grid; gap: 0.7rem }
 .panel :global([role="tablist"]) { overflow-x: auto }
 
-.groups { display: grid; max-height: 11rem; overflow-y: auto; padding: 0; list-style: none; font-size: 0.9rem }
+.groups { padding: 0; list-style: none; font-size: 0.9rem }
 li { --group: var(--polygon); margin: 0; padding: 0.1rem 0.6rem; border-inline-start: 3px solid var(--group) }
 li.pair { --group: var(--pair) }
 li:hover { background: var(--muted) }
@@ -13,8 +13,15 @@ strong { color: var(--group) }
 .printed-run { display: none }
 h3 { margin: 0; font-size: 1rem }
 
+@media screen {
+  .groups { max-height: 11rem; overflow-y: auto }
+}
+
+/* A grid or a box that scrolls doesn't grow by the room that's lost at the foot of a sheet. */
 @media print {
+  .panel, .plan { display: block }
+  .panel > * + *, .groups { margin-top: 0.7rem }
+  li { break-inside: avoid }
   .panel :global(:is([role="tablist"], [role="tabpanel"])) { display: none }
   .printed-run { display: block; break-inside: avoid }
-  .groups { max-height: none }
 }
