@@ -79,4 +79,5 @@ dialog.confirm h2 { margin-bottom: 0.4rem }
 @media print {
   .toolbar, .toast { display: none }
   .panel { break-inside: avoid }
+  .workspace:has(.printed-run) > .half { grid-column: 1 / -1 }
 }

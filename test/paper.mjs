@@ -11,18 +11,33 @@ const papers = {
 // A long line wraps at a space, and that space isn't printed.
 const unspaced = (text) => text.replace(/\s/g, "");
 
-async function expectOnPaper(page, load, lines) {
+function fail(message) {
+  console.error(message);
+  process.exitCode = 1;
+}
+
+// Each run is a list of lines. If there are several runs, none may be split between two sheets,
+// since only the first would have its number.
+async function expectOnPaper(page, load, runs) {
   for (const [name, paper] of Object.entries(papers)) {
     const { data } = await page.send("Page.printToPDF", paper);
-    const printed = unspaced(legibleSheets(Buffer.from(data, "base64")).join(""));
+    const printed = legibleSheets(Buffer.from(data, "base64")).map(unspaced).join("\n");
     let from = 0;
-    for (const line of lines) {
-      const at = printed.indexOf(unspaced(line), from);
-      if (at >= 0) {
+    for (const lines of runs) {
+      let start;
+      for (const line of lines) {
+        const at = printed.indexOf(unspaced(line), from);
+        if (at < 0) {
+          fail(`${load}, on ${name}: can't read "${line}"`);
+          continue;
+        }
+
+        start ??= at;
         from = at + unspaced(line).length;
-      } else {
-        console.error(`${load}, on ${name}: can't read "${line}"`);
-        process.exitCode = 1;
+      }
+
+      if (runs.length > 1 && printed.slice(start, from).includes("\n")) {
+        fail(`${load}, on ${name}: ${lines[0]} is split between sheets`);
       }
     }
   }
@@ -40,19 +55,19 @@ async function runsOnScreen(page) {
     page.evaluate(`[...document.querySelectorAll("${selector}")].map((it) => it.textContent)`);
   const plan = () => texts(".rotor text, .groups li");
   const headings = await texts("[role=tab]");
-  if (headings.length === 0) return plan();
+  if (headings.length === 0) return [await plan()];
 
-  const lines = [];
+  const runs = [];
   for (const [at, heading] of headings.entries()) {
     await page.evaluate(`document.querySelectorAll("[role=tab]")[${at}].click()`);
-    lines.push(heading, ...(await plan()));
+    runs.push([heading, ...(await plan())]);
   }
 
-  return lines;
+  return runs;
 }
 
 // Each is a number of holes and of samples. The extremes come first, and then a spread of rotors.
-const loads = [[2, 1], [12, 30], [59, 59], [59, 240], [60, 240], [2, 240]];
+const loads = [[2, 1], [12, 30], [57, 165], [59, 59], [59, 240], [60, 240], [2, 240]];
 for (let holes = 15; holes <= 60; holes += 5) loads.push([holes, holes - 2], [holes - 2, 2 * holes + 3]);
 
 await withPage(process.env.SITE, async (page) => {
@@ -62,14 +77,14 @@ await withPage(process.env.SITE, async (page) => {
       return `Pair: S${hole} in hole ${hole}, ${hole < pairs ? `S${opposite}` : "dummy"} in hole ${opposite}`;
     });
 
-    await expectOnPaper(page, await enter(page, 2 * pairs, 2 * pairs - 1), lines);
+    await expectOnPaper(page, await enter(page, 2 * pairs, 2 * pairs - 1), [lines]);
   }
 
   // Whatever the screen says of a run can be read on paper, in the same order.
   for (const [holes, samples] of loads) {
     const load = await enter(page, holes, samples);
-    const lines = await runsOnScreen(page);
-    if (!lines.includes(`S${samples}`)) throw Error(`${load}: the screen lacks the last sample`);
-    await expectOnPaper(page, load, lines);
+    const runs = await runsOnScreen(page);
+    if (!runs.flat().includes(`S${samples}`)) throw Error(`${load}: the screen lacks the last sample`);
+    await expectOnPaper(page, load, runs);
   }
 });

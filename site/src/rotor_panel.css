@@ -23,5 +23,8 @@ h3 { margin: 0; font-size: 1rem }
   .panel > * + *, .groups { margin-top: 0.7rem }
   li { break-inside: avoid }
   .panel :global(:is([role="tablist"], [role="tabpanel"])) { display: none }
-  .printed-run { display: block; break-inside: avoid }
+
+  /* With its list beside its drawing, even the largest run is on the same sheet as its number. */
+  .printed-run { display: block; margin-top: 1rem; break-inside: avoid }
+  .printed-run .plan { display: grid; grid-template-columns: minmax(0, 22rem) minmax(18rem, 1fr); align-items: start }
 }
