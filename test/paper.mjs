@@ -87,4 +87,11 @@ await withPage(process.env.SITE, async (page) => {
     if (!runs.flat().includes(`S${samples}`)) throw Error(`${load}: the screen lacks the last sample`);
     await expectOnPaper(page, load, runs);
   }
+
+  // Pointing at a group fades the other tubes on the screen, but mustn't on paper.
+  const load = await enter(page, 12, 7);
+  await page.evaluate(`document.querySelector(".groups li").dispatchEvent(new PointerEvent("pointerenter"))`);
+  if (!(await page.evaluate(`!!document.querySelector(".faded")`))) throw Error("nothing has faded");
+  await new Promise((go) => setTimeout(go, 300));
+  await expectOnPaper(page, `${load}, with a group picked out`, await runsOnScreen(page));
 });

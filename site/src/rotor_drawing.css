@@ -1,7 +1,11 @@
 .rotor { display: block; width: 100%; max-width: 25rem; margin-inline: auto; --group: var(--polygon) }
 .pair { --group: var(--pair) }
-g, polygon { transition: opacity 0.15s }
-.faded { opacity: 0.25 }
+
+/* The pointer may be resting on a group when the page is printed. */
+@media screen {
+  g, polygon { transition: opacity 0.15s }
+  .faded { opacity: 0.25 }
+}
 
 .rim { fill: light-dark(#eeebe3, #272b2a); stroke: light-dark(#cfcabd, #424846); stroke-width: 2 }
 .body { fill: light-dark(#dcdfdd, #363c3b); stroke: light-dark(#b4bab7, #515957); stroke-width: 1.5 }

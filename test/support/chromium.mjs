@@ -64,7 +64,7 @@ export async function withPage(site, use) {
       send,
       evaluate,
       async type(label, text) {
-        await evaluate(`{ const field = document.querySelector('[aria-label="${label}"]'); field.focus(); field.select() }`);
+        await evaluate(`{ const field = document.querySelector('input[aria-label="${label}"]'); field.focus(); field.select() }`);
         await send("Input.insertText", { text });
       },
     });
