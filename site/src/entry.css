@@ -2,6 +2,7 @@
 label { font-size: 0.85rem; font-weight: 500 }
 .input { background: var(--panel) }
 .input input { min-width: 0; font-variant-numeric: tabular-nums }
+.input input:not(:last-child) { padding-inline-end: 0 }
 .input :global(select) { width: auto; flex: none; border: 0; background-color: transparent; box-shadow: none; padding-inline: 0.25rem 1.9rem }
 .unit { color: var(--muted-foreground); white-space: nowrap }
 

@@ -1,5 +1,6 @@
-.counts { display: grid; grid-template-columns: minmax(0, 1.3fr) minmax(0, 1fr) auto; gap: 0.5rem 0.75rem; align-items: start }
-.pairs { display: flex; gap: 0.4rem; align-items: center; margin-top: 1.85rem; font-size: 0.85rem; white-space: nowrap }
+/* The first column always has room for three digits, beside two buttons that are sized for touch. */
+.counts { container-type: inline-size; display: grid; grid-template-columns: minmax(8.75rem, 1.3fr) minmax(0, 1fr); gap: 0.5rem 0.75rem; align-items: start }
+.pairs { grid-area: 1 / 3; display: flex; gap: 0.4rem; align-items: center; margin-top: 1.85rem; font-size: 0.85rem; white-space: nowrap }
 .summary { font-weight: 600 }
 .plan { display: grid; gap: 0.7rem }
 .panel :global([role="tablist"]) { overflow-x: auto }
@@ -12,6 +13,10 @@ strong { color: var(--group) }
 
 .printed-run { display: none }
 h3 { margin: 0; font-size: 1rem }
+
+@container (width < 20rem) {
+  .pairs { grid-area: 2 / 1; margin-top: 0 }
+}
 
 @media screen {
   .groups { max-height: 11rem; overflow-y: auto }
