@@ -3,7 +3,9 @@
 import json
 import test_tabs { BrowserTab, css, open_blank_tab }
 import ./examples
-import ./helpers { lab_book, left_of, line, listed_runs, marks, settings, total, tubes_in, warnings }
+import ./helpers {
+  lab_book, left_of, line, listed_runs, marks, settings, total, tubes_in, warnings,
+}
 import ./preparation { Preparation }
 import ./settling { Keep }
 import ./sheet { Field, GrainRow, Shared, Sheet, SpeedUnit }

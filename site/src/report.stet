@@ -100,7 +100,9 @@ pub fn radii_kept(earlier: (Text, Text)) -> Text {
   "The method's radii were kept, since one had been changed. Before the example, they had been {bottom} and {surface}."
 }
 
-fn as_typed(text: Str) -> Str { if text.is_blank() { "blank" } else { text.trim() } }
+fn as_typed(text: Str) -> Str {
+  if text.is_blank() { "blank" } else { text.trim() }
+}
 
 // Everything on the page as plain text, or none while an answer is missing.
 pub fn lab_record(whole: Preparation) -> Text? {

@@ -27,7 +27,7 @@ h3 { margin: 0; font-size: 1rem }
   .panel, .plan { display: block }
   .panel > * + *, .groups { margin-top: 0.7rem }
   li { break-inside: avoid }
-  .panel :global(:is([role="tablist"], [role="tabpanel"])) { display: none }
+  .panel:has(.printed-run) :global(:is([role="tablist"], [role="tabpanel"])) { display: none }
 
   /* With its list beside its drawing, even the largest run is on the same sheet as its number. */
   .printed-run { display: block; margin-top: 1rem; break-inside: avoid }
