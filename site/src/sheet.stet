@@ -505,6 +505,9 @@ pub fn Shared.remove_grain(edit self, id: Int) -> (GrainRow, Int)? {
 
 // Puts a removed row in its gap, and returns its id. If the list is full, the gap just closes.
 pub fn Shared.put_back_grain(edit self, row: GrainRow, gap: Int) -> Int? {
+  // The rows that are in the list stay in their order.
+  claim @grains.filter(other => some(other.id) != result) == old @grains
+
   if @grains.size >= max_grains {
     @grain_gaps.close(gap)
     return none
