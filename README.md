@@ -17,6 +17,7 @@ Entries are saved in the browser, and **Copy for the lab book** gives the whole 
 
     stet run --watch    # serves it at http://127.0.0.1:8080 (needs Node 22.15 or later)
     stet test           # takes about four minutes, and a few of the tests need Chromium
+    stet test --scripts # also prints the built page to PDF, and reads it back
     stet prove
     stet release        # writes the site to site/dist
 
@@ -112,7 +113,7 @@ The brief leaves these open. The owner has decided some, and a laboratory should
   While the count of tubes is mistaken, neither of its buttons changes it, except that **One tube
   more** turns a blank into 1.
 - **A printout** has every run in order, whichever tab is open. Each has its drawing and its list,
-  under its number if there are several.
+  and if there are several, each is on one sheet, under its number.
 - **The lab book** gives every step in order, with its dummies. Then come the total, what's left at
   the end, the warnings and the rotor's plan. A warning that applies to every step is given once.
 
@@ -193,6 +194,13 @@ It's only tested that the page edits the selected step, and that a listed liquid
 their Undo fills just that step. An example also fills the method's radii, so it can change every
 step's speed and time.
 
+**If you only remove steps or grains, and then undo every removal, they're in their old order.**
+It's proved that if a list's rows and gaps are in their old order, they still are after any row
+leaves a gap or goes back into its own (gaps.stet). Nor does putting a step or a grain back ever
+reorder the others (preparation.stet, sheet.stet). It's only tested that the page uses the right
+gap for each removal and its Undo, in either tab. So is where a row goes once others have been
+moved, added or replaced, or another's Undo has run out.
+
 **Grains lighter than the liquid are never reported as settling.** By the densities as they're
 typed, it's proved that:
 
@@ -215,11 +223,25 @@ if the method gives a surface, both of its radii are the ones typed for it, and 
 liquid is as deep as yours (sheet.stet). Marking a missing radius is only tested.
 
 **Undoing an example or a liquid keeps what you've changed since.** It's proved that Undo restores
-just the entries that still hold the filled-in figures, and keeps a speed with its unit. Undoing
-"A whole preparation" restores the steps and the method's radii if both are still as they were
-loaded, and otherwise does nothing (undo.stet). It's only tested that your own figures are the ones
-remembered, over several examples and in two tabs. So are when the offer is withdrawn, and the
-question before steps are replaced.
+just the entries that still hold the filled-in figures, and that it takes a speed with its unit, and
+the method's two radii as a pair. Undoing "A whole preparation" restores the steps and the method's
+radii if both are still as they were loaded, and otherwise does nothing (undo.stet). It's only
+tested that your own figures are the ones remembered, over several examples and in two tabs. So are
+when the offer is withdrawn, and the question before steps are replaced.
+
+**Undo only ever leaves a pair of the method's radii that you've had on the page together.** It's
+proved that it leaves either the pair that's there or the pair that it remembered. For an example or
+a liquid, that's proved to be the pair from just before it, or the one that the Undo it replaces had
+remembered (undo.stet). What "A whole preparation" remembers is only tested, and so is the notice
+that the radii were kept.
+
+**On paper, as on the screen, you can read every sample's run and hole.** This is only tested.
+printout.tests compares the layout for print with the lab book. test/paper.mjs prints about thirty
+loads to PDF, on A4 and Letter, and looks for every heading, label and line among the text that
+isn't cut off or printed over.
+
+**A count of tubes or holes shows whole on any screen from 320 px wide.** This is only tested, with
+every entry's largest figure, at 22 widths, with a mouse and with emulated touch (entry.tests).
 
 **The buttons beside the count of tubes never replace a mistaken count.** It's proved that they step
 a valid count within its range, start a blank at 1 on the way up, and otherwise leave what's typed
@@ -243,7 +265,7 @@ a valid count within its range, start a blank at 1 on the way up, and otherwise 
 
 ## The code
 
-It's all in site/src.
+It's all in site/src, apart from the script in test/.
 
 | | |
 |-|-|

@@ -1,5 +1,8 @@
 # Reviews
 
+Each review describes the commit that it names. The three bugs below have since been fixed, and so
+have questions 8 and 12. On the other questions, the owner has left the page as it is.
+
 ## 2027-01-09, of commit 7168064
 
 I found one bug. No speed was past a limit, no rotor was unbalanced, and no light grain settled.
