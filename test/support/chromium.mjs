@@ -36,6 +36,9 @@ function connect(browser) {
 export async function withPage(site, use) {
   const server = serve(site);
   await once(server, "listening");
+
+  // If Chromium dies or runs out of time, the script then fails, and doesn't wait for ever.
+  server.unref();
   const profile = await mkdtemp(join(tmpdir(), "printout-"));
   const flags = ["--headless", "--remote-debugging-pipe", `--user-data-dir=${profile}`];
 
