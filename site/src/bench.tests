@@ -1,5 +1,6 @@
 import random
 import test_tabs { BrowserTab, css, open_tab }
+import ./helpers { load }
 
 with test_tabs
 
@@ -50,10 +51,7 @@ test "after every Undo on offer, each field has what was last typed in it, in ei
   for step in 1..=40 {
     match draw.below(6) {
       0 => tab.type("Liquid", KnownLiquid.all[draw.below(KnownLiquid.all.size)].label)
-      1 | 2 => {
-        tab.click("Example methods")
-        tab.click(Example.all[draw.below(Example.all.size)].label)
-      }
+      1 | 2 => load(tab, Example.all[draw.below(Example.all.size)].label)
       3 | 4 => {
         // Nothing ready-made has this figure, and no earlier step typed it.
         (field, text) = (filled_fields[draw.below(filled_fields.size)], "{step}.01")

@@ -1,4 +1,5 @@
 import test_tabs { BrowserTab, css, open_tab }
+import ./helpers { lab_book }
 
 with test_tabs
 
@@ -51,8 +52,7 @@ test "each of the five fates has its own words, arrow, color and layer" {
     "All in the pellet", "Quartz silt",
   ]
 
-  tab.click("Copy for the lab book")
-  expect (tab.copied() else "").lines()[7..9] == [
+  expect lab_book(tab)[7..9] == [
     "Pine pollen (70 µm, 1.9 g/cm³): Stays suspended. Time to clear: never.",
     "Grass pollen (0.5 µm, 1.4 g/cm³): 9% afloat. Time to clear: 38 min 27 s.",
   ]

@@ -1,4 +1,13 @@
-import test_tabs { BrowserTab, css }
+// What the page tests share: ways to open and work the page, and to read back what it shows.
+import test_tabs { BrowserTab, css, open_blank_tab }
+
+// Opens the page in a browser that has this save.
+pub fn open_save(text: Str) -> BrowserTab {
+  tab = open_blank_tab()
+  tab.store(:local, "worksheet", text)
+  tab.visit("/")
+  tab
+}
 
 pub fn load(tab: BrowserTab, example: Str) {
   tab.click("Example methods")
@@ -29,6 +38,9 @@ pub fn marks(tab: BrowserTab) -> List<Text> {
   )
 }
 
+// The readout's speed, time and force.
+pub fn figures(tab: BrowserTab) -> List<Text> { tab.texts(css(".readout dd")) }
+
 pub fn total(tab: BrowserTab) -> Text? { tab.texts(css("#total")).first() }
 
 pub fn lab_book(tab: BrowserTab) -> List<Text> {
@@ -55,6 +67,11 @@ pub fn grain_names(tab: BrowserTab) -> List<Text> {
     tab.count(css(".name input")),
     at => tab.value(css("tr:nth-child({at + 1}) .name input")),
   )
+}
+
+// A number in one of the drawings, such as a circle's "cx".
+pub fn coordinate(tab: BrowserTab, selector: Str, name: Str) -> F64 {
+  tab.attribute(css(selector), name)?.to_float() else panic("{selector} has no {name}")
 }
 
 // The tubes in a line such as "Pair: S1 in hole 1, dummy in hole 3", each with its hole.

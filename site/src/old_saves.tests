@@ -1,5 +1,5 @@
-import test_tabs { BrowserTab, css, open_blank_tab }
-import ./helpers { total }
+import test_tabs { css }
+import ./helpers { open_save, total }
 
 with test_tabs
 
@@ -19,13 +19,6 @@ const wash_save = """
     \{"id": 6, "name": "Lycopodium spores", "diameter": "32", "density": "1.4"}
   ], "was_top_speed_typed": false}
   """
-
-fn open_save(text: Str) -> BrowserTab {
-  tab = open_blank_tab()
-  tab.store(:local, "worksheet", text)
-  tab.visit("/")
-  tab
-}
 
 test "a save of a single spin opens with every entry as it was" {
   tab = open_save(wash_save)

@@ -1,10 +1,11 @@
 // No claim says what a view draws, so these give the page generated entries and read each rule back
 // from the screen and from the lab book. The expected answers use none of the page's own code.
 import json
-import test_tabs { BrowserTab, css, open_blank_tab }
+import test_tabs { BrowserTab, css, open_tab }
 import ./examples
 import ./helpers {
-  lab_book, left_of, line, listed_runs, marks, settings, total, tubes_in, warnings,
+  coordinate, lab_book, left_of, line, listed_runs, marks, open_save, settings, total, tubes_in,
+  warnings,
 }
 import ./preparation { Preparation }
 import ./settling { Keep }
@@ -50,12 +51,7 @@ fn with_grains(entries: Sheet, grains: List<GrainRow>) -> Sheet {
   Sheet { ..entries, shared: Shared { ..entries.shared, grains } }
 }
 
-fn open_with(entries: Sheet) -> BrowserTab {
-  tab = open_blank_tab()
-  tab.store(:local, "worksheet", json.encode(Preparation(entries)))
-  tab.visit("/")
-  tab
-}
+fn open_with(entries: Sheet) -> BrowserTab { open_save(json.encode(Preparation(entries))) }
 
 fn Setup.sheet(self) -> Sheet {
   var typed = sheet_with([
@@ -228,8 +224,7 @@ fn Weight.density(self, liquid: Int) -> Int {
 
 fn dot_heights(tab: BrowserTab, id: Int) -> List<F64> {
   ["#method-tube", "#own-tube"].flat_map(tube => [1, 12, 24].map(dot => {
-    circle = css("{tube} .grain-{id} circle:nth-child({dot})")
-    tab.attribute(circle, "cy")?.to_float() else panic("a dot is missing")
+    coordinate(tab, "{tube} .grain-{id} circle:nth-child({dot})", "cy")
   }))
 }
 
@@ -309,10 +304,7 @@ fn open_method(setup: Setup, visits: [Visit], grain: GrainRow) -> BrowserTab {
     entries.step
   }))
 
-  tab = open_blank_tab()
-  tab.store(:local, "worksheet", json.encode(whole))
-  tab.visit("/")
-  tab
+  open_save(json.encode(whole))
 }
 
 // Puts what's shown in order, from "none" up.
@@ -388,13 +380,6 @@ test "every step is safe for its own liquid, loses and never gains, and is spare
 type HoleCount = Int where 2 <= it <= 60
 type SampleCount = Int where 1 <= it <= 240
 
-fn center(tab: BrowserTab, hole: Int, shape: Str) -> (F64, F64) {
-  circle = css(".rotor g:nth-of-type({hole}) {shape}")
-  [x, y] = ["cx", "cy"].filter_map(name => tab.attribute(circle, name)?.to_float())
-    else panic("hole {hole} has no {shape}")
-  (x, y)
-}
-
 test "each sample is listed once and drawn where it's listed, and the drawing balances" (
   holes: HoleCount,
   samples: SampleCount,
@@ -437,8 +422,8 @@ test "each sample is listed once and drawn where it's listed, and the drawing ba
 
     var x = 0.0, y = 0.0
     for (_, hole) in tubes {
-      (tube_x, tube_y) = center(tab, hole, ".tube")
-      (x, y) = (x + tube_x, y + tube_y)
+      tube = ".rotor g:nth-of-type({hole}) .tube"
+      (x, y) = (x + coordinate(tab, tube, "cx"), y + coordinate(tab, tube, "cy"))
     }
 
     expect x.hypot(y) < 0.1
@@ -508,9 +493,7 @@ const bare_save = """
   """
 
 test "a save from before tubes had a rating opens with none" {
-  tab = open_blank_tab()
-  tab.store(:local, "worksheet", bare_save.replace("3000", "2500"))
-  tab.visit("/")
+  tab = open_save(bare_save.replace("3000", "2500"))
   expect tab.value("Tubes rated to") == "" and tab.texts(css("#speed")) == ["2,250 rpm"]
 }
 
@@ -519,14 +502,12 @@ type Arrival = first_visit | unreadable_save | bare_save
 test "no speed is given without a warning until someone has typed a top speed" {
   set_time_limit(120s)
   warning = "The top speed is still the example's. Enter your rotor's own before you spin."
-  tab = open_blank_tab()
-  match each(Arrival.first_visit, :unreadable_save, :bare_save) {
-    :first_visit => {}
-    :unreadable_save => tab.store(:local, "worksheet", "not a worksheet")
-    :bare_save => tab.store(:local, "worksheet", bare_save)
+  tab = match each(Arrival.first_visit, :unreadable_save, :bare_save) {
+    :first_visit => open_tab("/")
+    :unreadable_save => open_save("not a worksheet")
+    :bare_save => open_save(bare_save)
   }
 
-  tab.visit("/")
   expect tab.is_visible(warning)
   for field in Field.all.filter(field => field is not :top_speed) + [Field.top_speed] {
     text = tab.value(field.label)

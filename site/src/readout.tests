@@ -1,8 +1,7 @@
 import test_tabs { BrowserTab, css, open_tab }
+import ./helpers { figures, lab_book, load }
 
 with test_tabs
-
-fn figures(tab: BrowserTab) -> List<Text> { tab.texts(css(".readout dd")) }
 
 test "the first screen moves the example method" {
   tab = open_tab("/")
@@ -33,8 +32,7 @@ test "a rotor's rated density decides how far a heavy liquid slows it" {
   // 3000 × √(1 ÷ 1.9) is 2176.4.
   tab.type("Rated for liquids up to", "1")
   expect figures(tab)[0] == "2,150 rpm"
-  tab.click("Copy for the lab book")
-  expect tab.copied()?.contains("with this liquid: 2,176 rpm, which held the speed back") == true
+  expect lab_book(tab).has("Rotor's limit with this liquid: 2,176 rpm, which held the speed back")
 
   tab.type("Rated for liquids up to", "2")
   expect figures(tab)[0] == "2,700 rpm"
@@ -55,8 +53,7 @@ test "a radius that's assumed is owned up to, on the page and in the copy" {
   expect not tab.is_visible(report.assumed_radii)
   tab.type("Method radius to liquid surface", "")
   expect tab.is_visible(report.assumed_radii)
-  tab.click("Copy for the lab book")
-  expect tab.copied()?.contains(report.assumed_radii) == true
+  expect lab_book(tab).has(report.assumed_radii)
 }
 
 test "a half-filled limit never leaves an old speed showing" {
@@ -90,8 +87,7 @@ test "a rotor that's far too slow is given its limit, wherever the speed is show
   expect tab.texts(css("#method-tube .setting")) == ["3,000 rpm"]
 
   // 300 s × 3² × ln(170 ÷ 95) ÷ ln(140 ÷ 65) is 2047.8 s.
-  tab.click("Copy for the lab book")
-  expect (tab.copied() else "").lines()[3..5] == [
+  expect lab_book(tab)[3..5] == [
     "Our spin: 1,000 rpm for 34 min 8 s, 190 × g, liquid 95 to 170 mm from the axis",
     "Rotor's limit with this liquid: 1,000 rpm, which held the speed back",
   ]
@@ -146,8 +142,7 @@ test "a method that gives a surface is asked for its bottom too" {
 }
 
 fn limit_lines(tab: BrowserTab) -> List<Text> {
-  tab.click("Copy for the lab book")
-  (tab.copied() else "").lines().filter(line => line.contains("limit")).map(line => "{line}")
+  lab_book(tab).filter(line => line.contains("limit"))
 }
 
 test "tubes that are weaker than the rotor hold the speed back" {
@@ -166,8 +161,7 @@ test "tubes that are weaker than the rotor hold the speed back" {
 
   tab.reload()
   expect tab.value("Tubes rated to") == "1000"
-  tab.click("Example methods")
-  tab.click("Wash in water")
+  load(tab, "Wash in water")
   expect tab.value("Tubes rated to") == "1000"
   expect tab.texts(css(".readout .note")).last()
     == "Your tubes' rating rules out anything over 2,293 rpm."

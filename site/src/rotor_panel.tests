@@ -1,12 +1,9 @@
 import test_tabs { BrowserTab, css, open_tab }
+import ./helpers { coordinate }
 
 with test_tabs
 
 fn summary_on(tab: BrowserTab) -> List<Text> { tab.texts(css("#load-summary")) }
-
-fn coordinate(tab: BrowserTab, selector: Str, name: Str) -> F64 {
-  tab.attribute(css(selector), name)?.to_float() else panic("{selector} has no {name}")
-}
 
 // What is drawn in each hole, and where that hole's circle is.
 fn drawn_holes(tab: BrowserTab) -> List<(Text, F64, F64)> {

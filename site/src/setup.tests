@@ -1,4 +1,5 @@
 import test_tabs { BrowserTab, css, open_tab, wait }
+import ./helpers { load }
 
 with test_tabs
 
@@ -14,8 +15,7 @@ test "choosing a liquid fills in its figures, and typing makes them your own" {
 
 test "the short spin settles the pollen and leaves the clay" {
   tab = open_tab("/")
-  tab.click("Example methods")
-  tab.click("Short spin, to pour off clay")
+  load(tab, "Short spin, to pour off clay")
   expect tab.texts(css("#speed, #time")) == ["700 rpm", "53 s"]
   expect tab.texts(css(".outcome")) == ["Settled", "Settled", "Settled", "Settled", "5% settled"]
 }
@@ -25,8 +25,7 @@ test "an example leaves your centrifuge alone, and Undo brings back your method"
   tab.type("Top speed", "5000")
   tab.type("Method speed", "1234")
   tab.type("Method speed unit", "× g")
-  tab.click("Example methods")
-  tab.click("Wash in water")
+  load(tab, "Wash in water")
   expect tab.texts(css("#speed, #time")) == ["2,250 rpm", "2 min 49 s"]
 
   tab.type("Sample tubes", "9")
@@ -45,8 +44,7 @@ test "a phone keeps the answer in sight beside the entries" {
 
 test "Undo leaves what has been typed since, in another tab too" {
   (tab, other) = (open_tab("/"), open_tab("/"))
-  tab.click("Example methods")
-  tab.click("Wash in water")
+  load(tab, "Wash in water")
   other.type("Liquid density", "2.35")
   tab.click("Undo")
   expect (other.value("Liquid density"), other.value("Method speed")) == ("2.35", "3000")
@@ -55,10 +53,7 @@ test "Undo leaves what has been typed since, in another tab too" {
 test "Undo brings back your method after two examples, even if the oldest is pressed first" {
   tab = open_tab("/")
   tab.type("Method speed", "1234")
-  for example in ["Wash in water", "Short spin, to pour off clay"] {
-    tab.click("Example methods")
-    tab.click(example)
-  }
+  for example in ["Wash in water", "Short spin, to pour off clay"] { load(tab, example) }
 
   while tab.count(css(".toast")) > 0 { tab.click(css(".toast:last-child button", text: "Undo")) }
   expect tab.value("Method speed") == "1234"
@@ -66,8 +61,7 @@ test "Undo brings back your method after two examples, even if the oldest is pre
 
 test "Undo doesn't put an old speed with a unit that was chosen since" {
   tab = open_tab("/")
-  tab.click("Example methods")
-  tab.click("Wash in water")
+  load(tab, "Wash in water")
   tab.type("Method speed unit", "× g")
   tab.click("Undo")
   names = ["Method speed", "Method speed unit", "Method time"]
@@ -76,11 +70,9 @@ test "Undo doesn't put an old speed with a unit that was chosen since" {
 
 test "an example that was kept is what the next one's Undo goes back to" {
   tab = open_tab("/")
-  tab.click("Example methods")
-  tab.click("Wash in water")
+  load(tab, "Wash in water")
   tab.click("Dismiss")
-  tab.click("Example methods")
-  tab.click("Short spin, to pour off clay")
+  load(tab, "Short spin, to pour off clay")
   tab.click("Undo")
   expect tab.value("Method speed") == "2500"
 }
@@ -101,8 +93,7 @@ test "Undo brings back a measured liquid that the list replaced" {
 test "Undo is still offered five minutes after an example or a listed liquid" {
   tab = open_tab("/")
   tab.type("Method speed", "3200")
-  tab.click("Example methods")
-  tab.click("Wash in water")
+  load(tab, "Wash in water")
   wait(5m)
   tab.click("Undo")
   names = ["Method speed", "Method speed unit", "Method time", "Liquid"]
@@ -118,8 +109,7 @@ test "Undo is still offered five minutes after an example or a listed liquid" {
 
 test "an example's Undo outlasts other notices and a removed grain's, but not a reload" {
   tab = open_tab("/")
-  tab.click("Example methods")
-  tab.click("Wash in water")
+  load(tab, "Wash in water")
   for _ in 0..4 { tab.click("Copy for the lab book") }
   tab.click("Remove Clay")
   tab.hover(css("h1"))
@@ -134,8 +124,7 @@ test "an example's Undo outlasts other notices and a removed grain's, but not a 
 test "on a phone, the offer of Undo doesn't cover the answer" {
   tab = open_tab("/")
   tab.resize(390, 700)
-  tab.click("Example methods")
-  tab.click("Wash in water")
+  load(tab, "Wash in water")
   wait(1s)
   (offer, answer) = (tab.bounding_box(css(".toast")), tab.bounding_box(css(".glance")))
   expect offer.y + offer.height <= answer.y
@@ -166,16 +155,14 @@ test "an example names its step, is done once and says what to keep, until it's 
     ("Float pollen off the minerals", "liquid"),
     ("Short spin, to pour off clay", "pellet"),
   ] {
-    tab.click("Example methods")
-    tab.click(example)
+    load(tab, example)
     expect step_choices(tab) == [example, "1", keep]
   }
 
   tab.click("Undo")
   expect step_choices(tab) == ["Mine", "3", "liquid"]
 
-  tab.click("Example methods")
-  tab.click("Wash in water")
+  load(tab, "Wash in water")
   tab.type("Step name", "Rinse")
   tab.click("Undo")
   expect step_choices(tab) == ["Rinse", "3", "liquid"]

@@ -1,12 +1,10 @@
 import test_tabs { BrowserTab, css, open_tab }
-import ./helpers { lab_book, left_of, load, marks, select, settings, total, warnings }
+import ./helpers { figures, lab_book, left_of, load, marks, select, settings, total, warnings }
 
 with test_tabs
 
 const label = "Time is set in steps of"
 const fitted_to_minutes = "Fitted to your timer's steps of 1 min, at the slowest speed that clears the same grains in that time."
-
-fn figures(tab: BrowserTab) -> List<Text> { tab.texts(css(".readout dd")) }
 
 fn open_with_timer(steps: Str) -> BrowserTab {
   tab = open_tab("/")

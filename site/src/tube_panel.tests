@@ -1,14 +1,11 @@
 import test_tabs { BrowserTab, css, open_tab, wait }
+import ./helpers { coordinate }
 
 with test_tabs
 
-fn number_at(tab: BrowserTab, selector: Str, name: Str) -> F64 {
-  tab.attribute(css(selector), name)?.to_float() else panic("{selector} has no {name}")
-}
-
 // The heights of one kind's dots, which grow away from the axis.
 fn heights(tab: BrowserTab, tube: Str, id: Int) -> List<F64> {
-  List.filled_by(24, at => number_at(tab, "{tube} .grain-{id} circle:nth-child({at + 1})", "cy"))
+  List.filled_by(24, at => coordinate(tab, "{tube} .grain-{id} circle:nth-child({at + 1})", "cy"))
 }
 
 fn clock_on(tab: BrowserTab) -> Text { tab.texts(css("#clock")).join("") }
@@ -34,7 +31,7 @@ test "the tubes are to scale, with the pollen at the surface and the silt at the
   expect tab.texts(css(".tubes .radius")) == ["65 mm", "140 mm", "95 mm", "170 mm"]
 
   (tube, surface, bottom) = each(("#method-tube", 176.0, 326.0), ("#own-tube", 236.0, 386.0))
-  expect number_at(tab, "{tube} .surface", "y1") == surface
+  expect coordinate(tab, "{tube} .surface", "y1") == surface
   expect heights(tab, tube, 1).all(y => surface < y < surface + 20.0)
   expect heights(tab, tube, 4).all(y => bottom - 20.0 < y < bottom)
 
