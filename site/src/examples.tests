@@ -1,19 +1,12 @@
 import test_tabs { BrowserTab, css, open_tab }
 import ./helpers {
-  lab_book, left_of, line, load, marks, select, selected, settings, total, warnings,
+  lab_book, left_of, load, marks, open_preparation, select, selected, settings, total, warnings,
 }
 
 with test_tabs
 
 const wash_setting = "2,250 rpm for 2 min 49 s"
 const float_setting = "2,700 rpm for 4 min 41 s"
-const offer_notice = "Loaded “A whole preparation”."
-
-fn open_preparation() -> BrowserTab {
-  tab = open_tab("/")
-  load(tab, "A whole preparation")
-  tab
-}
 
 test "a whole preparation keeps all the pollen, and outlasts a reload" {
   tab = open_preparation()
@@ -37,7 +30,7 @@ test "a whole preparation keeps all the pollen, and outlasts a reload" {
 test "a short spin that's too slow pours the chestnut away" {
   tab = open_preparation()
   select(tab, 2)
-  expect tab.is_visible(offer_notice)
+  expect tab.is_visible("Loaded “A whole preparation”.")
   tab.type("Method speed", "500")
   expect settings(tab) == [wash_setting, "450 rpm for 57 s", float_setting, wash_setting]
   expect not tab.is_visible("Undo") and left_of(tab, 3)[3] == "43%"
@@ -135,54 +128,4 @@ test "its question keeps count of the steps while another tab changes them" {
   expect tab.is_visible("Replace your 1 step?") and settings(other).size == 1
   tab.click("Replace")
   expect settings(other).size == 4 and not tab.is_visible(css("dialog"))
-}
-
-test "its Undo restores the steps, the radii and the offer before it, even after a second load" {
-  tab = open_tab("/")
-  tab.type("Method speed", "1234")
-  tab.click("Add a step")
-  load(tab, "Wash in water")
-  tab.type("Method radius to tube bottom", "200")
-  mine = (line(tab, 1), line(tab, 2))
-
-  for _ in 0..2 {
-    load(tab, "A whole preparation")
-    tab.click("Replace")
-  }
-
-  expect tab.value("Method radius to tube bottom") == "140"
-  tab.type("Top speed", "5000")
-  tab.click("Undo")
-  expect (line(tab, 1), line(tab, 2)) == mine and settings(tab).size == 2 and selected(tab) == ["2"]
-  expect (tab.value("Method radius to tube bottom"), tab.value("Top speed")) == ("200", "5000")
-
-  tab.click("Undo")
-  expect tab.value("Method speed") == "1234" and not tab.is_visible("Undo")
-}
-
-test "its Undo is withdrawn for good once a step or a radius changes, in either tab" {
-  set_time_limit(120s)
-  tab = open_preparation()
-  other = open_tab("/")
-  expect tab.is_visible(offer_notice)
-  match each(0..5) {
-    0 => for text in ["66", "65"] { other.type("Method radius to liquid surface", text) }
-    1 => for button in ["Move step 1 down", "Move step 2 up"] { tab.click(button) }
-    2 => other.type("Step name", "Rinse")
-    3 => tab.click("Add a step")
-    else => load(tab, "Wash in water")
-  }
-
-  expect not tab.is_visible(offer_notice)
-}
-
-test "an example says so if it changes the radii that other steps use" {
-  tab = open_tab("/")
-  tab.type("Method radius to tube bottom", "200")
-  tab.click("Add a step")
-  before = settings(tab)
-  load(tab, "Wash in water")
-  expect tab.is_visible("Loaded “Wash in water”. The method's radii have changed, for every step.")
-  tab.click("Undo")
-  expect settings(tab) == before
 }

@@ -1,5 +1,5 @@
 // What the page tests share: ways to open and work the page, and to read back what it shows.
-import test_tabs { BrowserTab, css, open_blank_tab }
+import test_tabs { BrowserTab, css, open_blank_tab, open_tab }
 
 // Opens the page in a browser that has this save.
 pub fn open_save(text: Str) -> BrowserTab {
@@ -12,6 +12,12 @@ pub fn open_save(text: Str) -> BrowserTab {
 pub fn load(tab: BrowserTab, example: Str) {
   tab.click("Example methods")
   tab.click(css("[role=menuitem]", text: example))
+}
+
+pub fn open_preparation() -> BrowserTab {
+  tab = open_tab("/")
+  load(tab, "A whole preparation")
+  tab
 }
 
 pub fn select(tab: BrowserTab, step: Int) {
@@ -92,4 +98,9 @@ pub fn listed_runs(lines: [Text]) -> List<List<Text>> {
   }
 
   runs
+}
+
+// The selected step's name, its repeats and what it keeps.
+pub fn step_choices(tab: BrowserTab) -> List<Text> {
+  ["Step name", "Repeats", "Keep"].map(name => tab.value(name))
 }

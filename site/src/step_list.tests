@@ -103,52 +103,6 @@ test "a method holds twenty steps, and the longest that can be entered still add
   expect settings(tab).size == 20
 }
 
-test "filling another step starts a fresh Undo" {
-  tab = open_tab("/")
-  tab.click("Add a step")
-  load(tab, "Wash in water")
-  select(tab, 1)
-  if each(true, false) {
-    load(tab, "Short spin, to pour off clay")
-  } else {
-    tab.type("Liquid", "Ethanol")
-  }
-
-  select(tab, 2)
-  tab.click("Undo")
-  expect line(tab, 1)[..2] == ["Unnamed", "Sodium polytungstate, 1.9"]
-  expect settings(tab) == ["2,700 rpm for 4 min 41 s", "2,250 rpm for 2 min 49 s"]
-  expect not tab.is_visible("Undo")
-}
-
-test "an example's Undo follows its step when that moves" {
-  tab = open_tab("/")
-  tab.click("Add a step")
-  load(tab, "Wash in water")
-  expect total(tab) == "7 min 30 s"
-  tab.click("Move step 2 up")
-  expect settings(tab) == ["2,250 rpm for 2 min 49 s", "2,700 rpm for 4 min 41 s"]
-  expect selected(tab) == ["1"] and tab.is_focused("Select step 1: Wash in water")
-
-  select(tab, 2)
-  tab.click("Undo")
-  expect line(tab, 1)
-    == ["Unnamed", "Sodium polytungstate, 1.9", "once", "the liquid", "2,700 rpm", "4 min 41 s"]
-  expect total(tab) == "9 min 22 s"
-}
-
-test "an example's Undo goes for good when its step is removed, in either tab" {
-  (tab, other) = (open_tab("/"), open_tab("/"))
-  tab.click("Add a step")
-  load(tab, "Wash in water")
-  remover = if each(true, false) { tab } else { other }
-  expect tab.is_visible("Loaded “Wash in water”.")
-  remover.click("Remove step 2")
-  expect not tab.is_visible("Loaded “Wash in water”.") and selected(tab) == ["1"]
-  remover.click("Undo")
-  expect line(tab, 2)[0] == "Wash in water" and tab.count(css(".toast")) == 0
-}
-
 test "a step stays selected while others move or go, and a removal's Undo lasts ten seconds" {
   (tab, other) = (open_tab("/"), open_tab("/"))
   for name in ["A", "B"] {

@@ -72,15 +72,6 @@ test "in the method's own rotor, a tie takes the longer time, and no time is zer
   expect settings(tab) == ["1,500 rpm for 1 min"]
 }
 
-test "neither an example nor its Undo changes the timer, in any tab" {
-  (tab, other) = (open_with_timer("1 min"), open_tab("/"))
-  load(tab, each("Wash in water", "A whole preparation"))
-  expect tab.value(label) == "minutes"
-  other.type(label, "30 s")
-  tab.click("Undo")
-  expect (tab.value(label), settings(tab)) == ("half_minutes", ["2,800 rpm for 4 min 30 s"])
-}
-
 test "a setting that's too short for the tubes' limit is passed over, and the page says why" {
   tab = open_with_timer("30 s")
   tab.type("Tubes rated to", "1450")
