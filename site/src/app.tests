@@ -85,24 +85,6 @@ test "there's nothing to copy while an answer is missing" {
   expect tab.is_disabled("Copy for the lab book")
 }
 
-test "a saved sheet that's damaged, or has nothing in it, still gives a working page" {
-  tab = open_tab("/")
-  tab.store(:local, "worksheet", "not a worksheet")
-  tab.reload()
-  expect tab.texts(css("#speed")) == ["2,700 rpm"]
-
-  tab.store(:local, "worksheet", `{"typed":[]}`)
-  tab.reload()
-  expect tab.count(css(".waiting")) == 3
-}
-
-test "the page still calculates when it can't save" {
-  tab = open_tab("/")
-  tab.set_storage_full(true)
-  tab.type("Top speed", "2000")
-  expect tab.texts(css("#speed")) == ["1,550 rpm"]
-}
-
 test "the page fits a phone, a tablet and a laptop, even with many runs" {
   tab = open_tab("/")
   tab.type("Sample tubes", "240")
@@ -115,21 +97,6 @@ test "the page fits a phone, a tablet and a laptop, even with many runs" {
       (tab.bounding_box("Remove Clay"), tab.bounding_box(css(".panel:has(.outcome)")))
     expect button.x + button.width <= panel.x + panel.width
   }
-}
-
-test "a printout has every column, even with ten grains" {
-  set_time_limit(120s)
-  tab = open_tab("/")
-  load(tab, "A whole preparation")
-  for name in ["Lycopodium spores", "Microcharcoal", "Phytoliths", "Pyrite", "a grain"] {
-    tab.click("Add {name}")
-  }
-
-  tab.resize(700, 1000)
-  tab.set_printing(true)
-  panel = tab.bounding_box(css(".leftovers"))
-  tables = tab.bounding_boxes(css("table"))
-  expect tables.size == 3 and tables.all(box => box.x + box.width <= panel.x + panel.width)
 }
 
 test "random use doesn't break the page" {

@@ -8,6 +8,13 @@ with test_tabs
 const wash_setting = "2,250 rpm for 2 min 49 s"
 const float_setting = "2,700 rpm for 4 min 41 s"
 
+test "the short spin settles the pollen and leaves the clay" {
+  tab = open_tab("/")
+  load(tab, "Short spin, to pour off clay")
+  expect tab.texts(css("#speed, #time")) == ["700 rpm", "53 s"]
+  expect tab.texts(css(".outcome")) == ["Settled", "Settled", "Settled", "Settled", "5% settled"]
+}
+
 test "a whole preparation keeps all the pollen, and outlasts a reload" {
   tab = open_preparation()
   for _ in 0..2 {

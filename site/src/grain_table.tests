@@ -94,14 +94,6 @@ test "the list can be emptied, and filled" {
   expect outcomes(tab).size == 10 and tab.is_disabled("Add a grain")
 }
 
-test "Undo says so if the list has filled up since" {
-  tab = open_tab("/")
-  tab.click("Remove Clay")
-  for _ in 0..6 { tab.click("Add a grain") }
-  tab.click("Undo")
-  expect tab.is_visible("The list is full, so Clay can't go back.") and outcomes(tab).size == 10
-}
-
 test "two tabs can change the list by turns, and each grain keeps its own outcome" {
   (tab, other) = (open_tab("/"), open_tab("/"))
   tab.click("Remove Pine pollen")

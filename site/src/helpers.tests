@@ -1,6 +1,16 @@
 // What the page tests share: ways to open and work the page, and to read back what it shows.
 import test_tabs { BrowserTab, css, open_blank_tab, open_tab }
 
+// An early save. It has the example's figures, and doesn't say whether anyone typed them.
+pub const bare_save = """
+  \{"typed": [
+    ["method_speed", "3000"], ["method_time", "5"], ["method_bottom", "140"],
+    ["method_surface", "65"], ["own_bottom", "170"], ["own_surface", "95"], ["top_speed", "4400"],
+    ["rated_density", "1.2"], ["liquid_density", "1.9"], ["viscosity", "2.2"], ["holes", "12"],
+    ["samples", "7"]
+  ]}
+  """
+
 // Opens the page in a browser that has this save.
 pub fn open_save(text: Str) -> BrowserTab {
   tab = open_blank_tab()

@@ -1,5 +1,5 @@
 import test_tabs { css }
-import ./helpers { open_save, total }
+import ./helpers { bare_save, open_save, total }
 
 with test_tabs
 
@@ -86,4 +86,9 @@ const preparation_save = """
 test "a save from before the timer opens with it at 1 s" {
   tab = open_save(preparation_save)
   expect (tab.value("Time is set in steps of"), total(tab)) == ("seconds", "18 min 36 s")
+}
+
+test "a save from before tubes had a rating opens with none" {
+  tab = open_save(bare_save.replace("3000", "2500"))
+  expect tab.value("Tubes rated to") == "" and tab.texts(css("#speed")) == ["2,250 rpm"]
 }

@@ -1,7 +1,7 @@
 // No claim says what a view draws, so these give the page generated entries and read each rule back
 // from the screen and from the lab book. The expected answers use none of the page's own code.
 import json
-import test_tabs { BrowserTab, css, open_tab }
+import test_tabs { BrowserTab, css }
 import ./examples
 import ./helpers {
   coordinate, lab_book, left_of, line, listed_runs, marks, open_save, settings, total, tubes_in,
@@ -480,43 +480,4 @@ test "a dummy is called water just when the liquid is known to be no denser than
 
   mentions_water = said.any(it => it.lower_ascii().contains("water") or it.contains("H₂O"))
   expect mentions_water == (label == "H₂O" and dummies > 0)
-}
-
-// This has the example's figures, and doesn't say whether anyone typed them.
-const bare_save = """
-  \{"typed": [
-    ["method_speed", "3000"], ["method_time", "5"], ["method_bottom", "140"],
-    ["method_surface", "65"], ["own_bottom", "170"], ["own_surface", "95"], ["top_speed", "4400"],
-    ["rated_density", "1.2"], ["liquid_density", "1.9"], ["viscosity", "2.2"], ["holes", "12"],
-    ["samples", "7"]
-  ]}
-  """
-
-test "a save from before tubes had a rating opens with none" {
-  tab = open_save(bare_save.replace("3000", "2500"))
-  expect tab.value("Tubes rated to") == "" and tab.texts(css("#speed")) == ["2,250 rpm"]
-}
-
-type Arrival = first_visit | unreadable_save | bare_save
-
-test "no speed is given without a warning until someone has typed a top speed" {
-  set_time_limit(120s)
-  warning = "The top speed is still the example's. Enter your rotor's own before you spin."
-  tab = match each(Arrival.first_visit, :unreadable_save, :bare_save) {
-    :first_visit => open_tab("/")
-    :unreadable_save => open_save("not a worksheet")
-    :bare_save => open_save(bare_save)
-  }
-
-  expect tab.is_visible(warning)
-  for field in Field.all.filter(field => field is not :top_speed) + [Field.top_speed] {
-    text = tab.value(field.label)
-    tab.type(field.label, "")
-    tab.paste(field.label, text)
-    is_warned = field is not :top_speed
-    expect (tab.is_visible(warning), lab_book(tab).has(warning)) == (is_warned, is_warned)
-  }
-
-  tab.reload()
-  expect tab.is_visible("2,700 rpm") and not tab.is_visible(warning)
 }

@@ -1,7 +1,7 @@
 // What the page shows while it has its styles for paper.
 import random
-import test_tabs { BrowserTab, css, open_tab }
-import ./helpers { lab_book, listed_runs, tubes_in }
+import test_tabs { css, open_tab }
+import ./helpers { lab_book, listed_runs, load, tubes_in }
 
 with test_tabs
 
@@ -54,4 +54,19 @@ test "a printout draws and lists every tube in the run and hole that the lab boo
     expect tab.texts(css(".panel:has(.rotor) :is(h3, .rotor text, .groups li)")) == expected
     tab.set_printing(false)
   }
+}
+
+test "a printout has every column, even with ten grains" {
+  set_time_limit(120s)
+  tab = open_tab("/")
+  load(tab, "A whole preparation")
+  for name in ["Lycopodium spores", "Microcharcoal", "Phytoliths", "Pyrite", "a grain"] {
+    tab.click("Add {name}")
+  }
+
+  tab.resize(700, 1000)
+  tab.set_printing(true)
+  panel = tab.bounding_box(css(".leftovers"))
+  tables = tab.bounding_boxes(css("table"))
+  expect tables.size == 3 and tables.all(box => box.x + box.width <= panel.x + panel.width)
 }

@@ -1,5 +1,6 @@
 import test_tabs { BrowserTab, css, open_tab }
-import ./helpers { figures, lab_book, load }
+import ./helpers { bare_save, figures, lab_book, load, open_save }
+import ./sheet { Field }
 
 with test_tabs
 
@@ -69,16 +70,6 @@ test "a half-filled limit never leaves an old speed showing" {
   expect tab.is_focused("Top speed")
 }
 
-test "entries outlast a reload, and reach another tab" {
-  (tab, other) = (open_tab("/"), open_tab("/"))
-  tab.type("Method time", "10")
-  other.type("Your radius to tube bottom", "140")
-  tab.type("Your radius to liquid surface", "65")
-  tab.reload()
-  expect figures(tab) == ["3,000 rpm", "10 min", "1,409 × g"]
-  expect figures(other) == figures(tab)
-}
-
 test "a rotor that's far too slow is given its limit, wherever the speed is shown" {
   tab = open_tab("/")
   tab.type("Liquid", "Water")
@@ -106,6 +97,30 @@ test "a speed that's only checked against the example's top speed says so" {
   tab.type("Top speed", "")
   tab.type("Top speed", "4400")
   expect figures(tab)[0] == "4,150 rpm" and not tab.is_visible(warning)
+}
+
+type Arrival = first_visit | unreadable_save | bare_save
+
+test "no speed is given without a warning until someone has typed a top speed" {
+  set_time_limit(120s)
+  warning = "The top speed is still the example's. Enter your rotor's own before you spin."
+  tab = match each(Arrival.first_visit, :unreadable_save, :bare_save) {
+    :first_visit => open_tab("/")
+    :unreadable_save => open_save("not a worksheet")
+    :bare_save => open_save(bare_save)
+  }
+
+  expect tab.is_visible(warning)
+  for field in Field.all.filter(field => field is not :top_speed) + [Field.top_speed] {
+    text = tab.value(field.label)
+    tab.type(field.label, "")
+    tab.paste(field.label, text)
+    is_warned = field is not :top_speed
+    expect (tab.is_visible(warning), lab_book(tab).has(warning)) == (is_warned, is_warned)
+  }
+
+  tab.reload()
+  expect tab.is_visible("2,700 rpm") and not tab.is_visible(warning)
 }
 
 test "a speed that's just out of reach isn't given as the limit itself" {

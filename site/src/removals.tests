@@ -109,6 +109,36 @@ test "an Undo that has run out leaves nothing in the save, and doesn't upset a l
   expect has_gaps and not (tab.stored(:local, "worksheet") else "").contains("above")
 }
 
+test "a step stays selected while others move or go, and a removal's Undo lasts ten seconds" {
+  (tab, other) = (open_tab("/"), open_tab("/"))
+  for name in ["A", "B"] {
+    tab.type("Step name", name)
+    tab.click("Add a step")
+  }
+
+  tab.type("Step name", "C")
+  tab.click("Move step 1 down")
+  expect tab.texts(css(".step-name")) == ["B", "A", "C"]
+  expect (tab.value("Step name"), other.value("Step name")) == ("C", "A")
+
+  tab.click("Remove step 1")
+  expect (tab.value("Step name"), other.value("Step name")) == ("C", "A")
+  tab.hover(css("h1"))
+  wait(9s)
+  expect tab.is_visible("Removed “Step 1: B”.")
+  wait(2s)
+  expect tab.count(css(".toast")) == 0 and tab.texts(css(".step-name")) == ["A", "C"]
+}
+
+test "Undo says so if the list has filled up since" {
+  tab = open_tab("/")
+  tab.click("Remove Clay")
+  for _ in 0..6 { tab.click("Add a grain") }
+  tab.click("Undo")
+  expect tab.is_visible("The list is full, so Clay can't go back.")
+    and tab.count(css(".outcome")) == 10
+}
+
 type Rows = steps | grains
 
 fn Rows.names(self, tab: BrowserTab) -> List<Text> {

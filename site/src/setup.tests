@@ -1,5 +1,5 @@
 import test_tabs { css, open_tab }
-import ./helpers { load, step_choices }
+import ./helpers { step_choices }
 
 with test_tabs
 
@@ -11,13 +11,6 @@ test "choosing a liquid fills in its figures, and typing makes them your own" {
   expect not tab.texts(css(".outcome")).has("Floating")
   tab.type("Liquid density", "0.8")
   expect tab.value("Liquid") == ""
-}
-
-test "the short spin settles the pollen and leaves the clay" {
-  tab = open_tab("/")
-  load(tab, "Short spin, to pour off clay")
-  expect tab.texts(css("#speed, #time")) == ["700 rpm", "53 s"]
-  expect tab.texts(css(".outcome")) == ["Settled", "Settled", "Settled", "Settled", "5% settled"]
 }
 
 test "a phone keeps the answer in sight beside the entries" {

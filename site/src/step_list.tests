@@ -1,4 +1,4 @@
-import test_tabs { css, open_tab, wait }
+import test_tabs { css, open_tab }
 import ./helpers { line, load, marks, select, selected, settings, total }
 
 with test_tabs
@@ -101,27 +101,6 @@ test "a method holds twenty steps, and the longest that can be entered still add
   tab.click("Undo")
   expect tab.is_visible("The method is full, so “Step 20” can't go back.")
   expect settings(tab).size == 20
-}
-
-test "a step stays selected while others move or go, and a removal's Undo lasts ten seconds" {
-  (tab, other) = (open_tab("/"), open_tab("/"))
-  for name in ["A", "B"] {
-    tab.type("Step name", name)
-    tab.click("Add a step")
-  }
-
-  tab.type("Step name", "C")
-  tab.click("Move step 1 down")
-  expect tab.texts(css(".step-name")) == ["B", "A", "C"]
-  expect (tab.value("Step name"), other.value("Step name")) == ("C", "A")
-
-  tab.click("Remove step 1")
-  expect (tab.value("Step name"), other.value("Step name")) == ("C", "A")
-  tab.hover(css("h1"))
-  wait(9s)
-  expect tab.is_visible("Removed “Step 1: B”.")
-  wait(2s)
-  expect tab.count(css(".toast")) == 0 and tab.texts(css(".step-name")) == ["A", "C"]
 }
 
 test "the example's top speed is warned of for as long as any step has a speed" {
