@@ -1,8 +1,39 @@
 import test_tabs { css, open_tab }
-import ./helpers { lab_book, load, select }
+import ./helpers { figures, lab_book, load, select }
 import ./sheet { Field }
 
 with test_tabs
+
+test "the example in README.md runs as it's shown" {
+  tab = open_tab("/")
+  for (label, text) in [
+    ("Method speed", "2000"),
+    ("Method time", "4"),
+    ("Keep", "the pellet"),
+    ("Liquid", "Water"),
+    ("Method radius to tube bottom", "160"),
+    ("Method radius to liquid surface", "80"),
+    ("Your radius to tube bottom", "145"),
+    ("Your radius to liquid surface", "70"),
+    ("Top speed", "4000"),
+    ("Speed is set in steps of", "100 rpm"),
+    ("Sample tubes", "9"),
+    ("Holes in the rotor", "16"),
+  ] {
+    tab.type(label, text)
+  }
+
+  expect figures(tab) == ["2,100 rpm", "3 min 49 s", "715 × g"]
+  expect tab.texts(css(".outcome")) == List<Text>.filled(5, "Settled")
+  expect tab.texts(css("#load-summary, .groups li")) == [
+    "9 samples and 1 water-filled dummy, balanced in 1 run.",
+    "Pair: S1 in hole 1, S6 in hole 9",
+    "Pair: S2 in hole 2, S7 in hole 10",
+    "Pair: S3 in hole 4, S8 in hole 12",
+    "Pair: S4 in hole 5, S9 in hole 13",
+    "Pair: S5 in hole 7, dummy in hole 15",
+  ]
+}
 
 test "the lab book's record has the settings, the grains and every run" {
   tab = open_tab("/")

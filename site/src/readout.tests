@@ -16,6 +16,13 @@ test "the first screen moves the example method" {
   expect tab.attribute(css(".gauge .barred"), "style") == "width: 20.5%;"
 }
 
+test "a gentle spin's force is given to a tenth" {
+  tab = open_tab("/")
+  tab.type("Method speed", "200")
+  expect figures(tab) == ["200 rpm", "3 min 48 s", "7.6 × g"]
+  expect tab.has_text(css(".readout"), "The method's 6.3 × g takes 181 rpm in your rotor.")
+}
+
 test "a slow rotor is held to its limit, and runs for longer" {
   tab = open_tab("/")
   tab.type("Liquid density", "1")
@@ -224,4 +231,23 @@ test "the rotor is named if the two limits are equal" {
 
   tab.type("Top speed", "2294")
   expect tab.has_text(css(".held-back"), "Held to your tubes' limit.")
+}
+
+test "the notes keep their order when five apply at once" {
+  tab = open_tab("/")
+  tab.type("Method speed unit", "× g")
+  tab.type("Method speed", "2500")
+  tab.type("Method time", "3")
+  tab.type("Method radius to tube bottom", "")
+  tab.type("Method radius to liquid surface", "")
+  tab.type("Tubes rated to", "1500")
+  tab.type("Time is set in steps of", "1 min")
+  expect figures(tab) == ["2,600 rpm", "6 min", "1,285 × g"]
+  expect tab.texts(css(".readout .note")) == [
+    "The top speed is still the example's. Enter your rotor's own before you spin.",
+    "Held to your tubes' limit. The method's 2,500 × g would take 3,627 rpm, and the limit is 2,809 rpm. The time allows for the weaker pull.",
+    "Fitted to your timer's steps of 1 min, at the slowest speed that clears the same grains in that time. No setting within your tubes' limit would clear them in 5 min.",
+    "What the method leaves out about its rotor is assumed from yours, so the time is less certain.",
+    "This liquid is denser than your rotor is rated for, which lowers its limit to 3,496 rpm.",
+  ]
 }

@@ -1,7 +1,7 @@
 // Removes steps and grains on the page, and reads back where Undo puts them.
 import random
 import test_tabs { BrowserTab, css, open_tab, wait }
-import ./helpers { grain_names, left_of, load, step_names, undo }
+import ./helpers { grain_names, left_of, load, select, step_names, undo }
 
 with test_tabs
 
@@ -109,6 +109,18 @@ test "an Undo that has run out leaves nothing in the save, and doesn't upset a l
   expect has_gaps and not (tab.stored(:local, "worksheet") else "").contains("above")
 }
 
+test "removing the selected step selects the next or else the last, and Undo selects it again" {
+  tab = open_steps("ABCD")
+  for (number, name) in [(2, "B"), (3, "D")] {
+    select(tab, number)
+    remove_step(tab, name)
+    expect tab.value("Step name") == "C"
+  }
+
+  undo_step(tab, "B")
+  expect (letters_on(tab), tab.value("Step name")) == ("ABC", "B")
+}
+
 test "a step stays selected while others move or go, and a removal's Undo lasts ten seconds" {
   (tab, other) = (open_tab("/"), open_tab("/"))
   for name in ["A", "B"] {
@@ -137,6 +149,19 @@ test "Undo says so if the list has filled up since" {
   tab.click("Undo")
   expect tab.is_visible("The list is full, so Clay can't go back.")
     and tab.count(css(".outcome")) == 10
+}
+
+test "a grain that can't go back doesn't upset the place of one that can" {
+  tab = open_tab("/")
+  for name in ["Grass pollen", "Chestnut pollen"] { tab.click("Remove {name}") }
+  for _ in 0..7 { tab.click("Add a grain") }
+  undo(tab, "Grass pollen")
+  expect tab.is_visible("The list is full, so Grass pollen can't go back.")
+
+  tab.click("Remove Clay")
+  undo(tab, "Chestnut pollen")
+  expect grain_names(tab).size == 10
+  expect grain_names(tab)[..3] == ["Pine pollen", "Chestnut pollen", "Quartz silt"]
 }
 
 type Rows = steps | grains

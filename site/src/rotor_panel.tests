@@ -1,5 +1,5 @@
 import test_tabs { BrowserTab, css, open_tab }
-import ./helpers { coordinate }
+import ./helpers { coordinate, grain_names, lab_book, listed_runs }
 
 with test_tabs
 
@@ -28,6 +28,18 @@ test "seven tubes in twelve holes go as a ring of three and two pairs" {
   expect holes[3] == ("S3", 140.0, 0.0)
   expect tab.texts(css(".rotor g:nth-of-type(4) .hole-number")) == ["4"]
   expect tab.attribute(css(".rotor polygon:not(.pair)"), "points") == "0,-140 121.24,70 -121.24,70"
+}
+
+test "a ring is named alike on the page and in the lab book, which needs no grains" {
+  tab = open_tab("/")
+  tab.type("Holes in the rotor", "15")
+  tab.type("Sample tubes", "5")
+  for name in grain_names(tab) { tab.click("Remove {name}") }
+
+  ring = "Ring of 5: S1 in hole 1, S2 in hole 4, S3 in hole 7, S4 in hole 10, S5 in hole 13"
+  lines = lab_book(tab)
+  expect tab.texts(css(".groups li")) == [ring] and listed_runs(lines) == [[ring]]
+  expect lines.has("Total spinning: 4 min 41 s") and not lines.has("Left at the end")
 }
 
 test "the drawn tubes have their center on the axis, and each sample is drawn once" {

@@ -1,5 +1,7 @@
 import test_tabs { css, open_tab }
-import ./helpers { line, load, marks, select, selected, settings, total }
+import ./helpers {
+  lab_book, line, load, marks, select, selected, settings, step_names, total, warnings,
+}
 
 with test_tabs
 
@@ -50,6 +52,28 @@ test "the entries and answers are the selected step's, and each tab selects its 
   expect settings(other) == settings(tab)
   tab.resize(390, 700)
   expect tab.texts(css(".glance")) == ["Step 2: 2,250 rpm for 5 min 38 s"]
+}
+
+test "a name is shown without the spaces around it, and spaces alone are no name" {
+  tab = open_tab("/")
+  tab.type("Keep", "the pellet")
+  for (typed, listed, title, place) in [
+    ("   ", "Unnamed", "Step 1", "in step 1."),
+    (" Rinse ", "Rinse", "Step 1: Rinse", "in step 1 (Rinse)."),
+  ] {
+    tab.type("Step name", typed)
+    expect step_names(tab) == [listed] and lab_book(tab)[0] == title
+    expect warnings(tab)[0].ends_with(place)
+  }
+}
+
+test "a name of only a no-break space is left out of the title, but counts elsewhere" {
+  tab = open_tab("/")
+  tab.type("Keep", "the pellet")
+  tab.type("Step name", "\u{a0}")
+  lines = lab_book(tab)
+  expect lines[0] == "Step 1" and lines.any(it => it.ends_with("in step 1 (\u{a0})."))
+  expect not tab.is_visible("Unnamed")
 }
 
 test "a blank bottom marks only the steps that need it" {

@@ -242,6 +242,14 @@ test "Undo takes back both radii if neither has been changed" {
   expect notices(tab).is_empty()
 }
 
+test "a radius that's changed and then typed back counts as unchanged" {
+  tab = open_wash_over(("235", "160"))
+  for text in ["70", "65"] { tab.type(surface, text) }
+  tab.click("Undo")
+  expect radii_on(tab) == ("235", "160") and settings(tab) == ["3,450 rpm for 5 min 44 s"]
+  expect notices(tab).is_empty()
+}
+
 test "there's a notice just if an example's radius is left in place of a different one" {
   set_time_limit(120s)
   (own, typed, mentioned): ((Text, Text), (Text, Text), Text?) = each(
