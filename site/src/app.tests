@@ -1,6 +1,6 @@
 import test_tabs { css, open_tab }
+import ./field { Field }
 import ./helpers { figures, lab_book, load, select }
-import ./sheet { Field }
 
 with test_tabs
 

@@ -3,12 +3,15 @@ import storage
 import widgets/dialog
 import widgets/toasts
 import ./examples { Example, KnownLiquid }
+import ./field { Field }
+import ./grain_row { GrainRow }
 import ./leftovers
 import ./preparation { Preparation }
 import ./report
 import ./settling { Keep }
-import ./sheet { Field, GrainRow, Part, Sheet, SpeedUnit, Step }
+import ./sheet { Part, Sheet }
 import ./speed { Dial }
+import ./step { SpeedUnit, Step }
 import ./timer { Timer }
 import ./undo { Fill, Swap }
 

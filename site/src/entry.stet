@@ -1,6 +1,6 @@
 // A field of the worksheet, and the notice that stands in for an answer while fields are wrong.
 import ./bench
-import ./sheet { Field }
+import ./field { Field }
 
 // The short `label` relies on the heading above it, so screen readers get the field's full name.
 pub view Entry(field: Field, label: Str, placeholder: Str? = none, children: view() = view() {}) {

@@ -1,7 +1,11 @@
 // Grains, liquids and methods to start from. The figures are typical ones, at 20 °C.
+import ./field { Field }
+import ./grain_row { GrainRow }
 import ./scales
 import ./settling { Keep, Liquid }
-import ./sheet { Field, GrainRow, Part, Shared, Sheet, Step }
+import ./shared { Shared }
+import ./sheet { Part, Sheet }
+import ./step { Step }
 import ./units { Measure }
 
 pub table KnownGrain | label: Str          | diameter: Str | density: Str | is_wanted: Bool {
@@ -72,7 +76,7 @@ pub fn preparation_steps() -> List<Step> {
     ((example, repeats)) => {
       var entries = first_sheet()
       entries.fill_part(example.part())
-      entries.fill(:repeats, repeats)
+      entries.set_text(:repeats, repeats)
       entries.step
     }
   )

@@ -1,7 +1,8 @@
 // Follows each kind of grain through a method, for as far as its entries are right.
+import ./grain_row { GrainRow }
 import ./preparation { Preparation }
 import ./shares { Share, Stage }
-import ./sheet { GrainRow, Sheet }
+import ./sheet { Sheet }
 
 // What's left after each step, up to the first that has a mistake. A mistaken grain has no shares.
 pub data Trail { row: GrainRow, left: List<Share> }

@@ -1,7 +1,11 @@
 // What the page saved while a method was a single spin.
 import json { Json }
-import ./sheet { Field, GrainRow, Shared, Sheet, SpeedUnit, Step }
+import ./field { Field }
+import ./grain_row { GrainRow }
+import ./shared { Shared }
+import ./sheet { Sheet }
 import ./speed { Dial }
+import ./step { SpeedUnit, Step }
 
 pub data SheetV1 {
   typed: Map<Field, Text>,
@@ -39,8 +43,8 @@ pub fn SheetV1.sheet(self) -> Sheet {
     step: Step { id: 1, typed: Map(), speed_unit: @speed_unit },
   }
 
-  for field, text in @typed { entries.fill(field, text) }
-  entries.fill(:repeats, "1")
+  for field, text in @typed { entries.set_text(field, text) }
+  entries.set_text(:repeats, "1")
 
   // Pollen floats on a liquid that's denser than 1.4.
   if entries.liquid_density() is some(density) and density > 1.4 { entries.step.keep = :liquid }

@@ -1,8 +1,8 @@
 // How a grain's fate is shown, other than in words: its arrow, and the layer that it's listed
 // under.
 import icons
+import ./grain_row { GrainRow }
 import ./settling { Fate, Liquid }
-import ./sheet { GrainRow }
 import ./spin { Spin }
 
 pub table Layer | label: Str {

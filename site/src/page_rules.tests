@@ -3,14 +3,18 @@
 import json
 import test_tabs { BrowserTab, css }
 import ./examples
+import ./field { Field }
+import ./grain_row { GrainRow }
 import ./helpers {
   coordinate, lab_book, left_of, line, listed_runs, marks, open_save, settings, total, tubes_in,
   warnings,
 }
 import ./preparation { Preparation }
 import ./settling { Keep }
-import ./sheet { Field, GrainRow, Shared, Sheet, SpeedUnit }
+import ./shared { Shared }
+import ./sheet { Sheet }
 import ./speed { Dial }
+import ./step { SpeedUnit }
 
 with test_tabs
 

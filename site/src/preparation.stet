@@ -1,9 +1,12 @@
 // A whole method: its steps in order, and the entries that they share. This is what's saved.
 import json { Json }
+import ./field { Field }
 import ./gaps { Gaps }
 import ./loading { Run }
 import ./old_saves { SheetV1 }
-import ./sheet { Field, Shared, Sheet, Step }
+import ./shared { Shared }
+import ./sheet { Sheet }
+import ./step { Step }
 
 pub const max_steps = 20
 

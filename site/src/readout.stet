@@ -2,8 +2,8 @@
 import ./bench
 import ./entry { Waiting }
 import ./examples
+import ./field
 import ./report
-import ./sheet
 import ./spin { Spin, Transfer }
 import ./words
 
@@ -25,7 +25,7 @@ pub view Readout() {
       <TopSpeedWarning/>
       <Explanation method={method} moved={moved}/>
     } else {
-      <Waiting answer="the speed" needs={sheet.speed_fields}/>
+      <Waiting answer="the speed" needs={field.speed_fields}/>
 
       // The list may still give another step's speed.
       if bench.sheets.any(entries => entries.transfer() is not none) { <TopSpeedWarning/> }

@@ -1,6 +1,6 @@
 import test_tabs { BrowserTab, css, open_tab }
+import ./field { Field }
 import ./helpers { bare_save, figures, lab_book, load, open_save }
-import ./sheet { Field }
 
 with test_tabs
 

@@ -1,13 +1,15 @@
 // The answers in sentences, for the page and for a lab book.
 import ./dummies
 import ./examples
+import ./grain_row { GrainRow }
 import ./leftovers { Trail }
 import ./loading { Hole, Run }
 import ./preparation { Preparation }
 import ./scales { plain }
 import ./settling { Liquid }
-import ./sheet { GrainRow, Sheet, Step }
+import ./sheet { Sheet }
 import ./spin { Limiter, Spin, Transfer }
+import ./step { Step }
 import ./units { LiquidDensity }
 import ./words
 

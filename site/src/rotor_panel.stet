@@ -4,12 +4,12 @@ import widgets/tabs
 import ./bench
 import ./dummies
 import ./entry { Entry, Waiting }
+import ./field
 import ./loading { Run }
 import ./pattern { Group }
 import ./printing
 import ./report
 import ./rotor_drawing { RotorDrawing }
-import ./sheet
 
 pub view RotorPanel() {
   <section class="panel half" aria-labelledby="rotor-title">
@@ -23,7 +23,7 @@ pub view RotorPanel() {
       <p class="hint" id="buckets">{report.one_ring_only}</p>
       <p class="hint" id="weighing">{report.weighing_advice(runs, bench.liquid_density)}</p>
     } else {
-      <Waiting answer="the arrangement" needs={sheet.rotor_fields}/>
+      <Waiting answer="the arrangement" needs={field.rotor_fields}/>
     }
   </section>
 }

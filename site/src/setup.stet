@@ -3,8 +3,8 @@ import ./bench
 import ./entry { Entry }
 import ./examples { KnownLiquid }
 import ./settling { Keep }
-import ./sheet { SpeedUnit }
 import ./speed { Dial }
+import ./step { SpeedUnit }
 import ./timer { Timer }
 import ./words
 

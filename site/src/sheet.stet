@@ -1,92 +1,18 @@
-// A worksheet holds what has been typed for one step, valid or not. Each answer is worked out from
-// just the entries that it needs, so a mistake hides the answers that depend on it and leaves the
-// others.
-import fields { Fields }
+// A sheet is one step together with the shared entries, and gives that step's answers. Each is
+// worked out from just the entries that it needs, so a mistake hides the answers that depend on it
+// and leaves the others.
 import ./balance { Rotor }
-import ./gaps { Gaps }
+import ./field { Field, step_fields }
 import ./loading { Run, SampleCount }
 import ./pattern { HoleCount }
-import ./scales { Scale }
-import ./settling { Fate, Grain, Keep, Liquid }
-import ./speed { Dial, Force, Rating }
+import ./scales
+import ./settling { Keep, Liquid }
+import ./shared { Shared }
+import ./speed { Force, Rating }
 import ./spin { Centrifuge, Column, Spin, Transfer }
-import ./timer { Timer }
+import ./step { SpeedUnit, Step }
 import ./units {
-  Density, LiquidDensity, Measure, Micrometers, Millimeters, RatedDensity, Repeats, Rpm, TopSpeed,
-  TubeRating, Viscosity,
-}
-
-pub table Field  | label: Str                        | scale: Scale {
-  method_speed   | "Method speed"                    | :speed
-  method_time    | "Method time"                     | :time
-  method_bottom  | "Method radius to tube bottom"    | :radius
-  method_surface | "Method radius to liquid surface" | :radius
-  own_bottom     | "Your radius to tube bottom"      | :radius
-  own_surface    | "Your radius to liquid surface"   | :radius
-  top_speed      | "Top speed"                       | :top_speed
-  rated_density  | "Rated for liquids up to"         | :rated_density
-  tube_rating    | "Tubes rated to"                  | :tube_rating
-  liquid_density | "Liquid density"                  | :liquid_density
-  viscosity      | "Viscosity"                       | :viscosity
-  holes          | "Holes in the rotor"              | :holes
-  samples        | "Sample tubes"                    | :samples
-  repeats        | "Repeats"                         | :repeats
-}
-
-// Every step has its own entry for these fields, and shares the others.
-pub fn Field.is_per_step(self) -> Bool {
-  self is :method_speed | :method_time | :liquid_density | :viscosity | :repeats
-}
-
-// The fields that each answer depends on.
-pub const speed_fields =
-  Field.all.filter(field => field is not :viscosity | :holes | :samples | :repeats)
-
-pub const settling_fields = speed_fields + [Field.viscosity]
-pub const step_fields = settling_fields + [Field.repeats]
-pub const rotor_fields = [Field.holes, Field.samples]
-
-pub table SpeedUnit | label: Str {
-  rpm               | "rpm"
-  gravity           | "× g"
-}
-
-// The id also picks the grain's color.
-pub data GrainRow {
-  key id: Int,
-  name: Text,
-  diameter: Text,
-  density: Text,
-  is_wanted: Bool = false,
-}
-
-pub GrainRow is Fields
-
-// Each kind of grain has a color of its own, and this is how many there are.
-pub const max_grains = 10
-
-// The entries that are the same for every step.
-pub data Shared {
-  typed: Map<Field, Text>,
-  dial: Dial = :fifties,
-  timer: Timer = :seconds,
-  pairs_only: Bool = false,
-  grains: List<GrainRow> = [],
-  grain_gaps: Gaps = Gaps(),
-  // A rotor may really have the example's top speed, so the figure alone doesn't show whose it is.
-  was_top_speed_typed: Bool = false,
-}
-
-pub data Step {
-  key id: Int,
-  name: Text = "",
-  typed: Map<Field, Text>,
-  speed_unit: SpeedUnit = :rpm,
-  keep: Keep = :pellet,
-}
-
-pub fn Step.title(self, number: Int) -> Text {
-  if @name.is_blank() { "Step {number}" } else { "Step {number}: {@name.trim()}" }
+  LiquidDensity, Measure, Millimeters, RatedDensity, Repeats, Rpm, TopSpeed, TubeRating, Viscosity,
 }
 
 // Nothing here belongs to another step, so no answer can depend on one.
@@ -102,21 +28,12 @@ pub fn Sheet.text(self, field: Field) -> Text {
   if field.is_per_step() { @step.typed.get(field) else "" } else { @shared.text(field) }
 }
 
-pub fn Shared.text(self, field: Field) -> Text { @typed.get(field) else "" }
-
-pub fn Shared.method_radii(self) -> (Text, Text) { (@text(:method_bottom), @text(:method_surface)) }
-
-pub fn Shared.fill_method_radii(edit self, radii: (Text, Text)) {
-  @typed[:method_bottom] = radii.0
-  @typed[:method_surface] = radii.1
-}
-
-pub fn Sheet.fill(edit self, field: Field, text: Str) {
+pub fn Sheet.set_text(edit self, field: Field, text: Str) {
   if field.is_per_step() { @step.typed[field] = text } else { @shared.typed[field] = text }
 }
 
 pub fn Sheet.enter(edit self, field: Field, text: Str) {
-  @fill(field, text)
+  @set_text(field, text)
   if field is :top_speed { @shared.was_top_speed_typed = true }
 }
 
@@ -428,7 +345,7 @@ pub data Part {
 }
 
 pub fn Sheet.fill_part(edit self, part: Part) {
-  for (field, text) in part.entries { @fill(field, text) }
+  for (field, text) in part.entries { @set_text(field, text) }
   if part.speed_unit is some(unit) { @step.speed_unit = unit }
   if part.name is some(name) { @step.name = name }
   if part.keep is some(keep) { @step.keep = keep }
@@ -448,70 +365,4 @@ pub fn Sheet.add_samples(edit self, change: Int) {
   } else if @whole(:samples) is some(count) and SampleCount.of(count + change) is some(stepped) {
     @shared.typed[:samples] = "{stepped}"
   }
-}
-
-pub spec fn GrainRow.entered_density(self) -> Measure? { Scale.grain_density.read(@density) }
-
-pub fn GrainRow.grain(self) -> Grain? {
-  claim if result is some(found) {
-    Scale.diameter.read(@diameter) == found.diameter and @entered_density() == found.density
-  }
-
-  Grain {
-    diameter: try Micrometers.of(try Scale.diameter.read(@diameter)),
-    density: try Density.of(try Scale.grain_density.read(@density)),
-  }
-}
-
-pub fn GrainRow.fate(self, liquid: Liquid, run: Spin) -> Fate? {
-  claim (result is none) == (Scale.diameter.read(@diameter) is none or @entered_density() is none)
-  claim if result is some(found) {
-    @entered_density() is some(density)
-      and (found is :settled | :sinking(_)) == (density > liquid.density)
-      and (found is :floating | :rising(_)) == (density < liquid.density)
-  }
-
-  settling.fate(try @grain(), liquid, run)
-}
-
-pub fn GrainRow.title(self) -> Text {
-  if @name.is_blank() { "Grain {@id}" } else { @name.trim() }
-}
-
-// Puts a row at a position, or last if the list is shorter than that. The row keeps its id if
-// that's free. Returns the id that it gets, or none if the list is full.
-pub fn Shared.insert_grain(edit self, position: Size, row: GrainRow) -> Int? {
-  // Edits find their row by its id, so a shared one would give a grain another's density.
-  claim if result is some(given) {
-    every other in old @grains { other.id != given }
-  }
-
-  claim if result is some(given) {
-    1 <= given <= max_grains and @grains.has(GrainRow { ..row, id: given })
-  }
-
-  free =
-    List.filled_by(max_grains, at => Int(at) + 1).filter(id => @grains.all(other => other.id != id))
-  id = if free.has(row.id) { row.id } else { try free.first() }
-  @grains.insert(min(position, @grains.size), GrainRow { ..row, id })
-  id
-}
-
-// Returns the row and the gap that it leaves. Another tab may have removed it already.
-pub fn Shared.remove_grain(edit self, id: Int) -> (GrainRow, Int)? {
-  position = try @grains.find_where(row => row.id == id)
-  (@grains.remove(position), @grain_gaps.leave(position))
-}
-
-// Puts a removed row in its gap, and returns its id. If the list is full, the gap just closes.
-pub fn Shared.put_back_grain(edit self, row: GrainRow, gap: Int) -> Int? {
-  // The rows that are in the list stay in their order.
-  claim @grains.filter(other => some(other.id) != result) == old @grains
-
-  if @grains.size >= max_grains {
-    @grain_gaps.close(gap)
-    return none
-  }
-
-  @insert_grain(@grain_gaps.fill(gap, @grains.size), row)
 }

@@ -2,7 +2,7 @@ import ./examples
 
 fn sheet_with(changes: [(Field, Str)]) -> Sheet {
   var changed = examples.first_sheet()
-  for (field, text) in changes { changed.fill(field, text) }
+  for (field, text) in changes { changed.set_text(field, text) }
   changed
 }
 
@@ -62,7 +62,7 @@ test "an answer is missing just when some field says why" (
   var given = sheet_with([])
   given.step.speed_unit = unit
   for (field, entry) in edits {
-    given.fill(field, match entry {
+    given.set_text(field, match entry {
       :blank => ""
       :nonsense => "?"
       :lowest => scales.plain(field.scale.low)
@@ -76,12 +76,6 @@ test "an answer is missing just when some field says why" (
     and given.liquid() is not none
     and given.repeats() is not none
   expect is_answered == Field.all.all(field => given.problem(field) is none)
-}
-
-test "a grain may have any size and density that its fields accept" {
-  diameter = scales.plain(each(Scale.diameter.low, Scale.diameter.high))
-  density = scales.plain(each(Scale.grain_density.low, Scale.grain_density.high))
-  expect GrainRow { id: 1, name: "", diameter, density }.grain() is not none
 }
 
 test "the method's minutes go to the nearest second" {

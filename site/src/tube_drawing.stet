@@ -1,8 +1,8 @@
 // The method's tube beside the technician's, both hanging from the axis. Distances from the axis
 // are to scale, and widths aren't.
+import ./grain_row { GrainRow }
 import ./scales
 import ./settling { Grain, Liquid }
-import ./sheet { GrainRow }
 import ./spin { Column, Spin, Transfer }
 import ./units { to_float }
 import ./words

@@ -2,9 +2,9 @@
 import icons { Icon }
 import ./bench
 import ./entry { Waiting }
+import ./field
 import ./outcomes { Layer }
 import ./settling { Liquid }
-import ./sheet
 import ./spin { Spin }
 import ./tube_drawing { TubeDrawing }
 import ./words
@@ -59,7 +59,7 @@ pub view TubePanel() {
       />
       <Layers liquid={liquid} run={moved.spin}/>
     } else {
-      <Waiting answer="the tubes" needs={sheet.settling_fields}/>
+      <Waiting answer="the tubes" needs={field.settling_fields}/>
     }
   </section>
 }

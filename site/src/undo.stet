@@ -1,7 +1,10 @@
 // Fills in ready-made figures, and takes them back without losing anything that was typed.
+import ./field { Field }
 import ./preparation { Preparation }
 import ./scales { Scale }
-import ./sheet { Field, Part, Shared, Sheet, SpeedUnit, Step }
+import ./shared { Shared }
+import ./sheet { Part, Sheet }
+import ./step { SpeedUnit, Step }
 
 // The method's radii just before some figures were filled in, and just after.
 pub data RadiiChange { own: (Text, Text), filled: (Text, Text) }
@@ -91,12 +94,12 @@ pub fn take_back(edit entries: Sheet, fill: Fill) {
   is_speed_untouched = entries.step.speed_unit == fill.after.step.speed_unit
     and entries.text(:method_speed) == fill.after.text(:method_speed)
   if is_speed_untouched {
-    entries.fill(:method_speed, fill.before.text(:method_speed))
+    entries.set_text(:method_speed, fill.before.text(:method_speed))
     entries.step.speed_unit = fill.before.step.speed_unit
   }
 
   if entries.shared.method_radii() == fill.after.shared.method_radii() {
-    entries.shared.fill_method_radii(fill.before.shared.method_radii())
+    entries.shared.set_method_radii(fill.before.shared.method_radii())
   }
 
   for at, field in Field.all {
@@ -114,7 +117,7 @@ pub fn take_back(edit entries: Sheet, fill: Fill) {
 
     if field is :method_speed | :method_bottom | :method_surface { continue }
     if entries.text(field) == fill.after.text(field) {
-      entries.fill(field, fill.before.text(field))
+      entries.set_text(field, fill.before.text(field))
     }
   }
 
@@ -141,7 +144,7 @@ pub fn swap_in(
   if earlier is some(swap) { swap_back(edit before, swap) }
 
   whole.replace_steps(steps)
-  whole.shared.fill_method_radii(radii)
+  whole.shared.set_method_radii(radii)
   Swap { before, after: whole }
 }
 
@@ -163,5 +166,5 @@ pub fn swap_back(edit whole: Preparation, swap: Swap) {
 
   if not swap.stands(whole) { return }
   whole.restore_steps(swap.before)
-  whole.shared.fill_method_radii(swap.before.shared.method_radii())
+  whole.shared.set_method_radii(swap.before.shared.method_radii())
 }
