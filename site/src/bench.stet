@@ -2,6 +2,7 @@
 import storage
 import widgets/dialog
 import widgets/toasts
+import ./counts
 import ./examples { Example, KnownLiquid }
 import ./field { Field }
 import ./grain_row { GrainRow }
@@ -41,7 +42,7 @@ pub live transfer = @entries.transfer()
 pub live liquid = @entries.liquid()
 pub live liquid_density = @entries.liquid_density()
 pub live listed_liquid = if @liquid is some(liquid) { examples.known_liquid(liquid) } else { none }
-pub live runs = @whole.runs()
+pub live runs = counts.runs(@whole.shared)
 pub live trails = leftovers.trails(@whole)
 
 pub fn select(id: Int) { @selection.set(id) }
@@ -214,7 +215,9 @@ task withdraw_undo {
 
 pub fn allow_only_pairs(is_on: Bool) { @store.change(it => it.shared.pairs_only = is_on) }
 
-pub fn add_samples(change: Int) { change_sheet(it => it.add_samples(change)) }
+pub fn add_samples(change: Int) {
+  @store.change(it => counts.add_samples(edit it.shared, change))
+}
 
 pub fn add_grain(row: GrainRow) -> Int? {
   @store.change(it => it.shared.insert_grain(it.shared.grains.size, row))

@@ -178,9 +178,6 @@ pub fn Preparation.restore_steps(edit self, earlier: Preparation) {
   @last_id = max(@last_id, earlier.last_id)
 }
 
-// The holes and the samples are shared, so every step is loaded in the same way.
-pub fn Preparation.runs(self) -> List<Run>? { Sheet { shared: @shared, step: @steps[0] }.runs() }
-
 // In seconds. The longest spins that can be entered add up to more than an Int holds.
 pub fn Preparation.total_spinning(self, runs: [Run]) -> i128? {
   claim (result is not none) == every entries in @sheets() {

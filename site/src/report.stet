@@ -1,4 +1,5 @@
 // The answers in sentences, for the page and for a lab book.
+import ./counts
 import ./dummies
 import ./examples
 import ./grain_row { GrainRow }
@@ -116,16 +117,16 @@ pub fn lab_record(whole: Preparation) -> Text? {
 fn paragraphs(whole: Preparation) -> List<List<Text>>? {
   spec steps = whole.sheets()
   claim (result is not none)
-    == (whole.runs() is not none and every entries in steps { entries.is_complete() })
+    == (counts.runs(whole.shared) is not none and every entries in steps { entries.is_complete() })
 
   // It begins with every step, in order.
   claim if result is some(found) {
-    whole.runs() is some(runs)
+    counts.runs(whole.shared) is some(runs)
       and found.size > steps.size
       and every at, entries in steps { step_lines(at + 1, entries, runs) == some(found[at]) }
   }
 
-  (sheets, runs) = (whole.sheets(), try whole.runs())
+  (sheets, runs) = (whole.sheets(), try counts.runs(whole.shared))
   var all = List<List<Text>>()
   for at, entries in sheets {
     invariant all.size == at

@@ -29,7 +29,7 @@ pub view RotorPanel() {
 }
 
 view Counts() {
-  live has_opposite_holes = (bench.entries.whole(:holes) else 0) % 2 == 0
+  live has_opposite_holes = (bench.whole.shared.whole(:holes) else 0) % 2 == 0
 
   <div class="counts">
     <Entry field={:samples} label="Sample tubes">

@@ -36,6 +36,8 @@ pub fn Scale.read(self, typed: Str) -> Measure? {
   if @has(only) { only } else { none }
 }
 
+pub fn Scale.read_whole(self, typed: Str) -> Int? { (try @read(typed)).units / 1000 }
+
 fn Scale.readings(self, typed: Str) -> List<Measure> {
   text = typed.trim()
   var spellings = List<Text>()

@@ -1,9 +1,11 @@
-// The entries that are the same for every step, valid or not.
+// The entries that every step shares, valid or not, and the centrifuge that they describe.
 import ./field { Field }
 import ./gaps { Gaps }
 import ./grain_row { GrainRow }
-import ./speed { Dial }
+import ./speed { Dial, Rating }
+import ./spin { Centrifuge, Column }
 import ./timer { Timer }
+import ./units { Measure, RatedDensity, TopSpeed, TubeRating }
 
 pub data Shared {
   typed: Map<Field, Text>,
@@ -17,6 +19,56 @@ pub data Shared {
 }
 
 pub fn Shared.text(self, field: Field) -> Text { @typed.get(field) else "" }
+
+fn Shared.number(self, field: Field) -> Measure? { field.scale.read(@text(field)) }
+
+pub fn Shared.whole(self, field: Field) -> Int? { field.scale.read_whole(@text(field)) }
+
+// The number that's typed in a field. Claims use this and not `number` or `whole`, so that a slip
+// in one of those can't change what a claim means.
+pub spec fn Shared.entered(self, field: Field) -> Measure? { field.scale.read(@text(field)) }
+
+pub spec fn Shared.entered_whole(self, field: Field) -> Int? {
+  number = @entered(field) else return none
+  number.units / 1000
+}
+
+pub fn Shared.own_column(self) -> Column? {
+  Column.between(@number(:own_surface), @number(:own_bottom))
+}
+
+pub fn Shared.centrifuge(self) -> Centrifuge? {
+  claim if result is some(found) {
+    @entered(:own_surface) == found.column.surface
+      and @entered(:own_bottom) == found.column.bottom
+      and @entered_whole(:top_speed) == found.rating.top_speed
+      and @entered(:rated_density) == found.rating.density
+      and found.dial == @dial
+      and found.timer == @timer
+  }
+
+  claim if result is some(found) {
+    match found.tubes {
+      some(rating) => not @text(:tube_rating).is_blank() and @entered_whole(:tube_rating) == rating
+      none => @text(:tube_rating).is_blank()
+    }
+  }
+
+  Centrifuge {
+    column: try @own_column(),
+    dial: @dial,
+    timer: @timer,
+    rating: Rating {
+      top_speed: try TopSpeed.of(try @whole(:top_speed)),
+      density: try RatedDensity.of(try @number(:rated_density)),
+    },
+    tubes: if @text(:tube_rating).is_blank() {
+      none
+    } else {
+      some(try TubeRating.of(try @whole(:tube_rating)))
+    },
+  }
+}
 
 pub fn Shared.method_radii(self) -> (Text, Text) { (@text(:method_bottom), @text(:method_surface)) }
 

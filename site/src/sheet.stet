@@ -1,19 +1,14 @@
 // A sheet is one step together with the shared entries, and gives that step's answers. Each is
 // worked out from just the entries that it needs, so a mistake hides the answers that depend on it
 // and leaves the others.
-import ./balance { Rotor }
 import ./field { Field, step_fields }
-import ./loading { Run, SampleCount }
-import ./pattern { HoleCount }
 import ./scales
 import ./settling { Keep, Liquid }
 import ./shared { Shared }
-import ./speed { Force, Rating }
-import ./spin { Centrifuge, Column, Spin, Transfer }
+import ./speed { Force }
+import ./spin { Column, Spin, Transfer }
 import ./step { SpeedUnit, Step }
-import ./units {
-  LiquidDensity, Measure, Millimeters, RatedDensity, Repeats, Rpm, TopSpeed, TubeRating, Viscosity,
-}
+import ./units { LiquidDensity, Measure, Repeats, Rpm, Viscosity }
 
 // Nothing here belongs to another step, so no answer can depend on one.
 pub data Sheet { shared: Shared, step: Step }
@@ -39,7 +34,7 @@ pub fn Sheet.enter(edit self, field: Field, text: Str) {
 
 fn Sheet.number(self, field: Field) -> Measure? { field.scale.read(@text(field)) }
 
-pub fn Sheet.whole(self, field: Field) -> Int? { (try @number(field)).units / 1000 }
+fn Sheet.whole(self, field: Field) -> Int? { field.scale.read_whole(@text(field)) }
 
 // The number that's typed in a field. Claims use this and not `number`, `whole` or `radius`, so
 // that a slip in one of those can't change what a claim means.
@@ -76,14 +71,8 @@ fn Sheet.radius(self, field: Field) -> Measure? {
   bottom = @number(if @is_left_out(:method_bottom) { :own_bottom } else { :method_bottom })
   if field is :method_bottom { return bottom }
 
-  own = try column_of(@number(:own_surface), @number(:own_bottom))
+  own = try @shared.own_column()
   (try bottom) - (own.bottom - own.surface)
-}
-
-fn column_of(surface_radius: Measure?, bottom_radius: Measure?) -> Column? {
-  surface = try Millimeters.of(try surface_radius)
-  bottom = try Millimeters.of(try bottom_radius)
-  if surface < bottom { Column { surface, bottom } } else { none }
 }
 
 pub fn Sheet.problem(self, field: Field) -> Text? {
@@ -110,7 +99,7 @@ pub fn Sheet.mistakes(self) -> List<Field> {
 
 fn Sheet.surface_problem(self, field: Field, bottom_field: Field) -> Text? {
   (surface, bottom) = (try @radius(field), try @radius(bottom_field))
-  if column_of(surface, bottom) is not none { return none }
+  if Column.between(surface, bottom) is not none { return none }
   if @is_left_out(field) {
     return "Enter this, since your depth of liquid won't fit that rotor."
   }
@@ -150,7 +139,7 @@ pub fn Sheet.method(self) -> Spin? {
   spec has_rotor = @has_radii(:method_surface, :method_bottom)
   claim if has_rotor and @has_entries([:method_speed, :method_time]) { result is not none }
 
-  column = try column_of(@radius(:method_surface), @radius(:method_bottom))
+  column = try Column.between(@radius(:method_surface), @radius(:method_bottom))
   given = try @whole(:method_speed)
   force = match @step.speed_unit {
     :rpm => speed.force_at(try Rpm.of(given), column.bottom)
@@ -160,39 +149,6 @@ pub fn Sheet.method(self) -> Spin? {
   seconds = (units.to_float(try @number(:method_time)) * 60.0).round().to_int()
     else panic("a typed time is finite")
   Spin { column, force, seconds }
-}
-
-fn Sheet.centrifuge(self) -> Centrifuge? {
-  claim if result is some(found) {
-    @entered(:own_surface) == found.column.surface
-      and @entered(:own_bottom) == found.column.bottom
-      and @entered_whole(:top_speed) == found.rating.top_speed
-      and @entered(:rated_density) == found.rating.density
-      and found.dial == @shared.dial
-      and found.timer == @shared.timer
-  }
-
-  claim if result is some(found) {
-    match found.tubes {
-      some(rating) => not @text(:tube_rating).is_blank() and @entered_whole(:tube_rating) == rating
-      none => @text(:tube_rating).is_blank()
-    }
-  }
-
-  Centrifuge {
-    column: try column_of(@radius(:own_surface), @radius(:own_bottom)),
-    dial: @shared.dial,
-    timer: @shared.timer,
-    rating: Rating {
-      top_speed: try TopSpeed.of(try @whole(:top_speed)),
-      density: try RatedDensity.of(try @number(:rated_density)),
-    },
-    tubes: if @is_left_out(:tube_rating) {
-      none
-    } else {
-      some(try TubeRating.of(try @whole(:tube_rating)))
-    },
-  }
 }
 
 pub fn Sheet.liquid_density(self) -> LiquidDensity? {
@@ -289,7 +245,7 @@ pub fn Sheet.transfer(self) -> Transfer? {
   spec has_rotor = @has_radii(:own_surface, :own_bottom)
   claim (result is not none) == (@method() is not none and has_rotor and has_limit)
 
-  (given, own, liquid) = (try @method(), try @centrifuge(), try @liquid_density())
+  (given, own, liquid) = (try @method(), try @shared.centrifuge(), try @liquid_density())
   moved = spin.transfer(given, own, liquid)
 
   // The typed ratings are the centrifuge's, so they allow just the speeds up to its limits.
@@ -311,31 +267,6 @@ pub spec fn Sheet.is_complete(self) -> Bool {
   @transfer() is not none and @liquid() is not none and @repeats() is not none
 }
 
-pub fn Sheet.runs(self) -> List<Run>? {
-  claim (result is not none) == @has_entries([:holes, :samples])
-
-  // Each of the typed number of samples is in one hole, and no other sample is in any.
-  claim if result is some(runs) {
-    @entered_whole(:samples) is some(samples) and every number: Int {
-      runs.sum(run => run.holes_with(number)) == Int(1 <= number <= samples)
-    }
-  }
-
-  claim if result is some(runs) {
-    every run in runs { @entered_whole(:holes) == some(run.holes.size) }
-  }
-
-  // One run fewer wouldn't hold them.
-  claim if result is some(runs) {
-    @entered_whole(:holes) is some(holes)
-      and @entered_whole(:samples) is some(samples)
-      and (runs.size - 1) * holes < samples
-  }
-
-  rotor = Rotor { holes: try HoleCount.of(try @whole(:holes)), pairs_only: @shared.pairs_only }
-  loading.plan(rotor, try SampleCount.of(try @whole(:samples)))
-}
-
 // Some of a sheet's entries, such as those that describe a method.
 pub data Part {
   entries: List<(Field, Text)>,
@@ -349,20 +280,4 @@ pub fn Sheet.fill_part(edit self, part: Part) {
   if part.speed_unit is some(unit) { @step.speed_unit = unit }
   if part.name is some(name) { @step.name = name }
   if part.keep is some(keep) { @step.keep = keep }
-}
-
-pub fn Sheet.add_samples(edit self, change: Int) {
-  // A count moves by just that change, and what was typed is never replaced by anything else.
-  spec typed = (old self).text(:samples)
-  claim match (old self).entered_whole(:samples) {
-    some(count) if 1 <= count + change <= 240 => @text(:samples) == "{count + change}"
-    none if typed.is_blank() and change > 0 => @text(:samples) == "1"
-    else => @text(:samples) == typed
-  }
-
-  if @text(:samples).is_blank() and change > 0 {
-    @shared.typed[:samples] = "1"
-  } else if @whole(:samples) is some(count) and SampleCount.of(count + change) is some(stepped) {
-    @shared.typed[:samples] = "{stepped}"
-  }
 }

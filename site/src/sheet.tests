@@ -1,3 +1,4 @@
+import ./counts
 import ./examples
 
 fn sheet_with(changes: [(Field, Str)]) -> Sheet {
@@ -48,9 +49,9 @@ test "a method with no surface is taken to fill its tubes as deep as yours" {
 
 test "a mistake hides only the answers that depend on it" {
   no_speed = sheet_with([(:own_surface, "170")])
-  expect no_speed.transfer() is none and no_speed.runs() is not none
+  expect no_speed.transfer() is none and counts.runs(no_speed.shared) is not none
   no_rotor = sheet_with([(:holes, "1")])
-  expect no_rotor.transfer() is not none and no_rotor.runs() is none
+  expect no_rotor.transfer() is not none and counts.runs(no_rotor.shared) is none
 }
 
 type Entry = blank | nonsense | lowest | highest | number(u8)
@@ -72,7 +73,7 @@ test "an answer is missing just when some field says why" (
   }
 
   is_answered = given.transfer() is not none
-    and given.runs() is not none
+    and counts.runs(given.shared) is not none
     and given.liquid() is not none
     and given.repeats() is not none
   expect is_answered == Field.all.all(field => given.problem(field) is none)

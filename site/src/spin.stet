@@ -1,7 +1,7 @@
 // A spin, and how to carry one from the method's centrifuge over to another.
 import ./speed { Dial, Force, Rating }
 import ./timer { Timer }
-import ./units { LiquidDensity, Millimeters, Rpm, TopSpeed, TubeRating, to_float }
+import ./units { LiquidDensity, Measure, Millimeters, Rpm, TopSpeed, TubeRating, to_float }
 
 const radians_a_second_per_rpm = 0.10471975511965977
 
@@ -46,6 +46,13 @@ pub fn Transfer.limiter(self) -> Limiter {
   claim (result is :tubes) == (@tube_limit is some(tubes) and tubes < @rotor_limit)
 
   if @limit < @rotor_limit { :tubes } else { :rotor }
+}
+
+// There's none unless both radii are known, and the surface is the nearer to the axis.
+pub fn Column.between(surface_radius: Measure?, bottom_radius: Measure?) -> Column? {
+  surface = try Millimeters.of(try surface_radius)
+  bottom = try Millimeters.of(try bottom_radius)
+  if surface < bottom { Column { surface, bottom } } else { none }
 }
 
 pub fn Column.depth(self) -> F64 { to_float(@bottom) - to_float(@surface) }
