@@ -5,6 +5,7 @@ import widgets/toasts
 import ./counts
 import ./examples { Example, KnownLiquid }
 import ./field { Field }
+import ./grain_list
 import ./grain_row { GrainRow }
 import ./leftovers
 import ./preparation { Preparation }
@@ -219,25 +220,19 @@ pub fn add_samples(change: Int) {
   @store.change(it => counts.add_samples(edit it.shared, change))
 }
 
-pub fn add_grain(row: GrainRow) -> Int? {
-  @store.change(it => it.shared.insert_grain(it.shared.grains.size, row))
-}
+pub fn add_grain(row: GrainRow) -> Int? { @store.change(it => grain_list.add(edit it.shared, row)) }
 
 pub fn change_grain(changed: GrainRow) {
-  @store.change(it => {
-    for edit row in it.shared.grains {
-      if row.id == changed.id { row = copy changed }
-    }
-  })
+  @store.change(it => grain_list.change(edit it.shared, changed))
 }
 
 pub action remove_grain(id: Int) {
   overlap if running
 
-  (row, gap) = @store.change(it => it.shared.remove_grain(id)) else return
+  (row, gap) = @store.change(it => grain_list.remove(edit it.shared, id)) else return
   if not await toasts.show_with_button("Removed {row.title()}.", "Undo") {
     @store.change(it => it.shared.grain_gaps.close(gap))
-  } else if @store.change(it => it.shared.put_back_grain(row, gap)) is none {
+  } else if @store.change(it => grain_list.put_back(edit it.shared, row, gap)) is none {
     toasts.show("The list is full, so {row.title()} can't go back.", kind: :warning)
   }
 }

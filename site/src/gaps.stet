@@ -38,7 +38,7 @@ pub fn Gaps.leave(edit self, position: Size) -> Int {
 
 // Gives a gap up to its row, and returns that row's position. The list may have been replaced by a
 // shorter one, or by a save that lacks the gap, and the row then goes last.
-pub fn Gaps.fill(edit self, id: Int, row_count: Size) -> Size {
+pub fn Gaps.reclaim(edit self, id: Int, row_count: Size) -> Size {
   claim result <= row_count
   claim every gap in old @all { gap.id == id or @has(gap.id) }
 

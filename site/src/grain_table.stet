@@ -3,11 +3,11 @@ import icons { Icon }
 import extra/data_table
 import ./bench
 import ./examples { KnownGrain }
+import ./grain_list
 import ./grain_row { GrainRow }
 import ./outcomes
 import ./scales { Scale }
 import ./settling { Fate }
-import ./shared
 import ./words
 
 // Nothing sorts, since a row would move away from whoever was typing in it.
@@ -125,7 +125,7 @@ view Outcome(fate: Fate) {
 
 view AddButtons() {
   live rows = bench.whole.shared.grains
-  live is_full = @rows.size >= shared.max_grains
+  live is_full = @rows.size >= grain_list.max_grains
 
   fn add_own() {
     id = bench.add_grain(GrainRow { id: 0, name: "", diameter: "25", density: "1.4" }) else return
@@ -137,7 +137,7 @@ view AddButtons() {
       <Icon name={icons.plus}/>"Add a grain"
     </button>
     if @is_full {
-      <span class="hint">"The list holds {shared.max_grains} kinds of grain."</span>
+      <span class="hint">"The list holds {grain_list.max_grains} kinds of grain."</span>
     } else {
       for known in KnownGrain.all if @rows.all(row => row.name != known.label) {
         <button

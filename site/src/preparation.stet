@@ -138,22 +138,21 @@ pub fn Preparation.put_back(edit self, step: Step, gap: Int) -> Int? {
     return none
   }
 
-  @insert(@step_gaps.fill(gap, @steps.size), step)
+  @insert(@step_gaps.reclaim(gap, @steps.size), step)
 }
 
-// Puts a step at a position, or last if the list is shorter than that. It gets a new id, which is
-// returned unless the list is full.
+// The step gets a new id, which is returned unless the list is full.
 fn Preparation.insert(edit self, position: Size, step: Step) -> Int? {
-  spec at = min(position, old @steps.size)
+  proved require position <= @steps.size
   claim identical(@shared, old @shared)
   claim match result {
-    some(id) => @steps == old @steps[..at] + [Step { ..step, id }] + old @steps[at..]
+    some(id) => @steps == old @steps[..position] + [Step { ..step, id }] + old @steps[position..]
     none => identical(self, old self) and @steps.size == max_steps
   }
 
   if @steps.size == max_steps { return none }
   @last_id += 1
-  @steps.insert(min(position, @steps.size), Step { ..step, id: @last_id })
+  @steps.insert(position, Step { ..step, id: @last_id })
   @last_id
 }
 
