@@ -46,6 +46,11 @@ pub live listed_liquid = if @liquid is some(liquid) { examples.known_liquid(liqu
 pub live runs = counts.runs(@whole.shared)
 pub live trails = leftovers.trails(@whole)
 
+// Changes the method as it's now saved, which another tab may just have done too.
+pub fn change<R: Owned>(make_change: pure fn(edit Preparation) -> R) -> R {
+  @store.change(make_change)
+}
+
 pub fn select(id: Int) { @selection.set(id) }
 
 // The first step stands in for one that's gone or was never selected. Selecting it keeps the
@@ -58,35 +63,14 @@ task select_stand_in {
 
 pub fn add_step() {
   id = @entries.step.id
-  if @store.change(it => it.add_copy(id)) is some(added) { select(added) }
+  if change(it => it.add_copy(id)) is some(added) { select(added) }
 }
 
-pub fn move_step(id: Int, change: Int) { @store.change(it => it.move(id, change)) }
-
-pub action remove_step(id: Int) {
-  overlap if running
-
-  was_selected = id == @entries.step.id
-  (position, step, gap) = @store.change(it => it.remove(id)) else return
-  if was_selected {
-    select(@whole.steps[min(position, @whole.steps.size - 1)].id)
-  }
-
-  title = step.title(position + 1)
-  if not await toasts.show_with_button("Removed “{title}”.", "Undo") {
-    @store.change(it => it.step_gaps.close(gap))
-    return
-  }
-
-  match @store.change(it => it.put_back(step, gap)) {
-    some(restored) => if was_selected { select(restored) }
-    none => toasts.show("The method is full, so “{title}” can't go back.", kind: :warning)
-  }
-}
+pub fn move_step(id: Int, places: Int) { change(it => it.move(id, places)) }
 
 pub fn enter(field: Field, text: Str) {
   id = @entries.step.id
-  @store.change(it => it.enter(id, field, text))
+  change(it => it.enter(id, field, text))
 }
 
 pub fn choose_speed_unit(unit: SpeedUnit) { change_step(it => it.speed_unit = unit) }
@@ -97,17 +81,17 @@ pub fn choose_keep(keep: Keep) { change_step(it => it.keep = keep) }
 
 fn change_step(make_change: pure fn(edit Step)) {
   id = @entries.step.id
-  @store.change(it => it.change_step(id, make_change))
+  change(it => it.change_step(id, make_change))
 }
 
 fn change_sheet(make_change: pure fn(edit Sheet)) {
   id = @entries.step.id
-  @store.change(it => it.change(id, make_change))
+  change(it => it.change(id, make_change))
 }
 
-pub fn choose_dial(dial: Dial) { @store.change(it => it.shared.dial = dial) }
+pub fn choose_dial(dial: Dial) { change(it => it.shared.dial = dial) }
 
-pub fn choose_timer(chosen: Timer) { @store.change(it => it.shared.timer = chosen) }
+pub fn choose_timer(chosen: Timer) { change(it => it.shared.timer = chosen) }
 
 // Trading one listed liquid for another loses nothing, so that needs no Undo.
 pub fn choose_liquid(known: KnownLiquid) {
@@ -125,7 +109,7 @@ pub fn load_example(example: Example) { fill_in(example.part(), "Loaded “{exam
 fn fill_in(part: Part, notice: Text) {
   id = @entries.step.id
   earlier = if @undoable is some(:step(offer)) { some(copy offer.fill) } else { none }
-  fill = @store.change(it => undo.fill_in(edit it, id, part, earlier)) else return
+  fill = change(it => undo.fill_in(edit it, id, part, earlier)) else return
 
   has_new_radii = fill.before.shared.method_radii() != fill.after.shared.method_radii()
   remark = if has_new_radii and @sheets.size > 1 {
@@ -163,7 +147,7 @@ fn load_preparation() {
     none => (none, @entries.step.id, none)
   }
 
-  swap = @store.change(
+  swap = change(
     it => undo.swap_in(edit it, examples.preparation_steps(), examples.method_radii, standing)
   )
   select(swap.after.steps[0].id)
@@ -188,15 +172,13 @@ task offer_undo {
 fn take_back(offer: Offer) {
   match offer {
     :step(StepOffer { fill, .. }) => {
-      @store.change(
-        it => it.change(fill.after.step.id, entries => undo.take_back(edit entries, fill))
-      )
+      change(it => it.change(fill.after.step.id, entries => undo.take_back(edit entries, fill)))
       if fill.lost_radii(@whole.shared.method_radii()) is some(radii) {
         toasts.show(report.radii_kept(radii), kind: :warning, duration: 0s)
       }
     }
     :method(MethodOffer { swap, selected, earlier }) => {
-      @store.change(it => undo.swap_back(edit it, swap))
+      change(it => undo.swap_back(edit it, swap))
       select(selected)
       @undoable = earlier.map(filled => Offer.step(filled))
     }
@@ -214,25 +196,10 @@ task withdraw_undo {
   @undoable = none
 }
 
-pub fn allow_only_pairs(is_on: Bool) { @store.change(it => it.shared.pairs_only = is_on) }
+pub fn allow_only_pairs(is_on: Bool) { change(it => it.shared.pairs_only = is_on) }
 
-pub fn add_samples(change: Int) {
-  @store.change(it => counts.add_samples(edit it.shared, change))
-}
+pub fn add_samples(count: Int) { change(it => counts.add_samples(edit it.shared, count)) }
 
-pub fn add_grain(row: GrainRow) -> Int? { @store.change(it => grain_list.add(edit it.shared, row)) }
+pub fn add_grain(row: GrainRow) -> Int? { change(it => grain_list.add(edit it.shared, row)) }
 
-pub fn change_grain(changed: GrainRow) {
-  @store.change(it => grain_list.change(edit it.shared, changed))
-}
-
-pub action remove_grain(id: Int) {
-  overlap if running
-
-  (row, gap) = @store.change(it => grain_list.remove(edit it.shared, id)) else return
-  if not await toasts.show_with_button("Removed {row.title()}.", "Undo") {
-    @store.change(it => it.shared.grain_gaps.close(gap))
-  } else if @store.change(it => grain_list.put_back(edit it.shared, row, gap)) is none {
-    toasts.show("The list is full, so {row.title()} can't go back.", kind: :warning)
-  }
-}
+pub fn change_grain(changed: GrainRow) { change(it => grain_list.change(edit it.shared, changed)) }

@@ -2,6 +2,9 @@
 // put it back. The gaps are saved with the list, since any tab can shift them.
 import json { Json }
 
+// A row that has left its list, with the position that it had and the id of its gap.
+pub data Removed<T> { row: T, position: Size, gap: Int }
+
 // `above` is the number of rows that come before it.
 data Gap { id: Int, above: Size }
 

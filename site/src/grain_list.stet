@@ -1,4 +1,5 @@
 // Changes the list of grains, and keeps its gaps in step with it.
+import ./gaps { Removed }
 import ./grain_row { GrainRow }
 import ./shared { Shared }
 
@@ -37,22 +38,27 @@ pub fn change(edit shared: Shared, changed: GrainRow) {
   }
 }
 
-// Returns the row and the gap that it leaves. Another tab may have removed it already.
-pub fn remove(edit shared: Shared, id: Int) -> (GrainRow, Int)? {
+// Another tab may have removed the row already.
+pub fn remove(edit shared: Shared, id: Int) -> Removed<GrainRow>? {
   position = try shared.grains.find_where(row => row.id == id)
-  (shared.grains.remove(position), shared.grain_gaps.leave(position))
+  Removed { row: shared.grains.remove(position), position, gap: shared.grain_gaps.leave(position) }
 }
 
-// Puts a removed row in its gap, and returns its id. If the list is full, the gap just closes.
-pub fn put_back(edit shared: Shared, row: GrainRow, gap: Int) -> Int? {
+// Puts a removed row in its gap, and returns its id. If the list is full, the row is given up.
+pub fn put_back(edit shared: Shared, removed: Removed<GrainRow>) -> Int? {
   // The rows that are in the list stay in their order.
   claim shared.grains.filter(other => some(other.id) != result) == old shared.grains
 
   if shared.grains.size >= max_grains {
-    shared.grain_gaps.close(gap)
+    give_up(edit shared, removed)
     return none
   }
 
-  position = shared.grain_gaps.reclaim(gap, shared.grains.size)
-  insert(edit shared, position, row)
+  position = shared.grain_gaps.reclaim(removed.gap, shared.grains.size)
+  insert(edit shared, position, removed.row)
+}
+
+// This is for a removed row that won't come back.
+pub fn give_up(edit shared: Shared, removed: Removed<GrainRow>) {
+  shared.grain_gaps.close(removed.gap)
 }

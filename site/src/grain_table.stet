@@ -6,6 +6,7 @@ import ./examples { KnownGrain }
 import ./grain_list
 import ./grain_row { GrainRow }
 import ./outcomes
+import ./removals
 import ./scales { Scale }
 import ./settling { Fate }
 import ./words
@@ -72,7 +73,7 @@ view Cell(row: GrainRow, field: Str) {
     else => <button
       class="ghost icon small"
       aria-label="Remove {row.title()}"
-      on.click={bench.remove_grain(row.id)}
+      on.click={removals.remove_grain(row.id)}
     >
       <Icon name={icons.x}/>
     </button>

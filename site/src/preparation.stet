@@ -1,7 +1,7 @@
 // A whole method: its steps in order, and the entries that they share. This is what's saved.
 import json { Json }
 import ./field { Field }
-import ./gaps { Gaps }
+import ./gaps { Gaps, Removed }
 import ./loading { Run }
 import ./old_saves { SheetV1 }
 import ./shared { Shared }
@@ -14,7 +14,7 @@ pub const max_steps = 20
 pub type Preparation {
   pub shared: Shared,
   pub readonly steps: List<Step>,
-  pub step_gaps: Gaps = Gaps(),
+  step_gaps: Gaps = Gaps(),
   last_id: Int,
 }
   claim 1 <= @steps.size <= max_steps
@@ -111,35 +111,40 @@ pub fn Preparation.move(edit self, id: Int, change: Int) {
   if 0 <= position + change < @steps.size { @steps.swap(position, position + change) }
 }
 
-// Returns where the step was, the step, and the gap that it leaves. The only step can't be removed.
-pub fn Preparation.remove(edit self, id: Int) -> (Size, Step, Int)? {
+// The only step can't be removed.
+pub fn Preparation.remove(edit self, id: Int) -> Removed<Step>? {
   claim identical(@shared, old @shared)
   claim match result {
-    some((at, step, _)) => step.id == id and old @steps == @steps[..at] + [step] + @steps[at..]
+    some(Removed { row: step, position: at, .. }) =>
+      step.id == id and old @steps == @steps[..at] + [step] + @steps[at..]
     none => identical(self, old self) and (@steps.size == 1 or @position(id) is none)
   }
 
   position = try @position(id)
   if @steps.size == 1 { return none }
-  (position, @steps.remove(position), @step_gaps.leave(position))
+  Removed { row: @steps.remove(position), position, gap: @step_gaps.leave(position) }
 }
 
-// Puts a removed step in its gap, and returns its new id. If the list is full, the gap just closes.
-pub fn Preparation.put_back(edit self, step: Step, gap: Int) -> Int? {
+// Puts a removed step in its gap, and returns its new id. If the list is full, the step is given
+// up.
+pub fn Preparation.put_back(edit self, removed: Removed<Step>) -> Int? {
   claim identical(@shared, old @shared)
   claim match result {
     some(id) => @position(id) is some(at)
-      and @steps == old @steps[..at] + [Step { ..step, id }] + old @steps[at..]
+      and @steps == old @steps[..at] + [Step { ..removed.row, id }] + old @steps[at..]
     none => identical(@steps, old @steps) and @steps.size == max_steps
   }
 
   if @steps.size == max_steps {
-    @step_gaps.close(gap)
+    @give_up(removed)
     return none
   }
 
-  @insert(@step_gaps.reclaim(gap, @steps.size), step)
+  @insert(@step_gaps.reclaim(removed.gap, @steps.size), removed.row)
 }
+
+// This is for a removed step that won't come back.
+pub fn Preparation.give_up(edit self, removed: Removed<Step>) { @step_gaps.close(removed.gap) }
 
 // The step gets a new id, which is returned unless the list is full.
 fn Preparation.insert(edit self, position: Size, step: Step) -> Int? {

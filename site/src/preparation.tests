@@ -1,9 +1,10 @@
 import ./examples
+import ./gaps { Removed }
 
 type Change = remove(u8) | put_back(u8) | give_up(u8) | move_up(u8) | add_copy(u8)
 
 // The model keeps a removed step in its list, and only hides it.
-data Slot { name: Text, removal: (Step, Int)? = none }
+data Slot { name: Text, removal: Removed<Step>? = none }
 
 fn places(slots: [Slot], is_removed: Bool) -> List<Int> {
   List.filled_by(slots.size, at => at).filter(at => (slots[at].removal is not none) == is_removed)
@@ -16,19 +17,13 @@ test "steps go back where they'd be if they had only been hidden" (changes: List
     match change {
       :remove(pick) => {
         at = pick % shown.size
-        if whole.remove(whole.steps[at].id) is some((_, step, gap)) {
-          slots[shown[at]].removal = (step, gap)
-        }
+        slots[shown[at]].removal = whole.remove(whole.steps[at].id)
       }
       :put_back(pick) | :give_up(pick) => {
         if hidden.is_empty() { continue }
         at = hidden[pick % hidden.size]
-        (step, gap) = slots[at].removal.take() else panic("a hidden step was removed")
-        if change is :give_up(_) {
-          whole.step_gaps.close(gap)
-        } else {
-          _ = whole.put_back(step, gap)
-        }
+        removed = slots[at].removal.take() else panic("a hidden step was removed")
+        if change is :give_up(_) { whole.give_up(removed) } else { _ = whole.put_back(removed) }
 
         if change is :give_up(_) or shown.size == max_steps { _ = slots.remove(at) }
       }

@@ -35,7 +35,7 @@ fn open_steps(letters: Str) -> BrowserTab {
 
 fn letters_on(tab: BrowserTab) -> Text { step_names(tab).join("") }
 
-fn remove_step(tab: BrowserTab, name: Str) {
+fn press_remove(tab: BrowserTab, name: Str) {
   at = step_names(tab).find(name) else panic("there's no step {name}")
   tab.click("Remove step {at + 1}")
 }
@@ -45,7 +45,7 @@ fn undo_step(tab: BrowserTab, name: Str) { undo(tab, ": {name}”") }
 test "three removed steps go back in their old order, whichever is undone first" {
   set_time_limit(120s)
   tab = open_steps("ABCD")
-  for name in ["A", "C", "B"] { remove_step(tab, name) }
+  for name in ["A", "C", "B"] { press_remove(tab, name) }
   for letter in each("ABC", "ACB", "BAC", "BCA", "CAB", "CBA").chars {
     undo_step(tab, "{letter}")
     expect step_names(tab) == step_names(tab).sorted()
@@ -64,7 +64,7 @@ test "two removed grains go back in their old order" {
 
 test "a gap stays put while steps move, and an added step goes ahead of it" {
   tab = open_steps("ABCD")
-  for name in ["B", "D"] { remove_step(tab, name) }
+  for name in ["B", "D"] { press_remove(tab, name) }
   tab.click("Move step 2 up")
   tab.click("Add a step")
   tab.type("Step name", "E")
@@ -84,7 +84,7 @@ test "an added grain goes after the gaps" {
 
 test "removed steps keep their order when “A whole preparation” is loaded meanwhile" {
   tab = open_steps("ABCDEFG")
-  for name in ["G", "F"] { remove_step(tab, name) }
+  for name in ["G", "F"] { press_remove(tab, name) }
   load(tab, "A whole preparation")
   tab.click("Replace")
   is_kept = each(true, false)
@@ -96,11 +96,11 @@ test "removed steps keep their order when “A whole preparation” is loaded me
 
 test "an Undo that has run out leaves nothing in the save, and doesn't upset a later one" {
   tab = open_steps("ABCD")
-  remove_step(tab, "B")
+  press_remove(tab, "B")
   tab.click("Remove Clay")
   tab.hover(css("h1"))
   wait(6s)
-  remove_step(tab, "C")
+  press_remove(tab, "C")
   has_gaps = (tab.stored(:local, "worksheet") else "").contains("above")
   wait(6s)
   expect tab.count(css(".toast")) == 1
@@ -113,7 +113,7 @@ test "removing the selected step selects the next or else the last, and Undo sel
   tab = open_steps("ABCD")
   for (number, name) in [(2, "B"), (3, "D")] {
     select(tab, number)
-    remove_step(tab, name)
+    press_remove(tab, name)
     expect tab.value("Step name") == "C"
   }
 
@@ -171,7 +171,7 @@ fn Rows.names(self, tab: BrowserTab) -> List<Text> {
 }
 
 fn Rows.remove(self, tab: BrowserTab, name: Str) {
-  if self is :steps { remove_step(tab, name) } else { tab.click("Remove {name}") }
+  if self is :steps { press_remove(tab, name) } else { tab.click("Remove {name}") }
 }
 
 fn Rows.undo(self, tab: BrowserTab, name: Str) {

@@ -6,6 +6,7 @@ import ./bench
 import ./examples
 import ./leftover_table { LossWarnings }
 import ./preparation
+import ./removals
 import ./report
 import ./scales { plain }
 import ./sheet { Sheet }
@@ -147,7 +148,7 @@ view Buttons(id: Int, number: Int) {
       class="ghost icon small"
       aria-label="Remove step {number}"
       disabled={@count == 1}
-      on.click={bench.remove_step(id)}
+      on.click={removals.remove_step(id)}
     >
       <Icon name={icons.x}/>
     </button>
