@@ -1,10 +1,9 @@
 // Moves a spin from the centrifuge that a method was written for to the one on the bench.
 import icons { Icon }
 import widgets/dialog
-import widgets/menus
 import widgets/toasts
 import ./bench
-import ./examples { Example }
+import ./example_menu { ExampleMenu }
 import ./grain_table { GrainTable }
 import ./leftover_table { LeftoverTable }
 import ./readout { Readout }
@@ -54,15 +53,7 @@ view Toolbar() {
   live record = report.lab_record(bench.whole)
 
   <div class="row toolbar">
-    <menus.Menu>
-      view label() { <Icon name={icons.flask_conical}/>"Example methods" }
-      for example in Example.all {
-        <menus.MenuItem on.click={bench.load_example(example)}>{example.label}</menus.MenuItem>
-      }
-      <menus.MenuItem on.click={bench.choose_preparation()}>
-        {examples.preparation_label}
-      </menus.MenuItem>
-    </menus.Menu>
+    <ExampleMenu/>
     <button disabled={@record is none} on.click={if @record is some(text) { copy_record(text) }}>
       <Icon name={icons.clipboard_copy}/>
       "Copy for the lab book"

@@ -1,6 +1,10 @@
 // What the page tests share: ways to open and work the page, and to read back what it shows.
 import test_tabs { BrowserTab, css, open_blank_tab, open_tab }
 
+// What the list says of two of the examples, in the centrifuge that the page opens with.
+pub const wash_setting = "2,250 rpm for 2 min 49 s"
+pub const float_setting = "2,700 rpm for 4 min 41 s"
+
 // An early save. It has the example's figures, and doesn't say whether anyone typed them.
 pub const bare_save = """
   \{"typed": [

@@ -1,5 +1,4 @@
 import ./examples
-import ./gaps { Removed }
 
 type Change = remove(u8) | put_back(u8) | give_up(u8) | move_up(u8) | add_copy(u8)
 

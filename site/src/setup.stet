@@ -2,6 +2,7 @@
 import ./bench
 import ./entry { Entry }
 import ./examples { KnownLiquid }
+import ./offers
 import ./settling { Keep }
 import ./speed { Dial }
 import ./step { SpeedUnit }
@@ -129,7 +130,7 @@ view Liquid() {
       class="whole-row"
       aria-label="Liquid"
       value={bench.listed_liquid}
-      on.change={if value is some(chosen) { bench.choose_liquid(chosen) }}
+      on.change={if value is some(chosen) { offers.choose_liquid(chosen) }}
     >
       <option value="" disabled>"Your own figures"</option>
       for liquid in KnownLiquid.all { <option value={liquid.name}>{liquid.label}</option> }
