@@ -3,7 +3,7 @@ import ./field { Field }
 import ./grain_row { GrainRow }
 import ./scales
 import ./settling { Keep, Liquid }
-import ./shared { Shared }
+import ./shared { Shared, TypedRadii }
 import ./sheet { Part, Sheet }
 import ./step { Step }
 import ./units { Measure }
@@ -53,15 +53,14 @@ pub table Example | label: Str                      | rpm: Str | minutes: Str | 
   short_spin      | "Short spin, to pour off clay"  | "750"    | "1"          | :water              | :pellet
 }
 
-// To the tube's bottom, and to the liquid's surface.
-pub const method_radii: (Text, Text) = ("140", "65")
+pub const method_radii = TypedRadii { surface: "65", bottom: "140" }
 
 pub fn Example.part(self) -> Part {
   method: List<(Field, Text)> = [
     (:method_speed, @rpm),
     (:method_time, @minutes),
-    (:method_bottom, method_radii.0),
-    (:method_surface, method_radii.1),
+    (:method_bottom, method_radii.bottom),
+    (:method_surface, method_radii.surface),
     (:repeats, "1"),
   ]
 

@@ -8,6 +8,7 @@ import ./loading { Hole, Run }
 import ./preparation { Preparation }
 import ./scales { plain }
 import ./settling { Liquid }
+import ./shared { TypedRadii }
 import ./sheet { Sheet }
 import ./spin { Limiter, Spin, Transfer }
 import ./step { Step }
@@ -98,8 +99,8 @@ pub fn loss_warning(trail: Trail, steps: [Step]) -> Text? {
   "{trail.row.title()} is wanted, but {words.share(loss.left)} is left at the end. The largest loss is in {step}."
 }
 
-pub fn radii_kept(earlier: (Text, Text)) -> Text {
-  (bottom, surface) = (as_typed(earlier.0), as_typed(earlier.1))
+pub fn radii_kept(earlier: TypedRadii) -> Text {
+  (bottom, surface) = (as_typed(earlier.bottom), as_typed(earlier.surface))
   "The method's radii were kept, since one had been changed. Before the example, they had been {bottom} and {surface}."
 }
 

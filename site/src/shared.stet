@@ -70,9 +70,14 @@ pub fn Shared.centrifuge(self) -> Centrifuge? {
   }
 }
 
-pub fn Shared.method_radii(self) -> (Text, Text) { (@text(:method_bottom), @text(:method_surface)) }
+// A rotor's two radii as they're typed, in the same order as a Column's.
+pub data TypedRadii { surface: Text, bottom: Text }
 
-pub fn Shared.set_method_radii(edit self, radii: (Text, Text)) {
-  @typed[:method_bottom] = radii.0
-  @typed[:method_surface] = radii.1
+pub fn Shared.method_radii(self) -> TypedRadii {
+  TypedRadii { surface: @text(:method_surface), bottom: @text(:method_bottom) }
+}
+
+pub fn Shared.set_method_radii(edit self, radii: TypedRadii) {
+  @typed[:method_bottom] = radii.bottom
+  @typed[:method_surface] = radii.surface
 }

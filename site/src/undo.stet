@@ -2,12 +2,12 @@
 import ./field { Field }
 import ./preparation { Preparation }
 import ./scales { Scale }
-import ./shared { Shared }
+import ./shared { Shared, TypedRadii }
 import ./sheet { Part, Sheet }
 import ./step { SpeedUnit, Step }
 
 // The method's radii just before some figures were filled in, and just after.
-pub data RadiiChange { own: (Text, Text), filled: (Text, Text) }
+pub data RadiiChange { own: TypedRadii, filled: TypedRadii }
 
 // A sheet without the ready-made figures, and with them. One Undo can cover several fills, and
 // `radii_changes` has what each of them did, the latest last.
@@ -42,10 +42,11 @@ pub fn fill_in(edit whole: Preparation, id: Int, part: Part, earlier: Fill?) -> 
 
 // If the radii that Undo has left include a filled-in one in place of a different one of the
 // technician's, this is the latest pair that was replaced in that way.
-pub fn Fill.lost_radii(self, left: (Text, Text)) -> (Text, Text)? {
-  @radii_changes.last_where(
-    it => displaces(left.0, it.filled.0, it.own.0) or displaces(left.1, it.filled.1, it.own.1)
-  )?.own
+pub fn Fill.lost_radii(self, left: TypedRadii) -> TypedRadii? {
+  @radii_changes.last_where(it => {
+    displaces(left.surface, it.filled.surface, it.own.surface)
+      or displaces(left.bottom, it.filled.bottom, it.own.bottom)
+  })?.own
 }
 
 // "140.0" isn't a different radius from "140".
@@ -134,12 +135,7 @@ pub fn Swap.stands(self, whole: Preparation) -> Bool {
 }
 
 // If an `earlier` swap still stands, this one takes its place and goes back just as far.
-pub fn swap_in(
-  edit whole: Preparation,
-  steps: [Step],
-  radii: (Text, Text),
-  earlier: Swap?,
-) -> Swap {
+pub fn swap_in(edit whole: Preparation, steps: [Step], radii: TypedRadii, earlier: Swap?) -> Swap {
   var before = copy whole
   if earlier is some(swap) { swap_back(edit before, swap) }
 
