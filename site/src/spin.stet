@@ -118,7 +118,31 @@ fn slowest_match(method: Spin, centrifuge: Centrifuge, seconds: Size, enough: Rp
   fast * step
 }
 
-data Setting { rpm: Rpm, seconds: Size }
+// The fastest that the rotor allows, the fastest that the tubes do, and the lower of the two.
+data Limits { rotor: Rpm, tubes: Size?, lower: Rpm }
+
+fn Centrifuge.limits(self, liquid: LiquidDensity) -> Limits {
+  rotor = speed.speed_limit(@rating, liquid)
+  tubes = @tubes.map(rating => speed.tube_limit(rating, @column.bottom))
+  Limits { rotor, tubes, lower: Rpm(min(rotor, tubes else rotor)) }
+}
+
+// A speed and a time to set, and what the limit had to do with them.
+data Setting { rpm: Rpm, seconds: Size, is_held_back: Bool, too_short: Size? = none }
+
+// The speed matches the method's force as nearly as it safely can. The time makes up whatever
+// difference is left, so that the same grains cross the whole tube.
+fn match_force(method: Spin, centrifuge: Centrifuge, limit: Rpm) -> Setting {
+  proved require limit >= centrifuge.dial.step
+
+  column = centrifuge.column
+  rpm = speed.suggest(method.force, column.bottom, centrifuge.dial, limit)
+  Setting {
+    rpm,
+    seconds: method.time_at(column, speed.force_at(rpm, column.bottom)),
+    is_held_back: speed.force_at(limit, column.bottom) < method.force,
+  }
+}
 
 // Moves a setting's time to the nearest that the timer has, and lets the speed make up the
 // difference. If that would take more than the limit, the time goes up instead of down.
@@ -140,20 +164,29 @@ fn fit_to_timer(method: Spin, centrifuge: Centrifuge, limit: Rpm, exact: Setting
 
   (nearest, fastest) =
     (centrifuge.timer.nearest(exact.seconds), limit.round_down(centrifuge.dial.step))
-  can_shorten =
-    nearest < exact.seconds and method.is_matched_by(centrifuge.column, fastest, nearest)
-  (enough, seconds) = if can_shorten {
-    (fastest, nearest)
+  (seconds, enough, too_short): (Size, Rpm, Size?) = if nearest >= exact.seconds {
+    (nearest, exact.rpm, none)
+  } else if method.is_matched_by(centrifuge.column, fastest, nearest) {
+    (nearest, fastest, none)
   } else {
-    (exact.rpm, exact.seconds.round_up(centrifuge.timer.step))
+    (nearest + centrifuge.timer.step, exact.rpm, some(nearest))
   }
 
-  Setting { rpm: slowest_match(method, centrifuge, seconds, enough), seconds }
+  Setting {
+    rpm: slowest_match(method, centrifuge, seconds, enough),
+    seconds,
+    // A limit costs nothing if the timer would have run for as long without it.
+    is_held_back: exact.is_held_back and seconds > time_at_full_force(method, centrifuge),
+    too_short,
+  }
 }
 
-// The speed matches the method's force as nearly as it safely can. The time makes up whatever
-// difference is left, so that the same grains cross the whole tube. Both are then fitted to a
-// coarse timer.
+// The timer's setting for a spin that pulls as hard as the method's.
+fn time_at_full_force(method: Spin, centrifuge: Centrifuge) -> Size {
+  centrifuge.timer.nearest(method.time_at(centrifuge.column, method.force))
+}
+
+// Matches the method's force within the limits, and then fits that spin to a coarse timer.
 pub fn transfer(method: Spin, centrifuge: Centrifuge, liquid: LiquidDensity) -> Transfer {
   claim 0 < result.rpm <= result.limit <= centrifuge.rating.top_speed
   claim speed.is_safe(result.rpm, centrifuge.rating, liquid)
@@ -198,38 +231,25 @@ pub fn transfer(method: Spin, centrifuge: Centrifuge, liquid: LiquidDensity) -> 
 
   claim result.spin.column == centrifuge.column and result.top_speed == centrifuge.rating.top_speed
 
-  (column, rating, clock) = (centrifuge.column, centrifuge.rating, centrifuge.timer)
-  rotor_limit = speed.speed_limit(rating, liquid)
-  tube_limit = centrifuge.tubes.map(tubes => speed.tube_limit(tubes, column.bottom))
-  limit = Rpm(min(rotor_limit, tube_limit else rotor_limit))
-  exact_rpm = speed.suggest(method.force, column.bottom, centrifuge.dial, limit)
-  exact = Setting {
-    rpm: exact_rpm,
-    seconds: method.time_at(column, speed.force_at(exact_rpm, column.bottom)),
-  }
-
-  Setting { rpm, seconds } = if clock.is_coarse() {
-    fit_to_timer(method, centrifuge, limit, exact)
+  limits = centrifuge.limits(liquid)
+  exact = match_force(method, centrifuge, limits.lower)
+  Setting { rpm, seconds, is_held_back, too_short } = if centrifuge.timer.is_coarse() {
+    fit_to_timer(method, centrifuge, limits.lower, exact)
   } else {
     exact
   }
 
-  nearest = clock.nearest(exact.seconds)
-
-  // A fitted spin may be no longer than it would have been at the method's full force.
-  is_held_back = speed.force_at(limit, column.bottom) < method.force
-    and (not clock.is_coarse() or seconds > clock.nearest(method.time_at(column, method.force)))
-
+  column = centrifuge.column
   Transfer {
     rpm,
     spin: Spin { column, force: speed.force_at(rpm, column.bottom), seconds },
     matching_rpm: rpm_for(method.force, column.bottom),
-    top_speed: rating.top_speed,
-    rotor_limit,
-    tube_limit,
-    limit,
+    top_speed: centrifuge.rating.top_speed,
+    rotor_limit: limits.rotor,
+    tube_limit: limits.tubes,
+    limit: limits.lower,
     is_held_back,
-    timer: clock,
-    too_short: if seconds > nearest { nearest } else { none },
+    timer: centrifuge.timer,
+    too_short,
   }
 }
