@@ -5,9 +5,9 @@ import widgets/toasts
 import ./bench
 import ./example_menu { ExampleMenu }
 import ./grain_table { GrainTable }
+import ./lab_book
 import ./leftover_table { LeftoverTable }
 import ./readout { Readout }
-import ./report
 import ./rotor_panel { RotorPanel }
 import ./setup { Setup }
 import ./step_list { StepList }
@@ -50,7 +50,7 @@ action copy_record(record: Text) {
 }
 
 view Toolbar() {
-  live record = report.lab_record(bench.whole)
+  live record = lab_book.record(bench.whole)
 
   <div class="row toolbar">
     <ExampleMenu/>
