@@ -12,7 +12,7 @@ Line is Fields
 
 pub view LeftoverTable() {
   live steps = bench.whole.steps
-  live lines = List.filled_by(@steps.size, at => Line { at, name: @steps[at].name.trim() })
+  live lines = List.filled_by(@steps.size, at => Line { at, name: @steps[at].given_name() else "" })
   live columns = [data_table.column("name", "After step", sortable: false)] + bench.trails.map(
     trail => data_table.column(
       "{trail.row.id}",

@@ -80,8 +80,8 @@ pub fn timer_note(moved: Transfer) -> Text? {
 
 pub fn loss_warning(trail: Trail, steps: [Step]) -> Text? {
   loss = try trail.loss(steps.size)
-  name = steps[loss.costliest].name.trim()
-  step = "step {loss.costliest + 1}{if name.is_empty() { "" } else { " ({name})" }}"
+  named = steps[loss.costliest].given_name().map(name => " ({name})") else ""
+  step = "step {loss.costliest + 1}{named}"
   "{trail.row.title()} is wanted, but {words.share(loss.left)} is left at the end. The largest loss is in {step}."
 }
 

@@ -99,9 +99,7 @@ view RunPlan(run: Run) {
           on.pointerenter={@pointed_at = group}
           on.pointerleave={@pointed_at = none}
         >
-          <strong>
-            if holes.size == 2 { "Pair: " } else { "Ring of {holes.size}: " }
-          </strong>
+          <strong>"{report.group_name(holes)}: "</strong>
           {report.placements(run, holes)}
         </li>
       }

@@ -15,6 +15,16 @@ pub data Step {
   keep: Keep = :pellet,
 }
 
+// The name without the spaces around it, or none if that leaves nothing.
+pub fn Step.given_name(self) -> Text? {
+  name = @name.trim()
+  if name.is_empty() { none } else { name }
+}
+
 pub fn Step.title(self, number: Int) -> Text {
-  if @name.is_blank() { "Step {number}" } else { "Step {number}: {@name.trim()}" }
+  match @given_name() {
+    // Trimming leaves rarer spaces, such as a no-break one, and those alone make no title.
+    some(name) if not name.is_blank() => "Step {number}: {name}"
+    else => "Step {number}"
+  }
 }

@@ -16,7 +16,7 @@ import ./words
 data Line {
   id: Int,
   number: Int,
-  name: Text,
+  name: Text?,
   mistakes: List<Text>,
   liquid: Text?,
   repeats: Text?,
@@ -33,7 +33,7 @@ fn line_for(number: Int, entries: Sheet) -> Line {
   Line {
     id: entries.step.id,
     number,
-    name: entries.step.name.trim(),
+    name: entries.step.given_name(),
     mistakes: entries.mistakes().map(field => "{field.label}"),
     liquid: liquid_name(entries),
     repeats: entries.repeats().map(count => words.times(count)),
@@ -103,14 +103,12 @@ view Title(line: Line) {
   <button
     id="step-{line.id}"
     class="plain row-link"
-    aria-label="Select {if line.name.is_empty() { "step {line.number}" } else { "step {line.number}: {line.name}" }}"
+    aria-label="Select step {line.number}{line.name.map(name => ": {name}") else ""}"
     aria-current={if line.id == bench.entries.step.id { "step" } else { none }}
     on.click={bench.select(line.id)}
   >
     <span class="step-number">"{line.number}"</span>
-    <span class="step-name" class.muted={line.name.is_empty()}>
-      if line.name.is_empty() { "Unnamed" } else { {line.name} }
-    </span>
+    <span class="step-name" class.muted={line.name is none}>{line.name else "Unnamed"}</span>
   </button>
   if not line.mistakes.is_empty() {
     <small class="mistakes">"Check: {line.mistakes.join(", ")}"</small>
