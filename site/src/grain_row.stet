@@ -33,7 +33,7 @@ pub fn GrainRow.grain(self) -> Grain? {
   }
 }
 
-pub fn GrainRow.fate(self, liquid: Liquid, run: Spin) -> Fate? {
+pub fn GrainRow.fate(self, liquid: Liquid, spin: Spin) -> Fate? {
   claim (result is none) == (Scale.diameter.read(@diameter) is none or @entered_density() is none)
   claim if result is some(found) {
     @entered_density() is some(density)
@@ -41,5 +41,5 @@ pub fn GrainRow.fate(self, liquid: Liquid, run: Spin) -> Fate? {
       and (found is :floating | :rising(_)) == (density < liquid.density)
   }
 
-  settling.fate(try @grain(), liquid, run)
+  settling.fate(try @grain(), liquid, spin)
 }

@@ -117,9 +117,9 @@ fn own_spin_line(moved: Transfer) -> Text {
   "Our spin: {words.rpm(moved.rpm)} {spin_details(moved.spin)}"
 }
 
-fn spin_details(run: Spin) -> Text {
-  radii = "{plain(run.column.surface)} to {plain(run.column.bottom)} mm"
-  "for {words.duration(run.seconds)}, {words.force(run.force)}, liquid {radii} from the axis"
+fn spin_details(spin: Spin) -> Text {
+  radii = "{plain(spin.column.surface)} to {plain(spin.column.bottom)} mm"
+  "for {words.duration(spin.seconds)}, {words.force(spin.force)}, liquid {radii} from the axis"
 }
 
 fn remark(moved: Transfer, limiter: Limiter) -> Str {
@@ -131,13 +131,13 @@ fn dummy_line(runs: [Run], liquid: LiquidDensity) -> Text {
   "Dummies: {report.dummies_in(runs, liquid)}. {report.filling_advice(liquid)}"
 }
 
-fn grain_line(row: GrainRow, liquid: Liquid, run: Spin) -> Text {
-  claim if row.fate(liquid, run) is some(fate) { result.contains("): {words.outcome(fate)}. ") }
+fn grain_line(row: GrainRow, liquid: Liquid, spin: Spin) -> Text {
+  claim if row.fate(liquid, spin) is some(fate) { result.contains("): {words.outcome(fate)}. ") }
 
   (some(grain), some(fate)) =
-    (row.grain(), row.fate(liquid, run)) else return "{row.title()}: not filled in"
+    (row.grain(), row.fate(liquid, spin)) else return "{row.title()}: not filled in"
   outcome = words.outcome(fate)
-  time = settling.clearing_seconds(grain, liquid, run).map(words.estimate) else "never"
+  time = settling.clearing_seconds(grain, liquid, spin).map(words.estimate) else "never"
   "{row.title()} ({plain(grain.diameter)} µm, {plain(grain.density)} g/cm³): {outcome}. Time to clear: {time}."
 }
 

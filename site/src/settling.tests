@@ -3,7 +3,7 @@ import ./spin { Centrifuge, Column }
 
 const tungstate = Liquid { density: 2, viscosity: 2.5 }
 
-const run = Spin {
+const own_spin = Spin {
   column: Column { surface: 95, bottom: 170 },
   force: speed.force_at(2700, 170),
   seconds: 281,
@@ -13,34 +13,34 @@ fn grain_of(diameter: Micrometers, density: Density) -> Grain { Grain { diameter
 
 test "the time to clear is Stokes' time" {
   // 18 × 0.0025 × ln(170 ÷ 95) ÷ ((2 × 10⁻⁶)² × 600 × (2700 × π ÷ 30)²) is 136.48 s.
-  sinking = clearing_seconds(grain_of(2, 2.6), tungstate, run) else panic("expected a value")
+  sinking = clearing_seconds(grain_of(2, 2.6), tungstate, own_spin) else panic("expected a value")
   expect sinking.is_near(136.48, 0.01)
-  rising = clearing_seconds(grain_of(12, 1.4), tungstate, run) else panic("expected a value")
+  rising = clearing_seconds(grain_of(12, 1.4), tungstate, own_spin) else panic("expected a value")
   expect rising.is_near(3.79, 0.01)
 }
 
 test "each fate is reached" {
-  expect fate(grain_of(20, 2.65), tungstate, run) == :settled
-  expect fate(grain_of(1, 2.6), tungstate, run) == :sinking(58)
-  expect fate(grain_of(2000, 2), tungstate, run) == :suspended
-  expect fate(grain_of(0.5, 1.4), tungstate, run) == :rising(9)
-  expect fate(grain_of(30, 1.4), tungstate, run) == :floating
+  expect fate(grain_of(20, 2.65), tungstate, own_spin) == :settled
+  expect fate(grain_of(1, 2.6), tungstate, own_spin) == :sinking(58)
+  expect fate(grain_of(2000, 2), tungstate, own_spin) == :suspended
+  expect fate(grain_of(0.5, 1.4), tungstate, own_spin) == :rising(9)
+  expect fate(grain_of(30, 1.4), tungstate, own_spin) == :floating
 }
 
 test "the smallest difference in density decides the direction" {
-  expect fate(grain_of(2000, 1.999), tungstate, run) == :floating
-  expect fate(grain_of(2000, 2.001), tungstate, run) == :settled
+  expect fate(grain_of(2000, 1.999), tungstate, own_spin) == :floating
+  expect fate(grain_of(2000, 2.001), tungstate, own_spin) == :settled
 }
 
 test "the smallest size that clears is where the fate changes" {
-  diameter = smallest_cleared(grain_of(20, 2.6), tungstate, run) else panic("expected a value")
+  diameter = smallest_cleared(grain_of(20, 2.6), tungstate, own_spin) else panic("expected a value")
   expect diameter.is_near(1.3939, 0.0001)
-  expect fate(grain_of(1.394, 2.6), tungstate, run) == :settled
-  expect fate(grain_of(1.393, 2.6), tungstate, run) == :sinking(99)
+  expect fate(grain_of(1.394, 2.6), tungstate, own_spin) == :settled
+  expect fate(grain_of(1.393, 2.6), tungstate, own_spin) == :sinking(99)
 
   // A grain that's as much lighter than the liquid crosses in the same time.
-  expect fate(grain_of(1.394, 1.4), tungstate, run) == :floating
-  expect fate(grain_of(1.393, 1.4), tungstate, run) == :rising(99)
+  expect fate(grain_of(1.394, 1.4), tungstate, own_spin) == :floating
+  expect fate(grain_of(1.393, 1.4), tungstate, own_spin) == :rising(99)
 }
 
 // This knows only the balance of buoyancy and drag, and moves one grain in small steps.
@@ -60,7 +60,7 @@ test "a grain ends up where a step-by-step model puts it" {
   grain = grain_of(each(0.3, 1, 3), each(1.2, 1.9, 2, 2.6))
   start = each(0.0, 0.4, 1.0)
   expected = (stepped_radius(grain, 95.0 + 75.0 * start) - 95.0) / 75.0
-  expect depth_after(grain, tungstate, run, start, 281.0).is_near(expected, 0.001)
+  expect depth_after(grain, tungstate, own_spin, start, 281.0).is_near(expected, 0.001)
 }
 
 test "a light grain never goes deeper" (grain: Grain, liquid: Liquid, any_spin: Spin, place: u8) {

@@ -3,7 +3,7 @@ import ./spin { Column }
 import ./units { to_float }
 import ./words
 
-const run = Spin {
+const own_spin = Spin {
   column: Column { surface: 95, bottom: 170 },
   force: speed.force_at(2700, 170),
   seconds: 281,
@@ -15,7 +15,7 @@ test "a trace is never called none, nor the slightest loss 100%" {
   speck = Grain { diameter: 0.01, density: 2.001 }
   stage = Stage {
     liquid: syrup,
-    spin: Spin { ..run, force: speed.force_at(1, 170) },
+    spin: Spin { ..own_spin, force: speed.force_at(1, 170) },
     keep: :pellet,
     repeats: 10,
   }
@@ -41,7 +41,7 @@ test "the shares multiply, unrounded, over repeats and steps" (size: Small, visi
   grain = Grain { diameter: units.Measure.units(50 * size), density: 2 }
   stages = visits.map(((density, time, keep, repeats)) => Stage {
     liquid: Liquid { density: units.Measure.units(500 + 50 * density), viscosity: 2 },
-    spin: Spin { ..run, seconds: 10 * time },
+    spin: Spin { ..own_spin, seconds: 10 * time },
     keep,
     repeats,
   })

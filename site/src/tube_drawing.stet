@@ -78,7 +78,7 @@ pub view TubeDrawing(method: Spin, own: Transfer, liquid: Liquid, rows: [GrainRo
       <Tube
         title="The method"
         setting={words.method_rpm(method)}
-        run={method}
+        spin={method}
         side={-1.0}
         units_per_mm={units_per_mm}
         liquid={liquid}
@@ -90,7 +90,7 @@ pub view TubeDrawing(method: Spin, own: Transfer, liquid: Liquid, rows: [GrainRo
       <Tube
         title="Your rotor"
         setting={words.rpm(own.rpm)}
-        run={own.spin}
+        spin={own.spin}
         side={1.0}
         units_per_mm={units_per_mm}
         liquid={liquid}
@@ -105,15 +105,15 @@ pub view TubeDrawing(method: Spin, own: Transfer, liquid: Liquid, rows: [GrainRo
 view Tube(
   title: Str,
   setting: Str,
-  run: Spin,
+  spin: Spin,
   side: F64,
   units_per_mm: F64,
   liquid: Liquid,
   rows: [GrainRow],
   elapsed: F64,
 ) {
-  outline = Outline(run.column, units_per_mm)
-  seconds = elapsed * F64(run.seconds)
+  outline = Outline(spin.column, units_per_mm)
+  seconds = elapsed * F64(spin.seconds)
 
   <text class="title" y="10">{title}</text>
   <text class="setting" y="29">{setting}</text>
@@ -125,7 +125,7 @@ view Tube(
     grain = row.grain() else continue
     <g class="dots grain-{row.id}">
       for at, dot in dots_for(row.id) key at {
-        (x, y) = outline.place(dot, settling.depth_after(grain, liquid, run, dot.start, seconds))
+        (x, y) = outline.place(dot, settling.depth_after(grain, liquid, spin, dot.start, seconds))
         <circle cx={x} cy={y} r={dot_radius(grain)}/>
       }
     </g>
@@ -139,8 +139,8 @@ view Tube(
     height={min(12.0, outline.surface - outline.mouth + 2.0)}
     rx="3"
   />
-  <Radius radius={run.column.surface} y={min(outline.surface, outline.bottom - 14.0)} side={side}/>
-  <Radius radius={run.column.bottom} y={outline.bottom} side={side}/>
+  <Radius radius={spin.column.surface} y={min(outline.surface, outline.bottom - 14.0)} side={side}/>
+  <Radius radius={spin.column.bottom} y={outline.bottom} side={side}/>
 }
 
 view Radius(radius: units.Millimeters, y: F64, side: F64) {

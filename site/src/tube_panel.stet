@@ -57,7 +57,7 @@ pub view TubePanel() {
         rows={bench.whole.shared.grains}
         elapsed={elapsed}
       />
-      <Layers liquid={liquid} run={moved.spin}/>
+      <Layers liquid={liquid} spin={moved.spin}/>
     } else {
       <Waiting answer="the tubes" needs={field.settling_fields}/>
     }
@@ -92,11 +92,11 @@ view Player(seconds: F64, total: Int) {
 }
 
 // This is also the key to the dots' colors.
-view Layers(liquid: Liquid, run: Spin) {
+view Layers(liquid: Liquid, spin: Spin) {
   <h3>"When your spin ends"</h3>
   <dl>
     for layer in Layer.all {
-      rows = outcomes.rows_in(layer, bench.whole.shared.grains, liquid, run)
+      rows = outcomes.rows_in(layer, bench.whole.shared.grains, liquid, spin)
 
       <dt>{layer.label}</dt>
       <dd id="layer-{layer.name}">
