@@ -189,8 +189,6 @@ pub spec fn Sheet.tubes_allow(self, rpm: Int) -> Bool {
 pub spec fn Sheet.allows(self, rpm: Int) -> Bool { @rotor_allows(rpm) and @tubes_allow(rpm) }
 
 pub fn Sheet.transfer(self) -> Transfer? {
-  claim if result is some(moved) { @whole(:top_speed) is some(top) and moved.rpm <= top }
-
   // The speed is safe, and the limit that's shown is the fastest that is.
   claim if result is some(moved) {
     @allows(moved.rpm) and @allows(moved.limit) and not @allows(moved.limit + 1)

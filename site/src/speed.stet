@@ -40,13 +40,16 @@ pub spec fn is_safe(rpm: Int, rating: Rating, liquid: LiquidDensity) -> Bool {
 
 // The fastest that a rotor may turn with this liquid in its tubes.
 pub fn speed_limit(rating: Rating, liquid: LiquidDensity) -> Rpm {
-  claim is_safe(result, rating, liquid) and not is_safe(result + 1, rating, liquid)
   claim every rpm: Size { is_safe(rpm, rating, liquid) == (rpm <= result) }
   claim result >= 250
 
   top = rating.top_speed
   if liquid <= rating.density { return top }
-  (top * top * rating.density.units / liquid.units).isqrt()
+  limit = (top * top * rating.density.units / liquid.units).isqrt()
+
+  // The load grows with the speed, so it's enough to know where it passes the rating.
+  prove is_safe(limit, rating, liquid) and not is_safe(limit + 1, rating, liquid)
+  limit
 }
 
 // The whole rpm at or just under the speed that gives this force.

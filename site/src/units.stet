@@ -5,7 +5,6 @@ pub type Measure = Decimal(3)
 
 pub type Millimeters = Measure where 5 <= it <= 500
 pub type Micrometers = Measure where 0.01 <= it <= 2000
-pub type Minutes = Measure where 0.05 <= it <= 600
 
 // In grams per cubic centimeter.
 pub type Density = Measure where 0.01 <= it <= 25
